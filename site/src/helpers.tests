@@ -1,0 +1,18 @@
+// Entries for tests of the rules. Each is dated by an hour, counted from any day.
+import ./story { Batch, Entry, Name, Runs, Story }
+
+pub fn hour(number: Int) -> Moment { Moment.from_ms(number * 3_600_000) }
+
+pub fn ran(at: Int, platform: Name, runs: Runs, failures: Int = 0) -> Entry {
+  Entry { id: "{platform}-{at}", at: hour(at), event: :batch(Batch { platform, runs, failures }) }
+}
+
+pub fn fixed(at: Int) -> Entry {
+  Entry { id: "fix-{at}", at: hour(at), event: :fix, note: "Fix at {at}" }
+}
+
+pub fn story_of(entries: [Entry], id: Str = "solve", name: Name = "test_solve") -> Story {
+  var story = Story(id, name)
+  for entry in entries { story.add(entry) }
+  story
+}

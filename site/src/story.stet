@@ -1,0 +1,95 @@
+// The record of one flaky test. Entries are added and struck out, but never changed or removed.
+import json { Json }
+
+// The limit catches a slip of the finger, and keeps every sum far from overflowing.
+pub const max_runs = 1_000_000
+
+pub type Name = Text where not it.is_blank(), "can't be blank"
+pub type Runs = Int where 1 <= it <= max_runs, "must be from 1 to 1,000,000"
+
+pub data Batch { platform: Name, runs: Runs, failures: Int } where 0 <= failures <= runs
+Batch is Json
+
+pub type Event = batch(Batch) | fix
+pub Event is Json { tag = :member("type") }
+
+pub data Entry {
+  key id: Text,
+  at: Moment,  // When the runs began or the fix landed, which may be long before it was logged.
+  event: Event,
+  note: Text = "",
+  author: Text = "",
+  // How often it's been struck out or restored. A count tells which of two copies is the newer.
+  corrections: u32 = 0,
+}
+
+Entry is Json
+
+pub fn Entry.is_struck(self) -> Bool { @corrections % 2 == 1 }
+
+pub fn Entry.is_fix(self) -> Bool { @event is :fix and not @is_struck() }
+
+pub fn Entry.is_failure(self) -> Bool {
+  @event is :batch(batch) and batch.failures > 0 and not @is_struck()
+}
+
+pub fn Entry.is_on(self, platform: Str) -> Bool {
+  @event is :batch(batch) and batch.platform == platform and not @is_struck()
+}
+
+pub fn Entry.failures_on(self, platform: Str) -> Int {
+  if @event is :batch(batch) and @is_on(platform) { batch.failures } else { 0 }
+}
+
+pub fn Entry.passes_on(self, platform: Str) -> Int {
+  if @event is :batch(batch) and @is_on(platform) { batch.runs - batch.failures } else { 0 }
+}
+
+// Other files can't write `entries`, so the methods here are the only ways to change the record.
+pub type Story { pub readonly id: Text, pub name: Name, pub readonly entries: List<Entry> }
+pub Story is Json
+
+pub fn Story.new(id: Str, name: Name) -> Story { Story { id, name, entries: [] } }
+
+pub fn Story.add(edit self, entry: Entry) {
+  claim @entries == old @entries + [entry]
+  claim @id == old @id and @name == old @name
+
+  @entries.push(entry)
+}
+
+// An entry that's struck out stays on the record, but counts for nothing.
+pub fn Story.set_struck(edit self, id: Str, is_struck: Bool) {
+  claim @entries.size == (old @entries).size
+  claim every i, was in old @entries {
+    if was.id == id {
+      says_the_same(@entries[i], was) and @entries[i].is_struck() == is_struck
+    } else {
+      @entries[i] == was
+    }
+  }
+
+  for edit entry in @entries {
+    if entry.id == id and entry.is_struck() != is_struck { entry.corrections +%= 1 }
+  }
+}
+
+pub spec fn says_the_same(a: Entry, b: Entry) -> Bool {
+  a.id == b.id and a.at == b.at and a.event == b.event and a.note == b.note and a.author == b.author
+}
+
+// The entries from the oldest to the newest. A tie goes against the fix, so clean runs come before
+// it and failures after it.
+pub fn Story.in_order(self) -> List<Entry> {
+  claim is_permutation(result, @entries)
+
+  @entries.sorted_by(entry => (entry.at, place_in_tie(entry.event)))
+}
+
+fn place_in_tie(event: Event) -> Int {
+  match event {
+    :batch(batch) if batch.failures == 0 => 0
+    :fix => 1
+    :batch(_) => 2
+  }
+}
