@@ -14,8 +14,8 @@ pub data Tally { failures: Count = 0, passes: Count = 0 }
 
 pub fn Tally.runs(self) -> Count { @failures + @passes }
 
-pub fn total(tallies: [Tally]) -> Tally {
-  Tally { failures: tallies.sum(it => it.failures), passes: tallies.sum(it => it.passes) }
+pub fn Tally.plus(self, other: Tally) -> Tally {
+  Tally { failures: @failures + other.failures, passes: @passes + other.passes }
 }
 
 // A streak is believed once its chance by luck is below `doubt`.

@@ -33,16 +33,17 @@ pub fn Entry.is_failure(self) -> Bool {
   @event is :batch(batch) and batch.failures > 0 and not @is_struck()
 }
 
-pub fn Entry.is_on(self, platform: Str) -> Bool {
-  @event is :batch(batch) and batch.platform == platform and not @is_struck()
+// It's none for a fix, and for a batch that's struck out.
+pub fn Entry.platform(self) -> Str? {
+  if @event is :batch(batch) and not @is_struck() { batch.platform } else { none }
 }
 
 pub fn Entry.failures_on(self, platform: Str) -> Int {
-  if @event is :batch(batch) and @is_on(platform) { batch.failures } else { 0 }
+  if @event is :batch(batch) and @platform() == platform { batch.failures } else { 0 }
 }
 
 pub fn Entry.passes_on(self, platform: Str) -> Int {
-  if @event is :batch(batch) and @is_on(platform) { batch.runs - batch.failures } else { 0 }
+  if @event is :batch(batch) and @platform() == platform { batch.runs - batch.failures } else { 0 }
 }
 
 // Other files can't write `entries`, so the methods here are the only ways to change the record.

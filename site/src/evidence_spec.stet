@@ -1,0 +1,58 @@
+// Says slowly and plainly which runs are evidence. The code is proved to agree with it.
+import ./evidence { Standing }
+import ./odds { Confidence, rules_out_luck }
+import ./story { Entry }
+
+// Whether a moment is later than every fix and every failure.
+pub spec fn is_since_last_break(entries: [Entry], at: Moment) -> Bool {
+  every entry in entries {
+    if entry.is_fix() or entry.is_failure() { entry.at < at }
+  }
+}
+
+// Whether no fix that came after a moment has failed on this platform.
+pub spec fn is_recent(entries: [Entry], platform: Str, at: Moment) -> Bool {
+  every fix in entries {
+    if fix.is_fix() and at < fix.at {
+      every entry in entries {
+        if entry.failures_on(platform) > 0 { entry.at < fix.at }
+      }
+    }
+  }
+}
+
+pub spec fn clean_runs(entries: [Entry], platform: Str) -> Int {
+  entries.sum(it => if is_since_last_break(entries, it.at) { it.passes_on(platform) } else { 0 })
+}
+
+pub spec fn all_failures(entries: [Entry], platform: Str) -> Int {
+  entries.sum(it => it.failures_on(platform))
+}
+
+pub spec fn earlier_passes(entries: [Entry], platform: Str) -> Int {
+  entries.sum(it => if is_since_last_break(entries, it.at) { 0 } else { it.passes_on(platform) })
+}
+
+pub spec fn recent_failures(entries: [Entry], platform: Str) -> Int {
+  entries.sum(it => if is_recent(entries, platform, it.at) { it.failures_on(platform) } else { 0 })
+}
+
+pub spec fn recent_passes(entries: [Entry], platform: Str) -> Int {
+  entries.sum(it => {
+    is_counted = is_recent(entries, platform, it.at) and not is_since_last_break(entries, it.at)
+    if is_counted { it.passes_on(platform) } else { 0 }
+  })
+}
+
+pub spec fn describes(standing: Standing, entries: [Entry]) -> Bool {
+  standing.clean == clean_runs(entries, standing.platform)
+    and standing.before.failures == all_failures(entries, standing.platform)
+    and standing.before.passes == earlier_passes(entries, standing.platform)
+    and standing.recent.failures == recent_failures(entries, standing.platform)
+    and standing.recent.passes == recent_passes(entries, standing.platform)
+}
+
+pub spec fn is_enough(standing: Standing, streak: Int, confidence: Confidence) -> Bool {
+  rules_out_luck(standing.before, streak, confidence)
+    and rules_out_luck(standing.recent, streak, confidence)
+}
