@@ -1,6 +1,6 @@
 // Sorts each platform's runs into the clean streak and what came before it. Only an entry's time
 // matters here, and not the order in which it was logged.
-import ./evidence_spec { describes, is_enough, is_recent, is_since_last_break }
+import ./evidence_spec { describes, has_failed_on, is_enough, is_recent, is_since_last_break }
 import ./odds { Chance, Confidence, Count, Tally }
 import ./story { Entry }
 
@@ -37,7 +37,18 @@ pub fn Standing.remaining(self, confidence: Confidence) -> Count {
   max(@needed(confidence) - @clean, 0)
 }
 
-pub fn standing(entries: [Entry], platform: Str) -> Standing {
+pub fn standings(entries: [Entry]) -> List<Standing> {
+  claim every found in result { describes(found, entries) }
+  claim every platform: Text {
+    if has_failed_on(entries, platform) {
+      any found in result { found.platform == platform }
+    }
+  }
+
+  platforms(entries).map(platform => standing(entries, platform))
+}
+
+fn standing(entries: [Entry], platform: Str) -> Standing {
   claim result.platform == platform and describes(result, entries)
 
   start = last_break(entries)

@@ -1,6 +1,7 @@
 // Says slowly and plainly which runs are evidence. The code is proved to agree with it.
 import ./evidence { Standing }
 import ./odds { Confidence, rules_out_luck }
+import ./odds_spec { spec_luck }
 import ./story { Entry }
 
 // Whether a moment is later than every fix and every failure.
@@ -55,4 +56,37 @@ pub spec fn describes(standing: Standing, entries: [Entry]) -> Bool {
 pub spec fn is_enough(standing: Standing, streak: Int, confidence: Confidence) -> Bool {
   rules_out_luck(standing.before, streak, confidence)
     and rules_out_luck(standing.recent, streak, confidence)
+}
+
+pub spec fn has_failed_on(entries: [Entry], platform: Str) -> Bool {
+  all_failures(entries, platform) > 0
+}
+
+// Whether the test has failed, and some fix is later than every failure.
+pub spec fn has_standing_fix(entries: [Entry]) -> Bool {
+  (any entry in entries { entry.is_failure() })
+    and (any fix in entries {
+      fix.is_fix() and every entry in entries {
+        if entry.is_failure() { entry.at < fix.at }
+      }
+    })
+}
+
+pub spec fn has_relapsed(entries: [Entry]) -> Bool {
+  (any entry in entries { entry.is_failure() })
+    and (any entry in entries { entry.is_fix() })
+    and not has_standing_fix(entries)
+}
+
+pub spec fn luck_on(entries: [Entry], platform: Str) -> Int {
+  clean = clean_runs(entries, platform)
+  overall = spec_luck(all_failures(entries, platform), earlier_passes(entries, platform), clean)
+  recent = spec_luck(recent_failures(entries, platform), recent_passes(entries, platform), clean)
+  max(overall, recent)
+}
+
+pub spec fn is_believable(entries: [Entry], confidence: Confidence) -> Bool {
+  has_standing_fix(entries) and every platform: Text {
+    if has_failed_on(entries, platform) { luck_on(entries, platform) < confidence.doubt }
+  }
 }

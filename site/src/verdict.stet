@@ -1,0 +1,59 @@
+// Decides how far a test has come, from suspect to probably fixed.
+import ./evidence { Standing, latest }
+import ./evidence_spec { describes, has_relapsed, has_standing_fix, is_believable }
+import ./odds { Confidence, Count }
+import ./story { Entry }
+
+pub table Stage  | label: Str {
+  suspect        | "Suspect"
+  relapsed       | "Relapsed"
+  on_trial       | "Fix on trial"
+  probably_fixed | "Probably fixed"
+}
+
+pub data Verdict {
+  stage: Stage,
+  confidence: Confidence,
+  affected: List<Standing>,    // The platforms where the test has failed.
+  unaffected: List<Standing>,  // Those where it never has, whose passes are no evidence.
+}
+
+pub fn judge(entries: [Entry], confidence: Confidence) -> Verdict {
+  claim (result.stage == :probably_fixed) == is_believable(entries, confidence)
+  claim (result.stage is :on_trial | :probably_fixed) == has_standing_fix(entries)
+  claim (result.stage == :relapsed) == has_relapsed(entries)
+  claim every standing in result.affected { standing.has_failed() and describes(standing, entries) }
+  claim result.confidence == confidence
+
+  standings = evidence.standings(entries)
+  has_enough_runs = standings.all(it => not it.has_failed() or it.remaining(confidence) == 0)
+  Verdict {
+    stage: stage_of(entries, has_enough_runs),
+    confidence,
+    affected: standings.filter(it => it.has_failed()),
+    unaffected: standings.filter(it => not it.has_failed()),
+  }
+}
+
+fn stage_of(entries: [Entry], has_enough_runs: Bool) -> Stage {
+  claim (result is :on_trial | :probably_fixed) == has_standing_fix(entries)
+  claim (result == :probably_fixed) == (has_standing_fix(entries) and has_enough_runs)
+  claim (result == :relapsed) == has_relapsed(entries)
+
+  last_fix = latest(entries, entry => entry.is_fix()) else return :suspect
+  last_failure = latest(entries, entry => entry.is_failure()) else return :suspect
+  if last_failure >= last_fix { return :relapsed }
+  if has_enough_runs { :probably_fixed } else { :on_trial }
+}
+
+// The clean runs that count as evidence.
+pub fn Verdict.streak(self) -> Count { @affected.sum(it => it.clean) }
+
+// Spare runs on one platform don't make up for missing ones on another.
+pub fn Verdict.remaining(self) -> Count { @affected.sum(it => it.remaining(@confidence)) }
+
+pub fn Verdict.needed(self) -> Count { @affected.sum(it => it.needed(@confidence)) }
+
+// The platform whose streak is the likeliest to be luck. A test that's still flaky there is still
+// flaky, so its odds stand for the whole test.
+pub fn Verdict.weakest(self) -> Standing? { @affected.max_by(it => it.luck()) }
