@@ -2,6 +2,7 @@
 //
 // A test's true failure rate is never known, so this uses Laplace's rule of succession: after `p`
 // passes in `n` runs, the next run passes with a chance of (p + 1) / (n + 2).
+import json { Json }
 import ./odds_spec { luck_is_monotonic, spec_luck, spec_product }
 
 // Chances are whole billionths, since what's proved about floats isn't promised in a browser.
@@ -24,6 +25,8 @@ pub table Confidence | percent: Int | doubt: Chance {
   usual              | 95           | 50_000_000
   strict             | 99           | 10_000_000
 }
+
+Confidence is Json
 
 // The chance that a test which behaved as in `before`, and hasn't changed, passes `streak` times in
 // a row.

@@ -1,0 +1,75 @@
+// All the stories that the volunteers keep.
+import json { Json }
+import unicode
+import ./odds { Confidence }
+import ./story { Entry, Name, Story }
+
+pub type Diary { pub readonly stories: List<Story>, pub confidence: Confidence = :usual }
+pub Diary is Json
+
+pub table Refusal | message: Str {
+  name_taken      | "The diary already has a test by that name."
+  no_such_story   | "That test is no longer in the diary."
+}
+
+pub fn Diary.new(take stories: List<Story> = []) -> Diary { Diary { stories } }
+
+pub fn Diary.find(self, id: Str) -> read Story? { @stories.first_where(story => story.id == id) }
+
+fn Diary.position(self, id: Str) -> Size {
+  @stories.find_where(story => story.id == id) else fail Refusal.no_such_story
+}
+
+// Names are compared exactly, since test_A and test_a are two tests.
+pub fn Diary.begin_story(edit self, id: Str, name: Name) {
+  if @stories.any(story => story.name == name) { fail Refusal.name_taken }
+  @stories.push(Story(id, name))
+}
+
+pub fn Diary.rename(edit self, id: Str, name: Name) {
+  if @stories.any(story => story.name == name and story.id != id) { fail Refusal.name_taken }
+  @stories[@position(id)].name = name
+}
+
+pub fn Diary.remove(edit self, ids: [Text]) { @stories.retain(story => not ids.has(story.id)) }
+
+pub fn Diary.log(edit self, id: Str, entry: Entry) {
+  // Whatever is logged, every earlier run and every earlier attempt stays on record.
+  claim @stories.size == (old @stories).size
+  claim every i, was in old @stories {
+    @stories[i].entries == was.entries
+      or (was.id == id and @stories[i].entries == was.entries + [entry])
+  }
+
+  claim succeeds == any story in old @stories { story.id == id }
+  claim if succeeds {
+    any story in @stories { story.id == id and story.entries.last() == entry }
+  }
+
+  @stories[@position(id)].add(entry)
+}
+
+pub fn Diary.set_struck(edit self, id: Str, entry_id: Str, is_struck: Bool) {
+  @stories[@position(id)].set_struck(entry_id, is_struck)
+}
+
+// Every platform that the diary names, in the order that it first does. A batch that's struck out
+// counts here, since it may be restored.
+pub fn Diary.platforms(self) -> List<Name> {
+  var names = List<Name>()
+  for story in @stories {
+    for entry in story.entries {
+      if entry.event is :batch(batch) and not names.has(batch.platform) {
+        names.push(batch.platform)
+      }
+    }
+  }
+
+  names
+}
+
+// Spells a platform as the diary already does, so that "linux" and "Linux" share their evidence.
+pub fn Diary.spelling(self, platform: Name) -> Name {
+  key = unicode.name_key(platform)
+  @platforms().first_where(known => unicode.name_key(known) == key) else platform
+}
