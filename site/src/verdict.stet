@@ -1,7 +1,7 @@
 // Decides how far a test has come, from suspect to probably fixed.
 import ./evidence { Standing, latest }
 import ./evidence_spec { describes, has_relapsed, has_standing_fix, is_believable }
-import ./odds { Confidence, Count }
+import ./odds { Confidence, Count, Tally }
 import ./story { Entry }
 
 pub table Stage  | label: Str {
@@ -46,13 +46,36 @@ fn stage_of(entries: [Entry], has_enough_runs: Bool) -> Stage {
   if has_enough_runs { :probably_fixed } else { :on_trial }
 }
 
+pub fn Verdict.has_standing_fix(self) -> Bool { @stage is :on_trial | :probably_fixed }
+
 // The clean runs that count as evidence.
 pub fn Verdict.streak(self) -> Count { @affected.sum(it => it.clean) }
 
-// Spare runs on one platform don't make up for missing ones on another.
-pub fn Verdict.remaining(self) -> Count { @affected.sum(it => it.remaining(@confidence)) }
+// How a platform stands toward proving a fix. Unless one is holding, that's a fix still to come,
+// and today's streak will have been run before it.
+pub fn Verdict.toward_fix(self, standing: Standing) -> Standing {
+  if @has_standing_fix() { return standing }
+  streak = Tally { passes: standing.clean }
+  Standing {
+    ..standing,
+    before: standing.before.plus(streak),
+    recent: standing.recent.plus(streak),
+    clean: 0,
+  }
+}
 
-pub fn Verdict.needed(self) -> Count { @affected.sum(it => it.needed(@confidence)) }
+pub fn Verdict.needed_on(self, standing: Standing) -> Count {
+  @toward_fix(standing).needed(@confidence)
+}
+
+pub fn Verdict.remaining_on(self, standing: Standing) -> Count {
+  @toward_fix(standing).remaining(@confidence)
+}
+
+pub fn Verdict.needed(self) -> Count { @affected.sum(it => @needed_on(it)) }
+
+// Spare runs on one platform don't make up for missing ones on another.
+pub fn Verdict.remaining(self) -> Count { @affected.sum(it => @remaining_on(it)) }
 
 // The platform whose streak is the likeliest to be luck. A test that's still flaky there is still
 // flaky, so its odds stand for the whole test.

@@ -39,3 +39,9 @@ test "a test isn't fixed without a fix, or without a failure to cure" {
 test "a failure at the very moment of a fix counts against it" {
   expect judge([ran(2, "Linux", 9, 5), fixed(2), ran(3, "Linux", 900)], :usual).stage == :relapsed
 }
+
+test "the runs that a future fix is said to need are what it's then asked for" {
+  entries = [ran(1, "Linux", 10, 5), ran(2, "Linux", 90)]
+  expect judge(entries, :usual).remaining() == 64
+  expect judge(entries + [fixed(3)], :usual).remaining() == 64
+}

@@ -1,0 +1,73 @@
+// Puts figures and verdicts into words.
+import ./odds { Chance, Confidence, Tally, certain }
+import ./rates
+import ./verdict { Verdict }
+
+// Only a rate that's exactly 0% or 100% is shown as one.
+pub fn percent(rate: F64) -> Text {
+  if 0.0 < rate < 0.0001 { return "<0.01%" }
+  if 0.999 < rate < 1.0 { return ">99.9%" }
+  digits = (rate * 100.0).to_fixed(if 0.0 < rate < 0.01 { 2 } else { 1 })
+  "{digits.strip_suffix(".0") else digits}%"
+}
+
+// It's cut and not rounded, so that a chance reads as below 5% exactly when it is.
+pub fn chance(luck: Chance) -> Text {
+  tenths = luck / (certain / 1000)
+  if tenths == 0 { return "<0.1%" }
+  if tenths % 10 == 0 { "{tenths / 10}%" } else { "{tenths / 10}.{tenths % 10}%" }
+}
+
+pub fn count(number: Int, noun: Str) -> Text {
+  "{number.with_commas()} {noun}{if number == 1 { "" } else { "s" }}"
+}
+
+pub fn fraction(tally: Tally) -> Text {
+  "{tally.failures.with_commas()} of {tally.runs().with_commas()}"
+}
+
+pub fn rate(tally: Tally) -> Text { percent(rates.rate(tally)) }
+
+pub fn range(tally: Tally) -> Text {
+  (low, high) = rates.likely_range(tally)
+  "{percent(low)} to {percent(high)}"
+}
+
+pub fn list(items: [Text]) -> Text {
+  if items.size < 2 { return items.join("") }
+  "{items[..items.size - 1].join(", ")} and {items[items.size - 1]}"
+}
+
+pub fn headline(verdict: Verdict) -> Text {
+  if verdict.affected.is_empty() { return "No failure on record yet" }
+  match verdict.stage {
+    :suspect => "A fix will need {count(verdict.needed(), "clean run")}"
+    :relapsed => "The next fix will need {count(verdict.needed(), "clean run")}"
+    :on_trial => "{count(verdict.remaining(), "more clean run")} to go"
+    :probably_fixed => "This fix deserves to be believed"
+  }
+}
+
+pub fn explanation(verdict: Verdict) -> Text {
+  weakest = verdict.weakest()
+    else return "Log a batch in which it failed, and the diary can work out what a fix has to prove."
+  (luck, doubt) = (chance(weakest.luck()), chance(verdict.confidence.doubt))
+  quiet = if weakest.luck() < verdict.confidence.doubt {
+    " It has been quiet for too long to be luck, so if something changed, record that as a fix."
+  } else {
+    ""
+  }
+
+  match verdict.stage {
+    :suspect =>
+      "No fix has been tried. Once there is one, it will need {runs_owed(verdict)}.{quiet}"
+    :relapsed => "It failed after the latest fix, so its story is open again. Another fix will need {runs_owed(verdict)}.{quiet}"
+    :on_trial => "It still needs {runs_owed(verdict)}, with no failure, to bring the chance of luck from {luck} to below {doubt}."
+    :probably_fixed => "On every platform where it failed, a streak this long has less than a {doubt} chance of being luck. One failure would reopen the story."
+  }
+}
+
+fn runs_owed(verdict: Verdict) -> Text {
+  owing = verdict.affected.filter(it => verdict.remaining_on(it) > 0)
+  list(owing.map(it => "{count(verdict.remaining_on(it), "run")} on {it.platform}"))
+}
