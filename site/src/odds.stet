@@ -20,10 +20,10 @@ pub fn Tally.plus(self, other: Tally) -> Tally {
 }
 
 // A streak is believed once its chance by luck is below `doubt`.
-pub table Confidence | percent: Int | doubt: Chance {
-  relaxed            | 90           | 100_000_000
-  usual              | 95           | 50_000_000
-  strict             | 99           | 10_000_000
+pub table Confidence | doubt: Chance {
+  relaxed            | 100_000_000
+  usual              | 50_000_000
+  strict             | 10_000_000
 }
 
 Confidence is Json
