@@ -1,8 +1,10 @@
 import icons { Icon }
+import router
 import site
 import ./odds { Confidence }
 import ./overview { Overview }
 import ./saved
+import ./story_screen { MissingStory, StoryScreen }
 import ./words
 
 const config = site.Config { base: "./" }
@@ -14,9 +16,22 @@ view Page() {
       <div class="row end"><ConfidenceChoice/></div>
     </header>
     <main class="flow">
-      <Overview/>
+      <Screen/>
     </main>
   </div>
+}
+
+// The screen is named in the query and not the path, so that any host of plain files will do.
+view Screen() {
+  if router.query("test") is some(id) {
+    if saved.diary.find(id) is some(story) {
+      <StoryScreen key={id} story={story}/>
+    } else {
+      <MissingStory/>
+    }
+  } else {
+    <Overview/>
+  }
 }
 
 view ConfidenceChoice() {

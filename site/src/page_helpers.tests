@@ -20,3 +20,5 @@ pub fn story_on_trial() -> Story {
     ran(5, "macOS", 500), ran(6, "Linux", 70), ran(7, "Windows", 20),
   ])
 }
+
+pub fn open_story(story: Story) -> BrowserTab { open_diary([story], "/?test={story.id}") }

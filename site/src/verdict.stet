@@ -46,6 +46,8 @@ fn stage_of(entries: [Entry], has_enough_runs: Bool) -> Stage {
   if has_enough_runs { :probably_fixed } else { :on_trial }
 }
 
+pub fn Verdict.platforms(self) -> List<Standing> { @affected + @unaffected }
+
 pub fn Verdict.has_standing_fix(self) -> Bool { @stage is :on_trial | :probably_fixed }
 
 // The clean runs that count as evidence.

@@ -71,3 +71,18 @@ fn runs_owed(verdict: Verdict) -> Text {
   owing = verdict.affected.filter(it => verdict.remaining_on(it) > 0)
   list(owing.map(it => "{count(verdict.remaining_on(it), "run")} on {it.platform}"))
 }
+
+// Names the platform with the highest failure rate, and compares its share of failures and of runs.
+pub fn concentration(verdict: Verdict) -> Text {
+  worst = verdict.affected.max_by(it => rates.rate(rates.observed(verdict, it)))
+    else return "It hasn't failed anywhere yet."
+  tallies = verdict.platforms().map(it => rates.observed(verdict, it))
+  if tallies.size == 1 {
+    return "It has only been run on {worst.platform}, so it may fail elsewhere too."
+  }
+
+  here = rates.observed(verdict, worst)
+  failures = percent(F64(here.failures) / F64(tallies.sum(it => it.failures)))
+  runs = percent(F64(here.runs()) / F64(tallies.sum(it => it.runs())))
+  "{worst.platform} has {failures} of the failures, from {runs} of the runs."
+}

@@ -1,0 +1,2 @@
+h1 { margin: .4rem 0 0; font-size: clamp(1.2rem, 3vw, 1.7rem) }
+.back { display: inline-flex; align-items: center; gap: .3rem; text-decoration: none }

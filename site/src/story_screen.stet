@@ -1,0 +1,40 @@
+// One test's verdict, and all the evidence for it.
+import icons { Icon }
+import ./parts { TestName }
+import ./platform_table { PlatformTable }
+import ./saved
+import ./story { Story }
+import ./verdict { judge }
+import ./verdict_panel { VerdictPanel }
+import ./words
+
+pub view StoryScreen(story: Story) {
+  live verdict = judge(story.entries, saved.diary.confidence)
+
+  <title>"{story.name} · Flaky Test Diary"</title>
+  <header>
+    <div>
+      <a class="back" href="?"><Icon name={icons.arrow_left}/>"All tests"</a>
+      <h1><TestName name={story.name}/></h1>
+    </div>
+  </header>
+  <VerdictPanel story={story} verdict={@verdict}/>
+  if not @verdict.platforms().is_empty() {
+    <section>
+      <hgroup>
+        <h2>"Where it fails"</h2>
+        <p class="concentration">{words.concentration(@verdict)}</p>
+      </hgroup>
+      <PlatformTable verdict={@verdict}/>
+    </section>
+  }
+}
+
+pub view MissingStory() {
+  <title>"Not found · Flaky Test Diary"</title>
+  <div class="empty">
+    <h1>"That test isn't in this diary"</h1>
+    <p>"It may have been deleted, or be in a diary that another browser keeps."</p>
+    <a class="button" href="?">"All tests"</a>
+  </div>
+}
