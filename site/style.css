@@ -21,6 +21,11 @@
 .stage-on_trial { --stage: var(--fixing) }
 .stage-probably_fixed { --stage: var(--passed) }
 
+[class*="role-"] { --role: var(--ignored) }
+.role-failure { --role: var(--failed) }
+.role-evidence { --role: var(--passed) }
+.role-fix { --role: var(--fixing) }
+
 h1 { font-size: clamp(1.7rem, 4vw, 2.4rem) }
 h2 { font-family: var(--font-heading); font-size: 1.4rem }
 .brand { font-family: var(--font-heading); font-size: 1.2rem }

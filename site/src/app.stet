@@ -1,6 +1,7 @@
 import icons { Icon }
 import router
 import site
+import widgets/tooltips
 import ./odds { Confidence }
 import ./overview { Overview }
 import ./saved
@@ -18,6 +19,7 @@ view Page() {
     <main class="flow">
       <Screen/>
     </main>
+    <tooltips.Tooltips/>
   </div>
 }
 

@@ -1,5 +1,7 @@
 // One test's verdict, and all the evidence for it.
 import icons { Icon }
+import ./chapters
+import ./ledger { Ledger }
 import ./parts { TestName }
 import ./platform_table { PlatformTable }
 import ./saved
@@ -10,6 +12,7 @@ import ./words
 
 pub view StoryScreen(story: Story) {
   live verdict = judge(story.entries, saved.diary.confidence)
+  live lines = chapters.lines(story, @verdict)
 
   <title>"{story.name} · Flaky Test Diary"</title>
   <header>
@@ -26,6 +29,15 @@ pub view StoryScreen(story: Story) {
         <p class="concentration">{words.concentration(@verdict)}</p>
       </hgroup>
       <PlatformTable verdict={@verdict}/>
+    </section>
+  }
+  if not story.entries.is_empty() {
+    <section>
+      <hgroup>
+        <h2>"The record"</h2>
+        <p>"Every attempt stays here. A mistake can be struck out, and then counts for nothing."</p>
+      </hgroup>
+      <Ledger story_id={story.id} lines={@lines} stage={@verdict.stage}/>
     </section>
   }
 }

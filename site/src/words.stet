@@ -1,7 +1,9 @@
 // Puts figures and verdicts into words.
+import ./chapters { Chapter }
 import ./odds { Chance, Confidence, Tally, certain }
 import ./rates
-import ./verdict { Verdict }
+import ./story { Entry }
+import ./verdict { Stage, Verdict }
 
 // Only a rate that's exactly 0% or 100% is shown as one.
 pub fn percent(rate: F64) -> Text {
@@ -85,4 +87,25 @@ pub fn concentration(verdict: Verdict) -> Text {
   failures = percent(F64(here.failures) / F64(tallies.sum(it => it.failures)))
   runs = percent(F64(here.runs()) / F64(tallies.sum(it => it.runs())))
   "{worst.platform} has {failures} of the failures, from {runs} of the runs."
+}
+
+pub fn title(entry: Entry) -> Text {
+  :batch(batch) = entry.event else return entry.note
+  if batch.failures == 0 {
+    return "{count(batch.runs, "clean run")} on {batch.platform}"
+  }
+
+  "{batch.failures.with_commas()} of {count(batch.runs, "run")} failed on {batch.platform}"
+}
+
+// What became of a fix. Only the latest one has a `stage`.
+pub fn outcome(chapter: Chapter, stage: Stage?) -> Text {
+  match (chapter.runs_until_failure(), stage) {
+    (some(0), _) => "Failed before it had a clean streak"
+    (some(runs), _) => "Failed after {count(runs, "clean run")}"
+    (none, none) => "Followed by another fix, with no failure between"
+    (none, some(:probably_fixed)) => "Probably worked"
+    (none, some(:suspect)) => "No failure on record to judge it by"
+    (none, some(_)) => "On trial"
+  }
 }

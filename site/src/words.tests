@@ -1,5 +1,4 @@
 import ./helpers { fixed, ran }
-import ./story { Entry }
 import ./verdict { judge }
 
 expect [0.0, 0.000_01, 0.0042, 0.05, 0.1234, 0.9999, 1.0].map(percent)

@@ -1,0 +1,48 @@
+import test_tabs { css }
+import ./helpers { fixed, ran, story_of }
+import ./page_helpers { open_story, story_on_trial }
+
+with test_tabs
+
+test "each entry says whether it counts, and if not, why" {
+  tab = open_story(story_on_trial())
+  expect tab.texts(css(".ledger :is(strong, .role)")) == [
+    "20 clean runs on Windows", "In the streak",
+    "70 clean runs on Linux", "In the streak",
+    "500 clean runs on macOS", "Never failed here",
+    "Fix at 4", "Fix",
+    "40 clean runs on Linux", "Before the latest fix",
+    "1 of 20 runs failed on Windows", "Failed",
+    "5 of 60 runs failed on Linux", "Failed",
+  ]
+}
+
+test "every attempt stays on record, with what became of it" {
+  tab = open_story(story_of([
+    ran(1, "Linux", 9, 3), fixed(2), ran(3, "Linux", 12), ran(4, "macOS", 99),
+    ran(5, "Linux", 9, 1), ran(6, "Linux", 7), fixed(7), ran(8, "Linux", 9, 1), fixed(9), fixed(10),
+    ran(11, "Linux", 900),
+  ]))
+  expect tab.texts(css(".ledger h3 > *")) == [
+    "Fix 4",
+    "Probably worked",
+    "Fix 3",
+    "Followed by another fix, with no failure between",
+    "Fix 2",
+    "Failed before it had a clean streak",
+    "Fix 1",
+    "Failed after 12 clean runs",
+    "Before any fix",
+  ]
+}
+
+test "a mistake that's struck out stays in sight, stops counting, and can be restored" {
+  tab = open_story(story_on_trial())
+  tab.click("Strike out: 1 of 20 runs failed on Windows")
+  tab.reload()
+  expect tab.texts(css(".role-struck strong")) == ["1 of 20 runs failed on Windows"]
+  expect tab.texts(css(".verdict h2")) == ["This fix deserves to be believed"]
+
+  tab.click("Restore: 1 of 20 runs failed on Windows")
+  expect tab.texts(css(".verdict h2")) == ["52 more clean runs to go"]
+}
