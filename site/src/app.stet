@@ -1,6 +1,7 @@
 import icons { Icon }
 import router
 import site
+import widgets/dialog
 import widgets/tooltips
 import ./odds { Confidence }
 import ./overview { Overview }
@@ -9,6 +10,9 @@ import ./story_screen { MissingStory, StoryScreen }
 import ./words
 
 const config = site.Config { base: "./" }
+
+// No story is deleted unless someone has said yes.
+claim before saved.remove(_) { dialog.confirm returned true }
 
 view Page() {
   <div class="shell">
@@ -19,6 +23,7 @@ view Page() {
     <main class="flow">
       <Screen/>
     </main>
+    <dialog.ConfirmDialog/>
     <tooltips.Tooltips/>
   </div>
 }

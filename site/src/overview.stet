@@ -1,7 +1,28 @@
 // The first screen, which shows how all the tests stand.
+import icons { Icon }
+import widgets/dialog
 import ./board { Board }
+import ./examples { is_example }
+import ./name_dialog { NameDialog }
+import ./saved
+
+action remove_examples() {
+  skip if running
+
+  detail = "Whatever you logged in them goes too. Tests that you added stay."
+  if await dialog.confirm(
+    "Remove the example tests?",
+    detail: detail,
+    accept: "Remove",
+    is_destructive: true,
+  ) {
+    saved.remove(saved.diary.stories.filter(is_example).map(story => story.id))
+  }
+}
 
 pub view Overview() {
+  var is_adding = false
+
   <title>"Flaky Test Diary"</title>
   <header>
     <hgroup>
@@ -10,6 +31,33 @@ pub view Overview() {
         "Log each batch of runs, and see how many clean ones a fix needs before you believe it."
       </p>
     </hgroup>
+    <div class="row">
+      <button class="primary" on.click={@is_adding = true}>
+        <Icon name={icons.plus}/>"Add a test"
+      </button>
+    </div>
   </header>
-  <Board/>
+  if saved.is_unreadable {
+    <p class="alert danger" role="alert">
+      "The diary in this browser couldn't be read, so these are the examples. If you save anything, the old text is kept aside in the browser's storage."
+    </p>
+  }
+  if saved.diary.stories.any(is_example) {
+    <p class="alert">
+      <span>
+        "The diary starts with made-up tests. Open one and log a failure to see what happens. "
+        <button class="link" on.click={remove_examples()}>"Remove the examples"</button>
+      </span>
+    </p>
+  }
+  if saved.diary.stories.is_empty() {
+    <div class="empty sheet">
+      <Icon name={icons.notebook_pen}/>
+      <h2>"A blank page"</h2>
+      <p>"Add a test that fails now and then, and log the runs in which you've seen it happen."</p>
+    </div>
+  } else {
+    <Board/>
+  }
+  if @is_adding { <NameDialog on.close={@is_adding = false}/> }
 }

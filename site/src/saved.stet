@@ -1,7 +1,9 @@
 // The diary as this browser keeps it, and every way that the page can change it.
+import page
 import storage
 import ./examples
 import ./odds { Confidence }
+import ./story { Name }
 
 var opened_at = Clock.now()
 
@@ -9,9 +11,21 @@ var opened_at = Clock.now()
 live slot = storage.slot("diary", examples.diary(@opened_at), area: :unsent)
 
 pub live diary = @slot.value
+pub live is_unreadable = @slot.is_unreadable
 
 pub fn set_confidence(confidence: Confidence) { @slot.change(it => it.confidence = confidence) }
 
 pub fn set_struck(story_id: Str, entry_id: Str, is_struck: Bool) {
   @slot.change(it => it.set_struck(story_id, entry_id, is_struck))
 }
+
+// Returns the new story's id.
+pub fn begin_story(name: Name) -> Text {
+  id = page.uuid()
+  @slot.change(it => it.begin_story(id, name))
+  id
+}
+
+pub fn rename(id: Str, name: Name) { @slot.change(it => it.rename(id, name)) }
+
+pub fn remove(ids: [Text]) { @slot.change(it => it.remove(ids)) }

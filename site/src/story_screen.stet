@@ -6,6 +6,7 @@ import ./parts { TestName }
 import ./platform_table { PlatformTable }
 import ./saved
 import ./story { Story }
+import ./story_menu { StoryMenu }
 import ./verdict { judge }
 import ./verdict_panel { VerdictPanel }
 import ./words
@@ -19,6 +20,9 @@ pub view StoryScreen(story: Story) {
     <div>
       <a class="back" href="?"><Icon name={icons.arrow_left}/>"All tests"</a>
       <h1><TestName name={story.name}/></h1>
+    </div>
+    <div class="row">
+      <StoryMenu story={story}/>
     </div>
   </header>
   <VerdictPanel story={story} verdict={@verdict}/>

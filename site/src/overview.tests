@@ -1,0 +1,67 @@
+import test_tabs { BrowserTab, css, open_tab, role }
+import ./page_helpers { open_diary, open_story, story_on_trial }
+
+with test_tabs
+
+fn add_test(tab: BrowserTab, name: Str) {
+  tab.click("Add a test")
+  tab.type("Test name", name)
+  tab.click("Save")
+}
+
+test "a new test opens as a suspect, and outlasts the examples" {
+  tab = open_tab("/")
+  add_test(tab, "  test_qr ")
+  expect tab.texts(css("h1")) == ["test_qr"] and tab.is_visible("No failure on record yet")
+
+  tab.click("All tests")
+  tab.click("Remove the examples")
+  tab.click("Remove")
+  tab.reload()
+  expect tab.texts(css(".stage-suspect h3")) == ["test_qr"] and tab.count(css(".board h3")) == 1
+  expect not tab.is_visible("Remove the examples")
+}
+
+test "a name that's blank or taken is refused" {
+  tab = open_diary([story_on_trial()])
+  add_test(tab, " ")
+  expect tab.is_visible("Give the test's name.")
+
+  tab.type("Test name", "test_solve")
+  tab.click("Save")
+  expect tab.is_visible("The diary already has a test by that name.")
+
+  tab.click("Cancel")
+  expect tab.count(css(".board h3")) == 1
+}
+
+test "a test that's renamed keeps its story" {
+  tab = open_story(story_on_trial())
+  tab.click("More")
+  tab.click("Rename…")
+  expect tab.value("Test name") == "test_solve"
+  tab.type("Test name", "test_lstsq")
+  tab.click("Save")
+  expect tab.texts(css("h1, .verdict h2")) == ["test_lstsq", "52 more clean runs to go"]
+}
+
+test "a test is deleted only after a yes" {
+  tab = open_story(story_on_trial())
+  for answer in ["Cancel", "Delete"] {
+    expect tab.texts(css("h1")) == ["test_solve"]
+    tab.click("More")
+    tab.click("Delete…")
+    tab.click(answer)
+  }
+
+  expect tab.is_visible("A blank page")
+}
+
+test "a diary that can't be read is reported, and isn't lost at the next save" {
+  tab = open_tab("/")
+  tab.store(:unsent, "diary", "damaged")
+  tab.reload()
+  expect tab.has_text(css(".alert.danger"), "couldn't be read")
+  tab.type("Standard of proof", "strict")
+  expect tab.stored(:unsent, "diary.unread") == "damaged"
+}

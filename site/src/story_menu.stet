@@ -1,0 +1,36 @@
+// What can be done to a story as a whole.
+import icons { Icon }
+import router
+import widgets/dialog
+import widgets/menus
+import ./name_dialog { NameDialog }
+import ./saved
+import ./story { Story }
+
+action delete(story: Story) {
+  skip if running
+
+  detail = "Its runs and its attempted fixes go with it. This can't be undone."
+  if await dialog.confirm(
+    "Delete {story.name}?",
+    detail: detail,
+    accept: "Delete",
+    is_destructive: true,
+  ) {
+    saved.remove([story.id])
+    router.replace("?")
+  }
+}
+
+pub view StoryMenu(story: Story) {
+  var is_renaming = false
+
+  <menus.Menu class="icon" aria-label="More">
+    view label() { <Icon name={icons.ellipsis}/> }
+    <menus.MenuItem on.click={@is_renaming = true}>"Rename…"</menus.MenuItem>
+    <menus.MenuItem class="danger" on.click={delete(story)}>"Delete…"</menus.MenuItem>
+  </menus.Menu>
+  if @is_renaming {
+    <NameDialog renaming={story} on.close={@is_renaming = false}/>
+  }
+}
