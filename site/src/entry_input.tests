@@ -1,0 +1,34 @@
+import ./helpers { hour, ran, story_of }
+
+fn read_at_noon(input: Input, kind: Kind = :batch, last_hour: Int = 1) -> Entry {
+  story = story_of([ran(last_hour, "Linux", 9)])
+  input.entry(kind, "new", Diary([story]), story, hour(12))
+}
+
+const good = Input { platform: " linux ", runs: 10, failures: 10 }
+
+test "a batch is dated now, and takes the diary's spelling of its platform" {
+  expect read_at_noon(good) == Entry { ..ran(12, "Linux", 10, 10), id: "new" }
+}
+
+test "just now comes after an entry from a clock that runs fast" {
+  expect read_at_noon(good, last_hour: 13).at == hour(13) + 1ms
+}
+
+test "a time that was typed is used only while Earlier is chosen" {
+  expect read_at_noon(Input { ..good, is_earlier: true, at: hour(3) }).at == hour(3)
+  expect read_at_noon(Input { ..good, at: hour(3) }).at == hour(12)
+}
+
+test "each mistake has its own message" {
+  expect read_at_noon(Input { ..good, platform: " " }) fails Problem.no_platform
+  expect read_at_noon(Input { ..good, runs: none }) fails Problem.bad_runs
+  expect read_at_noon(Input { ..good, runs: 0 }) fails Problem.bad_runs
+  expect read_at_noon(Input { ..good, runs: 1_000_001 }) fails Problem.bad_runs
+  expect read_at_noon(Input { ..good, failures: none }) fails Problem.bad_failures
+  expect read_at_noon(Input { ..good, failures: -1 }) fails Problem.bad_failures
+  expect read_at_noon(Input { ..good, failures: 11 }) fails Problem.too_many
+  expect read_at_noon(Input { ..good, is_earlier: true }) fails Problem.no_time
+  expect read_at_noon(Input { ..good, is_earlier: true, at: hour(13) }) fails Problem.in_future
+  expect read_at_noon(Input { note: " " }, kind: :fix) fails Problem.no_description
+}
