@@ -3,13 +3,15 @@ import page
 import storage
 import ./examples
 import ./odds { Confidence }
-import ./story { Name }
+import ./story { Entry, Name }
 
 var opened_at = Clock.now()
 
 // This area outlasts a crash of the browser.
 live slot = storage.slot("diary", examples.diary(@opened_at), area: :unsent)
+live last_author = storage.slot<Text>("author", "")
 
+pub live author = @last_author.value
 pub live diary = @slot.value
 pub live is_unreadable = @slot.is_unreadable
 
@@ -29,3 +31,8 @@ pub fn begin_story(name: Name) -> Text {
 pub fn rename(id: Str, name: Name) { @slot.change(it => it.rename(id, name)) }
 
 pub fn remove(ids: [Text]) { @slot.change(it => it.remove(ids)) }
+
+pub fn log(story_id: Str, entry: Entry) {
+  @slot.change(it => it.log(story_id, entry))
+  @last_author.set(entry.author)
+}

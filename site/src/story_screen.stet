@@ -1,6 +1,8 @@
 // One test's verdict, and all the evidence for it.
 import icons { Icon }
 import ./chapters
+import ./entry_dialog { EntryDialog }
+import ./entry_input { Kind }
 import ./ledger { Ledger }
 import ./parts { TestName }
 import ./platform_table { PlatformTable }
@@ -16,15 +18,7 @@ pub view StoryScreen(story: Story) {
   live lines = chapters.lines(story, @verdict)
 
   <title>"{story.name} · Flaky Test Diary"</title>
-  <header>
-    <div>
-      <a class="back" href="?"><Icon name={icons.arrow_left}/>"All tests"</a>
-      <h1><TestName name={story.name}/></h1>
-    </div>
-    <div class="row">
-      <StoryMenu story={story}/>
-    </div>
-  </header>
+  <Heading story={story}/>
   <VerdictPanel story={story} verdict={@verdict}/>
   if not @verdict.platforms().is_empty() {
     <section>
@@ -43,6 +37,27 @@ pub view StoryScreen(story: Story) {
       </hgroup>
       <Ledger story_id={story.id} lines={@lines} stage={@verdict.stage}/>
     </section>
+  }
+}
+
+view Heading(story: Story) {
+  var adding: Kind? = none
+
+  <header>
+    <div>
+      <a class="back" href="?"><Icon name={icons.arrow_left}/>"All tests"</a>
+      <h1><TestName name={story.name}/></h1>
+    </div>
+    <div class="row">
+      <button class="primary" on.click={@adding = :batch}>
+        <Icon name={icons.plus}/>"Log runs"
+      </button>
+      <button on.click={@adding = :fix}><Icon name={icons.wrench}/>"Record a fix"</button>
+      <StoryMenu story={story}/>
+    </div>
+  </header>
+  if @adding is some(kind) {
+    <EntryDialog story={story} kind={kind} on.close={@adding = none}/>
   }
 }
 

@@ -1,0 +1,4 @@
+.pair { display: grid; grid-template-columns: repeat(2, minmax(0, 1fr)); gap: 1rem }
+
+/* There's room for the longest message, so that the buttons don't move as someone types. */
+.alert { align-items: center; min-height: 4.5rem; overflow-wrap: anywhere }

@@ -1,0 +1,117 @@
+// The form for a batch of runs or a fix, which says what the entry will do before it's saved.
+import page
+import text_search
+import widgets/combobox
+import widgets/dialog
+import ./effect
+import ./entry_input { Input, Kind }
+import ./saved
+import ./story { Story }
+
+pub view EntryDialog(story: Story, kind: Kind, on.close) {
+  var id = page.uuid()
+  var now = Clock.now()
+  var input = Input { author: saved.author }
+  var problem = ""
+  live preview: Text = effect.of(
+    story,
+    @input.entry(kind, @id, saved.diary, story, @now),
+    saved.diary.confidence,
+  ) catch _ {
+    ""
+  }
+
+  fn save() {
+    entry = @input.entry(kind, @id, saved.diary, story, Clock.now()) catch mistake {
+      @problem = mistake.message
+      Window.focus(mistake.field)
+      return
+    }
+
+    saved.log(story.id, entry)
+    on.close()
+  }
+
+  title = if kind == :fix { "Record a fix" } else { "Log a batch of runs" }
+
+  <dialog.AlertDialog aria-label={title} on.close={on.close()}>
+    <form on.submit={save()} on.input={(@problem, @now) = ("", Clock.now())}>
+      <h2>{title}</h2>
+      match kind {
+        :batch => <BatchFields input={edit @input}/>
+        :fix => <label>
+          "What was changed"
+          <input
+            id="note"
+            autofocus
+            placeholder="Seed the random matrix (#4821)"
+            value={edit @input.note}
+          />
+        </label>
+      }
+      <WhenFields input={edit @input} kind={kind}/>
+      <label>
+        "Your name (optional)" <input autocomplete="nickname" value={edit @input.author}/>
+      </label>
+      if not @problem.is_empty() {
+        <p class="alert danger" role="alert">{@problem}</p>
+      } else {
+        <p class="alert preview" role="status">
+          if @preview.is_empty() {
+            <span class="muted">"Fill this in to see what it changes."</span>
+          } else {
+            {@preview}
+          }
+        </p>
+      }
+      <footer>
+        <button type="button" on.click={on.close()}>"Cancel"</button>
+        <button class="primary">"Save"</button>
+      </footer>
+    </form>
+  </dialog.AlertDialog>
+}
+
+view BatchFields(edit input: Input) {
+  live known = saved.diary.platforms().filter(name => text_search.contains(name, @input.platform))
+
+  <label>
+    "Platform"
+    <combobox.Combobox
+      id="platform"
+      aria-label="Platform"
+      placeholder="Pick one, or type a new one"
+      no_options=""
+      text={@input.platform}
+      options={@known}
+      on.input={@input.platform = value}
+      on.pick={@input.platform = value}
+    >
+      view row(name) { {name} }
+    </combobox.Combobox>
+  </label>
+  <div class="pair">
+    <label>
+      "Runs" <input id="runs" inputmode="numeric" autocomplete="off" value={edit @input.runs}/>
+    </label>
+    <label>
+      "Failures"
+      <input id="failures" inputmode="numeric" autocomplete="off" value={edit @input.failures}/>
+    </label>
+  </div>
+  <label>"Note (optional)" <input value={edit @input.note}/></label>
+}
+
+view WhenFields(edit input: Input, kind: Kind) {
+  <label>
+    <input type="checkbox" checked={edit @input.is_earlier}/>
+    if kind == :fix {
+      "It landed earlier, not just now"
+    } else {
+      "They began earlier, not just now"
+    }
+  </label>
+  if @input.is_earlier {
+    <input id="at" type="datetime-local" aria-label="Date and time" value={edit @input.at}/>
+  }
+}

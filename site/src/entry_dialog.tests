@@ -1,0 +1,126 @@
+import test_tabs { BrowserTab, css, open_tab, role }
+import ./helpers { story_of }
+import ./page_helpers { open_story, story_on_trial }
+
+with test_tabs
+
+fn fill_runs(tab: BrowserTab, platform: Str, runs: Str, failures: Str) {
+  tab.click("Log runs")
+  tab.type("Platform", platform)
+  tab.press("tab")
+  tab.type("Runs", runs)
+  tab.type("Failures", failures)
+}
+
+fn fill_fix(tab: BrowserTab, description: Str) {
+  tab.click("Record a fix")
+  tab.type("What was changed", description)
+}
+
+// Returns what the form said the entry would do.
+fn save(tab: BrowserTab) -> Text {
+  preview = tab.texts(css(".preview")).join("")
+  tab.click("Save")
+  preview
+}
+
+fn headline(tab: BrowserTab) -> Text { tab.texts(css(".verdict h2")).join("") }
+
+fn streak(tab: BrowserTab) -> Text { tab.texts(css(".verdict .figure"))[1] }
+
+test "a test is suspected, fixed, believed and reopened, as the form says it will be" {
+  set_time_limit(2m)
+  tab = open_story(story_of([]))
+  fill_runs(tab, "Linux", "100", "5")
+  expect save(tab) == "This resets the clean streak to zero."
+  expect headline(tab) == "A fix will need 64 clean runs"
+
+  fill_fix(tab, "Seed it")
+  expect save(tab).starts_with("It will take 64 clean runs")
+
+  fill_runs(tab, "macOS", "900", "0")
+  expect save(tab).ends_with("no evidence of a cure.")
+  expect (headline(tab), streak(tab)) == ("64 more clean runs to go", "0")
+
+  fill_runs(tab, "linux", "63", "0")
+  expect save(tab) == "The streak grows to 63, with 1 still to go."
+
+  fill_runs(tab, "Linux", "1", "0")
+  expect save(tab) == "The streak grows to 64, which is enough to believe the fix."
+  expect (headline(tab), streak(tab)) == ("This fix deserves to be believed", "64")
+
+  fill_runs(tab, "Linux", "50", "1")
+  expect save(tab).starts_with("This reopens the story, and resets the clean streak to zero.")
+  tab.reload()
+  expect tab.count(css(".verdict.stage-relapsed")) == 1 and streak(tab) == "0"
+  expect tab.is_visible("Seed it") and tab.is_visible("Failed after 64 clean runs")
+}
+
+test "runs from before the fix don't count, though they're logged after it" {
+  tab = open_story(story_on_trial())
+  fill_runs(tab, "Windows", "900", "0")
+  tab.click("They began earlier, not just now")
+  tab.type("Date and time", "1970-01-01T03:30")
+  expect save(tab)
+    == "These runs came before the latest fix, so they don't count toward proving it."
+  expect tab.count(css(".verdict.stage-on_trial")) == 1 and streak(tab) == "90"
+}
+
+test "an old failure that's logged late leaves the runs since it" {
+  tab = open_story(story_on_trial())
+  fill_runs(tab, "Linux", "9", "1")
+  tab.click("They began earlier, not just now")
+  tab.type("Date and time", "1970-01-01T03:30")
+  expect tab.has_text(css(".preview"), "only changes the rate")
+
+  tab.type("Date and time", "1970-01-01T06:30")
+  expect save(tab).starts_with("This reopens the story, and leaves a streak of the 20 clean runs")
+  expect tab.count(css(".verdict.stage-relapsed")) == 1 and streak(tab) == "20"
+}
+
+test "a new fix starts the streak over" {
+  tab = open_story(story_on_trial())
+  fill_fix(tab, "Try a lock")
+  tab.click("Save")
+  expect streak(tab) == "0"
+}
+
+test "a mistake is pointed out, and a form that's canceled leaves nothing behind" {
+  tab = open_story(story_on_trial())
+  fill_runs(tab, "Linux", "5", "6")
+  tab.click("Save")
+  expect tab.is_visible("There can't be more failures than runs.") and tab.is_focused("Failures")
+
+  tab.type("Failures", "one")
+  tab.click("Save")
+  tab.click("Cancel")
+  expect tab.count(css(".ledger li")) == 7
+
+  tab.click("Log runs")
+  expect tab.value("Runs") == ""
+}
+
+test "a double click saves once, and the next form has the same name in it" {
+  tab = open_story(story_on_trial())
+  tab.click("Log runs")
+  tab.type("Platform", "win")
+  tab.click(role(:option, "Windows"))
+  tab.type("Runs", "5")
+  tab.type("Failures", "0")
+  tab.type("Your name (optional)", "Ines")
+  tab.double_click("Save")
+  expect streak(tab) == "95"
+
+  tab.click("Record a fix")
+  expect tab.value("Your name (optional)") == "Ines"
+}
+
+test "two tabs with forms open both get their entries in" {
+  first = open_story(story_on_trial())
+  second = open_tab("/?test=solve")
+  fill_runs(first, "Windows", "3", "0")
+  fill_runs(second, "Windows", "4", "0")
+  first.click("Save")
+  expect save(second) == "The streak grows to 97, with 45 still to go."
+  expect (streak(first), streak(second)) == ("97", "97")
+}
