@@ -1,8 +1,10 @@
 // Every test, in a column for its stage.
+import ./chapters
 import ./parts { Progress, StageIcon, TestName }
 import ./rates
 import ./saved
 import ./story { Story }
+import ./timeline { Strip }
 import ./verdict { Stage, Verdict, judge }
 import ./words
 
@@ -32,6 +34,7 @@ pub view Board() {
 view Card(story: Story, verdict: Verdict) {
   <article class="sheet">
     <h3><a href="?test={story.id}"><TestName name={story.name}/></a></h3>
+    <Strip lines={chapters.lines(story, verdict)}/>
     if not verdict.affected.is_empty() {
       <p class="muted">
         "Failed {words.rate(rates.overall(verdict))} of runs on {words.list(verdict.affected.map(it => it.platform))}"

@@ -9,6 +9,7 @@ import ./platform_table { PlatformTable }
 import ./saved
 import ./story { Story }
 import ./story_menu { StoryMenu }
+import ./timeline { Timeline }
 import ./verdict { judge }
 import ./verdict_panel { VerdictPanel }
 import ./words
@@ -21,6 +22,10 @@ pub view StoryScreen(story: Story) {
   <Heading story={story}/>
   <VerdictPanel story={story} verdict={@verdict}/>
   if not @verdict.platforms().is_empty() {
+    <section>
+      <h2>"The story so far"</h2>
+      <Timeline lines={@lines}/>
+    </section>
     <section>
       <hgroup>
         <h2>"Where it fails"</h2>

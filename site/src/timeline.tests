@@ -1,0 +1,27 @@
+import test_tabs { css }
+import ./helpers { fixed, ran, story_of }
+import ./page_helpers { open_diary, open_story, story_on_trial }
+
+with test_tabs
+
+test "each batch is drawn in order, in its platform's lane, and green only if it counts" {
+  tab = open_story(story_on_trial())
+  expect tab.texts(css(".lanes span")) == ["Linux", "Windows", "macOS"]
+  expect tab.texts(css(".timeline b")) == ["5/60", "1/20", "40", "Fix 1", "500", "70", "20"]
+  expect tab.texts(css(".timeline .slot:nth-child(2) b")) == ["1/20", "20"]
+  expect tab.texts(css(".timeline .role-evidence b")) == ["70", "20"]
+}
+
+test "a long story shows its end, where the fixes keep their numbers" {
+  tab = open_story(
+    story_of([fixed(0), fixed(200)][..] + List.filled_by(90, i => ran(i + 1, "Linux", 5)))
+  )
+  expect tab.count(css(".timeline li")) == 80 and tab.texts(css(".flag")) == ["Fix 2"]
+}
+
+test "a card's strip leaves out what's struck out" {
+  var story = story_on_trial()
+  story.set_struck("Linux-6", true)
+  tab = open_diary([story])
+  expect tab.count(css(".strip span")) == 6 and tab.count(css(".strip .role-evidence")) == 1
+}
