@@ -34,8 +34,7 @@ pub view PlatformTable(verdict: Verdict) {
     column("needed", "A fix needs"),
     column("luck", "By luck"),
   ]
-  live table =
-    data_table.table(@rows, row => row.platform, @columns, default_sort: "-rate", is_paged: false)
+  live table = data_table.table(@rows, row => row.platform, @columns, default_sort: "-rate")
   live scale = @rows.map(row => rates.likely_range(row.seen).1).max() else 1.0
 
   <data_table.Table table={@table} label="Platforms" class="platforms">
@@ -54,6 +53,7 @@ pub view PlatformTable(verdict: Verdict) {
       }
     }
   </data_table.Table>
+  if @table.page_count > 1 { <data_table.Footer table={@table}/> }
 }
 
 // `scale` is the rate at the bar's far end.
