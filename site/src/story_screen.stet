@@ -4,13 +4,14 @@ import ./chapters
 import ./entry_dialog { EntryDialog }
 import ./entry_input { Kind }
 import ./ledger { Ledger }
+import ./luck_curve { LuckCurve }
 import ./parts { TestName }
 import ./platform_table { PlatformTable }
 import ./saved
 import ./story { Story }
 import ./story_menu { StoryMenu }
 import ./timeline { Timeline }
-import ./verdict { judge }
+import ./verdict { Verdict, judge }
 import ./verdict_panel { VerdictPanel }
 import ./words
 
@@ -34,6 +35,7 @@ pub view StoryScreen(story: Story) {
       <PlatformTable verdict={@verdict}/>
     </section>
   }
+  if not @verdict.affected.is_empty() { <Curves verdict={@verdict}/> }
   if not story.entries.is_empty() {
     <section>
       <hgroup>
@@ -64,6 +66,26 @@ view Heading(story: Story) {
   if @adding is some(kind) {
     <EntryDialog story={story} kind={kind} on.close={@adding = none}/>
   }
+}
+
+view Curves(verdict: Verdict) {
+  <section>
+    <hgroup>
+      <h2>
+        if verdict.has_standing_fix() {
+          "Could it be luck?"
+        } else {
+          "What the next fix is up against"
+        }
+      </h2>
+      <p>"The chance that a fix which did nothing would get this many clean runs in a row."</p>
+    </hgroup>
+    <div class="curves">
+      for standing in verdict.affected {
+        <LuckCurve standing={verdict.toward_fix(standing)} confidence={verdict.confidence}/>
+      }
+    </div>
+  </section>
 }
 
 pub view MissingStory() {
