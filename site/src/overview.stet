@@ -3,6 +3,7 @@ import icons { Icon }
 import widgets/dialog
 import ./board { Board }
 import ./examples { is_example }
+import ./heat_map { HeatMap }
 import ./name_dialog { NameDialog }
 import ./saved
 
@@ -58,6 +59,7 @@ pub view Overview() {
     </div>
   } else {
     <Board/>
+    <HeatMap stories={saved.diary.stories}/>
   }
   if @is_adding { <NameDialog on.close={@is_adding = false}/> }
 }

@@ -2,6 +2,9 @@
 import icons { Icon }
 import ./verdict { Stage }
 
+// A table with no more rows than this needs no footer for paging.
+pub const smallest_page = 10
+
 pub view StageIcon(stage: Stage) {
   match stage {
     :suspect => <Icon name={icons.search}/>

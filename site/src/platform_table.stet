@@ -3,7 +3,7 @@ import fields
 import extra/data_table { column }
 import ./evidence { Standing }
 import ./odds { Chance, Tally }
-import ./parts { Progress }
+import ./parts { Progress, smallest_page }
 import ./rates
 import ./verdict { Verdict }
 import ./words
@@ -53,7 +53,7 @@ pub view PlatformTable(verdict: Verdict) {
       }
     }
   </data_table.Table>
-  if @table.page_count > 1 { <data_table.Footer table={@table}/> }
+  if @table.records.size > smallest_page { <data_table.Footer table={@table}/> }
 }
 
 // `scale` is the rate at the bar's far end.
