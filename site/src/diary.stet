@@ -2,7 +2,7 @@
 import json { Json }
 import unicode
 import ./odds { Confidence }
-import ./story { Entry, Name, Story }
+import ./story { Batch, Entry, Name, Story, keeps }
 
 pub type Diary { pub readonly stories: List<Story>, pub confidence: Confidence = :usual }
 pub Diary is Json
@@ -68,8 +68,55 @@ pub fn Diary.platforms(self) -> List<Name> {
   names
 }
 
-// Spells a platform as the diary already does, so that "linux" and "Linux" share their evidence.
-pub fn Diary.spelling(self, platform: Name) -> Name {
+// Spells a platform as it's already known, so that "linux" and "Linux" share their evidence.
+pub fn spelling(platform: Name, known: [Name]) -> Name {
   key = unicode.name_key(platform)
-  @platforms().first_where(known => unicode.name_key(known) == key) else platform
+  known.first_where(name => unicode.name_key(name) == key) else platform
+}
+
+// Takes in another volunteer's diary.
+pub fn Diary.merge(edit self, theirs: Diary) {
+  claim keeps_all(old @stories, @stories)
+
+  for story in theirs.stories {
+    invariant keeps_all(old @stories, @stories)
+
+    @merge_story(story)
+  }
+}
+
+spec fn keeps_all(before: [Story], after: [Story]) -> Bool {
+  before.size <= after.size and every i, story in before { keeps(story.entries, after[i].entries) }
+}
+
+fn Diary.merge_story(edit self, theirs: Story) {
+  claim keeps_all(old @stories, @stories)
+
+  known = @platforms()
+  at = @counterpart(theirs) else @stories.size
+  if at == @stories.size { @stories.push(Story(theirs.id, theirs.name)) }
+  merge_entries(edit @stories[at], theirs.entries, known)
+}
+
+// Two volunteers may each begin a story for one test, so its name matches as well as its id. Once
+// they've shared entries, those still match if either renames it.
+fn Diary.counterpart(self, theirs: Story) -> Size? {
+  ids = Set.of(theirs.entries.map(entry => entry.id))
+  @stories.find_where(ours => ours.id == theirs.id or ours.entries.any(entry => ids.has(entry.id)))
+    else @stories.find_where(ours => ours.name == theirs.name)
+}
+
+fn merge_entries(edit ours: Story, entries: [Entry], known: [Name]) {
+  claim keeps(old ours.entries, ours.entries)
+
+  for entry in entries {
+    invariant keeps(old ours.entries, ours.entries)
+
+    ours.merge(respelled(entry, known))
+  }
+}
+
+fn respelled(entry: Entry, known: [Name]) -> Entry {
+  :batch(batch) = entry.event else return entry
+  Entry { ..entry, event: :batch(Batch { ..batch, platform: spelling(batch.platform, known) }) }
 }

@@ -20,8 +20,8 @@ test "an entry for a test that's been removed is refused" {
 
 test "a platform keeps its first spelling" {
   diary = Diary([story_of([ran(1, "macOS ARM", 5)])])
-  expect diary.spelling("MACOS arm") == "macOS ARM"
-  expect diary.spelling("macos") == "macos"
+  expect spelling("MACOS arm", diary.platforms()) == "macOS ARM"
+  expect spelling("macos", diary.platforms()) == "macos"
 }
 
 test "a diary reads back from its JSON" {
@@ -29,4 +29,47 @@ test "a diary reads back from its JSON" {
   diary.set_struck("solve", "fix-2", true)
   diary.confidence = :strict
   expect json.try_decode<Diary>(json.encode(diary)) == diary
+}
+
+test "stories that two volunteers began for one test become one, even after a rename" {
+  var ours = Diary([story_of([ran(1, "Linux", 20, 3)], id: "ours")])
+  theirs = Diary([story_of([ran(2, "LINUX", 7)], id: "theirs")])
+  ours.merge(theirs)
+  ours.rename("ours", "test_lstsq")
+  ours.merge(theirs)
+  expect ours.stories.map(story => (story.name, story.entries.size)) == [("test_lstsq", 2)]
+  expect ours.platforms() == ["Linux"]
+}
+
+test "the later correction wins, whichever diary has it" {
+  original = Diary([story_of([fixed(1)])])
+  var struck = copy original
+  struck.set_struck("solve", "fix-1", true)
+
+  var ours = copy original
+  ours.merge(struck)
+  ours.merge(original)
+  expect ours.stories[0].entries[0].is_struck()
+
+  ours.set_struck("solve", "fix-1", false)
+  ours.merge(struck)
+  expect not ours.stories[0].entries[0].is_struck()
+}
+
+type OfThree = Int where 0 <= it <= 2
+
+// Some batches are in one diary, some in the other, and some in both.
+test "however two diaries overlap, a merge has each run once" (batches: [(OfThree, OfThree)]) {
+  blank = Diary(List.filled_by(3, i => story_of([], id: "{i}", name: "test_{i}")))
+  var ours = copy blank, theirs = copy blank, expected = [0; 3]
+  for at, (story, holder) in batches {
+    entry = ran(at, "Linux", at + 1)
+    if holder != 0 { ours.log("{story}", entry) }
+    if holder != 1 { theirs.log("{story}", entry) }
+    expected[story] += at + 1
+  }
+
+  ours.merge(theirs)
+  ours.merge(theirs)
+  expect ours.stories.map(story => story.entries.sum(it => it.passes_on("Linux"))) == expected
 }

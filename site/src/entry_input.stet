@@ -1,6 +1,6 @@
 // Turns what a volunteer has typed into an entry, or says what's wrong with it.
 import unicode
-import ./diary { Diary }
+import ./diary { Diary, spelling }
 import ./evidence { latest }
 import ./story { Batch, Entry, Name, Runs, Story }
 
@@ -52,7 +52,7 @@ fn Input.batch(self, diary: Diary) -> Batch {
   failures = @failures else fail Problem.bad_failures
   if failures < 0 { fail Problem.bad_failures }
   if failures > runs { fail Problem.too_many }
-  Batch { platform: diary.spelling(platform), runs, failures }
+  Batch { platform: spelling(platform, diary.platforms()), runs, failures }
 }
 
 fn Input.earlier_moment(self, now: Moment) -> Moment {

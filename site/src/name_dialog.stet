@@ -5,7 +5,7 @@ import widgets/dialog
 import ./saved
 import ./story { Name, Story }
 
-pub view NameDialog(renaming: Story? = none, on.close) {
+pub view NameDialog(renaming: read Story? = none, on.close) {
   var typed: Text = renaming?.name else ""
   var problem = ""
 

@@ -75,7 +75,28 @@ pub fn Story.set_struck(edit self, id: Str, is_struck: Bool) {
   }
 }
 
-pub spec fn says_the_same(a: Entry, b: Entry) -> Bool {
+// Takes in an entry from another volunteer's copy of this story.
+pub fn Story.merge(edit self, theirs: Entry) {
+  claim keeps(old @entries, @entries) and @id == old @id
+  claim any entry in @entries { entry.id == theirs.id }
+
+  // An entry that's here already isn't added again, or its runs would count twice.
+  claim if (old @entries).any(entry => entry.id == theirs.id) {
+    @entries.size == (old @entries).size
+  }
+
+  if @entries.find_where(entry => entry.id == theirs.id) is some(at) {
+    @entries[at].corrections = max(@entries[at].corrections, theirs.corrections)
+  } else {
+    @entries.push(theirs)
+  }
+}
+
+pub spec fn keeps(before: [Entry], after: [Entry]) -> Bool {
+  before.size <= after.size and every i, entry in before { says_the_same(entry, after[i]) }
+}
+
+spec fn says_the_same(a: Entry, b: Entry) -> Bool {
   a.id == b.id and a.at == b.at and a.event == b.event and a.note == b.note and a.author == b.author
 }
 
