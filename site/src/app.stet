@@ -6,6 +6,7 @@ import widgets/tooltips
 import ./odds { Confidence }
 import ./overview { Overview }
 import ./saved
+import ./sharing { ShareDialog }
 import ./story_screen { MissingStory, StoryScreen }
 import ./words
 
@@ -18,7 +19,7 @@ view Page() {
   <div class="shell">
     <header>
       <a class="brand" href="?"><Icon name={icons.notebook_pen}/>"Flaky Test Diary"</a>
-      <div class="row end"><ConfidenceChoice/></div>
+      <Tools/>
     </header>
     <main class="flow">
       <Screen/>
@@ -39,6 +40,18 @@ view Screen() {
   } else {
     <Overview/>
   }
+}
+
+view Tools() {
+  var is_sharing = false
+
+  <div class="row end">
+    <ConfidenceChoice/>
+    <button class="ghost" aria-label="Share" on.click={@is_sharing = true}>
+      <Icon name={icons.share_2}/><span class="wide-only">"Share"</span>
+    </button>
+  </div>
+  if @is_sharing { <ShareDialog on.close={@is_sharing = false}/> }
 }
 
 view ConfidenceChoice() {

@@ -1,6 +1,7 @@
 // The diary as this browser keeps it, and every way that the page can change it.
 import page
 import storage
+import ./diary { Diary }
 import ./examples
 import ./odds { Confidence }
 import ./story { Entry, Name }
@@ -36,3 +37,5 @@ pub fn log(story_id: Str, entry: Entry) {
   @slot.change(it => it.log(story_id, entry))
   @last_author.set(entry.author)
 }
+
+pub fn merge(theirs: Diary) { @slot.change(it => it.merge(theirs)) }

@@ -1,0 +1,78 @@
+// With no server, volunteers pool their runs by passing a file around.
+import browser
+import icons { Icon }
+import json
+import uploads
+import widgets/dialog
+import ./diary { Diary }
+import ./saved
+import ./words { count }
+
+// Clocks differ a little. An entry from far ahead would make every real run look older than it.
+const clock_tolerance = 1h
+
+table BadFile | message: Str {
+  not_a_diary | "isn't a diary that this page can read, so nothing was taken from it."
+  from_future | "has entries dated in the future, so nothing was taken from it. Check both computers' clocks."
+}
+
+fn read_diary(text: Str?, now: Moment) -> Diary {
+  found = json.try_decode<Diary>(text else "") else fail BadFile.not_a_diary
+  is_ahead =
+    found.stories.any(story => story.entries.any(entry => entry.at > now + clock_tolerance))
+  if is_ahead { fail BadFile.from_future }
+  found
+}
+
+fn sizes(diary: Diary) -> (Int, Int) {
+  (diary.stories.size, diary.stories.sum(story => story.entries.size))
+}
+
+// Returns the end of a sentence about the file.
+fn merge_text(text: Str?) -> Text {
+  theirs = read_diary(text, Clock.now()) catch bad { return bad.message }
+  (old_tests, old_entries) = sizes(saved.diary)
+  saved.merge(theirs)
+  (tests, entries) = sizes(saved.diary)
+  new_entries = (entries - old_entries).with_noun("new entry", "new entries")
+  "was merged, and had {count(tests - old_tests, "new test")} and {new_entries}."
+}
+
+fn download() {
+  Files.download(File([json.pretty(json.encode(saved.diary))], "flaky-test-diary.json"))
+}
+
+pub view ShareDialog(on.close) {
+  var reports = List<Text>()
+
+  action merge_file(file: File) {
+    queue if running
+
+    outcome = merge_text(await Files.read_text(file))
+    @reports.push("{Files.name(file)} {outcome}")
+  }
+
+  <dialog.Dialog aria-label="Share the diary" on.close={on.close()}>
+    <div class="stack">
+      <h2>"Share the diary"</h2>
+      <p>
+        "It lives only in this browser. Download it as a backup, or to send to another volunteer."
+      </p>
+      <button class="primary" on.click={download()}>
+        <Icon name={icons.download}/>"Download the diary"
+      </button>
+      <uploads.DropZone class="empty" on.files={for file in value { merge_file(file) }}>
+        <p>
+          "Drop someone's diary here to merge it into yours. Entries that you both have count once."
+        </p>
+        <uploads.FileButton accept=".json" on.files={for file in value { merge_file(file) }}>
+          "Choose a file"
+        </uploads.FileButton>
+      </uploads.DropZone>
+      <div class="stack reports" role="status">
+        for i, report in @reports key i { <p class="alert">{report}</p> }
+      </div>
+      <div class="row"><button class="end" on.click={on.close()}>"Done"</button></div>
+    </div>
+  </dialog.Dialog>
+}

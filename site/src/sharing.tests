@@ -1,0 +1,50 @@
+import test_tabs { BrowserTab, css, open_tab }
+import ./helpers { ran, story_of }
+import ./page_helpers { open_story, story_on_trial }
+
+with test_tabs
+
+fn drop_file(tab: BrowserTab, name: Str, text: Str) {
+  tab.add_file(name, "application/json", text.bytes)
+  tab.drop_files(css(".drop-zone"), [name])
+}
+
+test "another volunteer's runs count once, however often their file is merged" {
+  tab = open_story(story_on_trial())
+  theirs = json.encode(Diary([story_of([ran(7, "Windows", 20), ran(8, "Windows", 30)])]))
+  tab.click("Share")
+  drop_file(tab, "ines.json", theirs)
+  drop_file(tab, "again.json", theirs)
+  expect tab.texts(css(".reports p")) == [
+    "ines.json was merged, and had 0 new tests and 1 new entry.",
+    "again.json was merged, and had 0 new tests and 0 new entries.",
+  ]
+
+  tab.click("Done")
+  expect tab.texts(css(".verdict h2")) == ["22 more clean runs to go"]
+}
+
+test "a download opens in another browser with the same verdict" {
+  ours = open_story(story_on_trial())
+  ours.click("Share")
+  ours.click("Download the diary")
+
+  theirs = open_tab("/?test=solve", browser: "laptop")
+  theirs.click("Share")
+  theirs.add_file("diary.json", "application/json", ours.downloads()[0].body)
+  theirs.type(css("input[type=file]"), "diary.json")
+  theirs.click("Done")
+  expect theirs.texts(css(".verdict h2")) == ["52 more clean runs to go"]
+}
+
+test "a file that's damaged or dated in the future changes nothing" {
+  tab = open_story(story_on_trial())
+  tab.click("Share")
+  drop_file(tab, "package.json", `{"name": "left-pad"}`)
+  drop_file(tab, "ahead.json", json.encode(Diary([story_of([ran(900_000, "Windows", 99)])])))
+  [damaged, ahead] = tab.texts(css(".reports p")) else panic("each file has a report")
+  expect damaged.contains("isn't a diary") and ahead.contains("dated in the future")
+
+  tab.click("Done")
+  expect tab.count(css(".ledger li")) == 7
+}
