@@ -3,12 +3,11 @@ import router
 import site
 import widgets/dialog
 import widgets/tooltips
-import ./odds { Confidence }
+import ./method { MethodDialog }
 import ./overview { Overview }
 import ./saved
 import ./sharing { ShareDialog }
 import ./story_screen { MissingStory, StoryScreen }
-import ./words
 
 const config = site.Config { base: "./" }
 
@@ -43,25 +42,17 @@ view Screen() {
 }
 
 view Tools() {
+  var is_explaining = false
   var is_sharing = false
 
   <div class="row end">
-    <ConfidenceChoice/>
+    <button class="ghost" aria-label="How it decides" on.click={@is_explaining = true}>
+      <Icon name={icons.scale}/><span class="wide-only">"How it decides"</span>
+    </button>
     <button class="ghost" aria-label="Share" on.click={@is_sharing = true}>
       <Icon name={icons.share_2}/><span class="wide-only">"Share"</span>
     </button>
   </div>
+  if @is_explaining { <MethodDialog on.close={@is_explaining = false}/> }
   if @is_sharing { <ShareDialog on.close={@is_sharing = false}/> }
-}
-
-view ConfidenceChoice() {
-  <select
-    aria-label="Standard of proof"
-    value={saved.diary.confidence}
-    on.change={saved.set_confidence(value)}
-  >
-    for choice in Confidence.all {
-      <option value={choice.name}>"Believe below {words.chance(choice.doubt)} luck"</option>
-    }
-  </select>
 }

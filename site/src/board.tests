@@ -23,7 +23,8 @@ test "a stricter standard puts a fix back on trial, and is remembered" {
   tab = open_diary([story_of([ran(1, "Linux", 1, 1), fixed(2), ran(3, "Linux", 5)])])
   expect tab.texts(css(".stage-probably_fixed h3")) == ["test_solve"]
 
-  tab.type("Standard of proof", "strict")
+  tab.click("How it decides")
+  tab.type("Believe a fix when that chance is", "strict")
   tab.reload()
   expect tab.texts(css(".stage-on_trial .next")) == ["8 more clean runs to go"]
 }

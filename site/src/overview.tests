@@ -62,6 +62,7 @@ test "a diary that can't be read is reported, and isn't lost at the next save" {
   tab.store(:unsent, "diary", "damaged")
   tab.reload()
   expect tab.has_text(css(".alert.danger"), "couldn't be read")
-  tab.type("Standard of proof", "strict")
+  tab.click("How it decides")
+  tab.type("Believe a fix when that chance is", "strict")
   expect tab.stored(:unsent, "diary.unread") == "damaged"
 }
