@@ -41,3 +41,6 @@ h2 { font-family: var(--font-heading); font-size: 1.4rem }
 progress { width: 100%; margin: 0 }
 progress::-webkit-progress-value { background: var(--stage) }
 progress::-moz-progress-bar { background: var(--stage) }
+
+/* A dialog that's opened from the top bar would inherit its single line. */
+dialog { white-space: normal }

@@ -22,7 +22,7 @@ h3 { margin: 0; font-size: .875rem }
 a { color: inherit; text-decoration: none }
 /* The link covers its whole card. */
 a::after { content: ""; position: absolute; inset: 0 }
-p { margin: 0; font-size: .85rem }
+p { margin: 0; font-size: .85rem; overflow-wrap: anywhere }
 .next { color: var(--stage); font-weight: 600 }
 
 .vacant {

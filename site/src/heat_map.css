@@ -12,6 +12,7 @@ a:hover { text-decoration: underline }
   background: color-mix(in oklab, #e0452f var(--heat), transparent);
 }
 .heat small { color: inherit; font-size: .8rem }
+@media (width < 40rem) { .heat { flex-direction: column; gap: 0; min-width: 6rem } }
 
 .level-0 { --heat: 0%; color: var(--muted-foreground) }
 .level-0 strong { font-weight: 400 }

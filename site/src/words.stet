@@ -65,7 +65,7 @@ pub fn explanation(verdict: Verdict) -> Text {
       "No fix has been tried. Once there is one, it will need {runs_owed(verdict)}.{quiet}"
     :relapsed => "It failed after the latest fix, so its story is open again. Another fix will need {runs_owed(verdict)}.{quiet}"
     :on_trial => "It still needs {runs_owed(verdict)}, with no failure, to bring the chance of luck from {luck} to below {doubt}."
-    :probably_fixed => "On every platform where it failed, a streak this long has less than a {doubt} chance of being luck. One failure would reopen the story."
+    :probably_fixed => "On every platform where it failed, an unfixed test would get a streak this long less than {doubt} of the time. One failure would reopen the story."
   }
 }
 
