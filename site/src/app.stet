@@ -2,6 +2,7 @@ import icons { Icon }
 import router
 import site
 import widgets/dialog
+import widgets/toasts
 import widgets/tooltips
 import ./method { MethodDialog }
 import ./overview { Overview }
@@ -24,6 +25,7 @@ view Page() {
       <Screen/>
     </main>
     <dialog.ConfirmDialog/>
+    <toasts.ToastList/>
     <tooltips.Tooltips/>
   </div>
 }

@@ -33,7 +33,7 @@ pub fn role_of(entry: Entry, verdict: Verdict, streak_start: Moment?) -> Role {
 // Chapter 0 has whatever came before the first fix, and each of the others begins with its fix.
 pub data Chapter { key number: Int, lines: List<Line> }
 
-pub fn chapters(lines: [Line]) -> List<Chapter> {
+pub fn by_attempt(lines: [Line]) -> List<Chapter> {
   // No entry is left out, and no attempt.
   claim result.flat_map(chapter => chapter.lines) == lines
   claim result.size == 1 + lines.count(line => line.role == :fix)

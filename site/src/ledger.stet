@@ -1,14 +1,14 @@
 // Every entry of a story, with the newest attempt first.
 import icons { Icon }
 import locale
-import ./chapters { Chapter, Line, chapters }
+import ./chapters { Chapter, Line }
 import ./saved
 import ./story { Entry }
 import ./verdict { Stage }
 import ./words
 
 pub view Ledger(story_id: Str, lines: [Line], stage: Stage) {
-  live all = chapters(lines)
+  live all = chapters.by_attempt(lines)
 
   <div class="ledger">
     for chapter in @all.reversed() if not chapter.lines.is_empty() {

@@ -3,9 +3,22 @@ import icons { Icon }
 import router
 import widgets/dialog
 import widgets/menus
+import widgets/toasts
 import ./name_dialog { NameDialog }
+import ./report { report }
 import ./saved
 import ./story { Story }
+import ./verdict { judge }
+
+action copy_summary(story: Story) {
+  skip if running
+
+  if await Clipboard.write(report(story, judge(story.entries, saved.diary.confidence))) {
+    toasts.show("Copied, ready to paste into an issue.", kind: :success)
+  } else {
+    toasts.show("This browser wouldn't copy it.", kind: :error)
+  }
+}
 
 action delete(story: Story) {
   skip if running
@@ -27,6 +40,7 @@ pub view StoryMenu(story: Story) {
 
   <menus.Menu class="icon" aria-label="More">
     view label() { <Icon name={icons.ellipsis}/> }
+    <menus.MenuItem on.click={copy_summary(story)}>"Copy a summary"</menus.MenuItem>
     <menus.MenuItem on.click={@is_renaming = true}>"Rename…"</menus.MenuItem>
     <menus.MenuItem class="danger" on.click={delete(story)}>"Delete…"</menus.MenuItem>
   </menus.Menu>
