@@ -46,6 +46,15 @@ pub fn Entry.passes_on(self, platform: Str) -> Int {
   if @event is :batch(batch) and @platform() == platform { batch.runs - batch.failures } else { 0 }
 }
 
+// The code and its claims both read entries through the methods above, so this pins those down.
+pub proof fn a_batch_counts_as_it_was_logged(entry: Entry, batch: Batch, other: Text) {
+  require entry.event == :batch(batch) and entry.corrections == 0 and other != batch.platform
+  claim entry.is_failure() == (batch.failures >= 1) and not entry.is_fix()
+  claim entry.failures_on(batch.platform) == batch.failures
+  claim entry.failures_on(batch.platform) + entry.passes_on(batch.platform) == batch.runs
+  claim entry.failures_on(other) == 0 and entry.passes_on(other) == 0
+}
+
 // Other files can't write `entries`, so the methods here are the only ways to change the record.
 pub type Story { pub readonly id: Text, pub name: Name, pub readonly entries: List<Entry> }
 pub Story is Json

@@ -1,6 +1,6 @@
 // Decides how far a test has come, from suspect to probably fixed.
 import ./evidence { Standing, latest }
-import ./evidence_spec { describes, has_relapsed, has_standing_fix, is_believable }
+import ./evidence_spec { describes, has_failed_on, has_relapsed, has_standing_fix, is_believable }
 import ./odds { Confidence, Count, Tally }
 import ./story { Entry }
 
@@ -23,6 +23,12 @@ pub fn judge(entries: [Entry], confidence: Confidence) -> Verdict {
   claim (result.stage is :on_trial | :probably_fixed) == has_standing_fix(entries)
   claim (result.stage == :relapsed) == has_relapsed(entries)
   claim every standing in result.affected { standing.has_failed() and describes(standing, entries) }
+  claim every platform: Text {
+    if has_failed_on(entries, platform) {
+      any it in result.affected { it.platform == platform }
+    }
+  }
+
   claim result.confidence == confidence
 
   standings = evidence.standings(entries)

@@ -1,6 +1,6 @@
 // Puts figures and verdicts into words.
 import ./chapters { Chapter }
-import ./odds { Chance, Confidence, Tally, certain }
+import ./odds { Chance, Tally, certain }
 import ./rates
 import ./story { Entry }
 import ./verdict { Stage, Verdict }
