@@ -55,3 +55,34 @@ test "a test that has never failed has no odds" {
 test "a link to a test that isn't here says so" {
   expect open_diary([], "/?test=gone").is_visible("That test isn't in this diary")
 }
+
+test "the bars show each platform's progress, and spare runs on one don't fill the total" {
+  tab = open_story(story_on_trial())
+  expect tab.count(css(`.verdict progress[value="84"][max="136"]`)) == 1
+  expect tab.count(css(`.platforms .is-met progress[value="64"][max="64"]`)) == 1
+  expect tab.count(css(`.platforms :not(.is-met) > progress[value="20"][max="72"]`)) == 1
+  expect tab.texts(css(".curve.is-met strong")) == ["Linux"]
+
+  // Linux's range is 2.2% to 11.2%, on a scale that ends at 23.6%.
+  expect tab.count(css(`.range[style*="left: 9%"][style*="width: 38%"]`)) == 1
+}
+
+test "after a relapse, the streak is judged by the new rate, and is no head start for a fix" {
+  var story = story_of([
+    ran(1, "Linux", 80, 40), fixed(2), ran(3, "Linux", 5, 1), ran(4, "Linux", 15), fixed(5),
+  ])
+  story.set_struck("fix-5", true)
+  tab = open_story(story)
+  expect tab.texts(css(".verdict h2, .needed")) == ["The next fix will need 72 clean runs", "72"]
+
+  // After 1 failure in 5, 15 passes have a chance of (5 × 6) / (20 × 21).
+  expect tab.texts(css(".verdict .figure")) == ["41%", "15", "7.1%", "1"]
+}
+
+test "a story follows the diary's standard of proof" {
+  tab = open_story(story_of([ran(1, "Linux", 1, 1), fixed(2), ran(3, "Linux", 5)]))
+  tab.click("How it decides")
+  tab.type("Believe a fix when that chance is", "strict")
+  tab.click("Done")
+  expect tab.texts(css(".verdict h2, .goal")) == ["8 more clean runs to go", "13 runs needed"]
+}
