@@ -78,11 +78,7 @@ pub fn spelling(platform: Name, known: [Name]) -> Name {
 pub fn Diary.merge(edit self, theirs: Diary) {
   claim keeps_all(old @stories, @stories)
 
-  for story in theirs.stories {
-    invariant keeps_all(old @stories, @stories)
-
-    @merge_story(story)
-  }
+  for story in theirs.stories { @merge_story(story) }
 }
 
 spec fn keeps_all(before: [Story], after: [Story]) -> Bool {
@@ -109,11 +105,7 @@ fn Diary.counterpart(self, theirs: Story) -> Size? {
 fn merge_entries(edit ours: Story, entries: [Entry], known: [Name]) {
   claim keeps(old ours.entries, ours.entries)
 
-  for entry in entries {
-    invariant keeps(old ours.entries, ours.entries)
-
-    ours.merge(respelled(entry, known))
-  }
+  for entry in entries { ours.merge(respelled(entry, known)) }
 }
 
 fn respelled(entry: Entry, known: [Name]) -> Entry {

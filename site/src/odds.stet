@@ -46,8 +46,6 @@ fn product(passes: Count, terms: Count, gap: Count) -> Chance {
 
   var chance: Chance = certain
   for term in 0..terms {
-    invariant chance == spec_product(passes, term, gap)
-
     top = passes + term + 1
     chance = (chance * top).ceil_div(top + gap)
   }

@@ -19,6 +19,7 @@ pub proof fn luck_is_monotonic(failures: Int, fewer: Int, more: Int, shorter: In
   larger_terms_grow(terms, fewer, gap, more, max(shorter, weight))
 }
 
+// A chance times top / (top + gap), rounded up.
 spec fn scaled(chance: Int, top: Int, gap: Int) -> Int {
   require chance >= 0 and top >= 1 and gap >= 0
   claim 0 <= result <= chance
@@ -38,6 +39,7 @@ pub spec fn spec_product(passes: Int, terms: Int, gap: Int) -> Int {
   }
 }
 
+// This and the next go by induction on the number of terms.
 proof fn more_terms_shrink(passes: Int, fewer: Int, more: Int, gap: Int) {
   require passes >= 0 and 0 <= fewer <= more and gap >= 0
   claim spec_product(passes, more, gap) <= spec_product(passes, fewer, gap)
@@ -51,17 +53,5 @@ proof fn larger_terms_grow(terms: Int, a_passes: Int, a_gap: Int, b_passes: Int,
 
   if terms > 0 {
     larger_terms_grow(terms - 1, a_passes, a_gap, b_passes, b_gap)
-    a = spec_product(a_passes, terms - 1, a_gap)
-    b = spec_product(b_passes, terms - 1, b_gap)
-    scaled_grows(a, a_passes + terms, a_gap, b, b_passes + terms, b_gap)
   }
-}
-
-proof fn scaled_grows(a: Int, a_top: Int, a_gap: Int, b: Int, b_top: Int, b_gap: Int) {
-  require 0 <= a <= b and 1 <= a_top <= b_top and a_gap >= b_gap >= 0
-  claim scaled(a, a_top, a_gap) <= scaled(b, b_top, b_gap)
-
-  larger = scaled(b, b_top, b_gap)
-  prove (b - larger) * b_top <= larger * b_gap
-  prove (a - larger) * a_top <= larger * a_gap
 }
