@@ -41,3 +41,11 @@ test "random use doesn't break either screen" {
   set_time_limit(3m)
   open_tab(each("/", "/?test=example-eigsh")).run_random_steps(80)
 }
+
+test "the table of platforms fits a tablet" {
+  tab = open_tab("/?test=example-eigsh")
+  for width in [820, 1024] {
+    tab.resize(width, 800)
+    expect not tab.overflows_horizontally(css(".platforms"))
+  }
+}

@@ -21,6 +21,13 @@ pub view EntryDialog(story: Story, kind: Kind, on.close) {
     ""
   }
 
+  task follow_edits {
+    restart on @input
+
+    @problem = ""
+    @now = Clock.now()
+  }
+
   fn save() {
     entry = @input.entry(kind, @id, saved.diary, story, Clock.now()) catch mistake {
       @problem = mistake.message
@@ -35,7 +42,7 @@ pub view EntryDialog(story: Story, kind: Kind, on.close) {
   title = if kind == :fix { "Record a fix" } else { "Log a batch of runs" }
 
   <dialog.AlertDialog aria-label={title} on.close={on.close()}>
-    <form on.submit={save()} on.input={(@problem, @now) = ("", Clock.now())}>
+    <form on.submit={save()}>
       <h2>{title}</h2>
       match kind {
         :batch => <BatchFields input={edit @input}/>

@@ -124,3 +124,14 @@ test "two tabs with forms open both get their entries in" {
   expect save(second) == "The streak grows to 97, with 45 still to go."
   expect (streak(first), streak(second)) == ("97", "97")
 }
+
+test "picking a platform clears the complaint that there was none" {
+  tab = open_story(story_on_trial())
+  tab.click("Log runs")
+  tab.click("Save")
+  expect tab.is_visible("Say which platform these runs were on.")
+
+  tab.click("Platform")
+  tab.click(role(:option, "Linux"))
+  expect not tab.is_visible("Say which platform these runs were on.")
+}

@@ -9,7 +9,10 @@ pub view MethodDialog(on.close) {
 
   <dialog.Sheet side={:right} aria-label="How it decides" on.close={on.close()}>
     <div class="stack method">
-      <h2>"How it decides"</h2>
+      <div class="row">
+        <h2>"How it decides"</h2>
+        <button class="end" on.click={on.close()}>"Done"</button>
+      </div>
       <p>
         "A flaky test passes most of the time, so a few clean runs prove little. The diary asks how often a fix that did nothing would get the same streak."
       </p>
@@ -38,7 +41,6 @@ pub view MethodDialog(on.close) {
         </li>
       </ul>
       <Arithmetic confidence={confidence}/>
-      <button on.click={on.close()}>"Done"</button>
     </div>
   </dialog.Sheet>
 }

@@ -55,7 +55,9 @@ pub view Overview() {
     <div class="empty sheet">
       <Icon name={icons.notebook_pen}/>
       <h2>"A blank page"</h2>
-      <p>"Add a test that fails now and then, and log the runs in which you've seen it happen."</p>
+      <p>
+        "Add a test that fails now and then, and log its runs. The clean ones matter as much as the failures."
+      </p>
     </div>
   } else {
     <Board/>

@@ -61,7 +61,7 @@ view RateBar(seen: Tally, scale: F64) {
   (low, high) = rates.likely_range(seen)
 
   <span class="rate" class.has-failed={seen.failures > 0}>
-    <span class="bar wide-only" aria-hidden="true">
+    <span class="bar" aria-hidden="true">
       <span
         class="range"
         style.left="{share(low, scale)}%"
