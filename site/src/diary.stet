@@ -50,6 +50,8 @@ pub fn Diary.log(edit self, id: Str, entry: Entry) {
 }
 
 pub fn Diary.set_struck(edit self, id: Str, entry_id: Str, is_struck: Bool) {
+  claim keeps_all(old @stories, @stories)
+
   @stories[@position(id)].set_struck(entry_id, is_struck)
 }
 
