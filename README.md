@@ -49,7 +49,7 @@ The arithmetic takes runs to be independent, and entries to be dated truly. Noth
 - After a relapse, a streak has to beat both the platform's overall rate and its rate since the fix that failed there.
 - An entry can't be edited. Strike it out and log it again. It stays in sight, counts for nothing and can be restored.
 - A batch has 1 to 1,000,000 runs. A time in the future is refused, and so is a file with an entry more than an hour ahead.
-- A merge matches tests by their origin or else their name, and keeps your names and your bar for luck. It brings back a test that you deleted, if the file has it.
+- A merge matches tests by their origin or else their name, and keeps your names and your bar for luck. It brings back a test that you deleted, if the file has it. If the file has renamed one of your tests and given its old name to another, that one arrives as "name (2)".
 - If two tabs save within a few milliseconds of each other, the browser may lose one change.
 
 ## The code

@@ -1,6 +1,7 @@
 // All the stories that the volunteers keep.
 import json { Json }
 import unicode
+import ./matching { home_of }
 import ./odds { Confidence }
 import ./story { Batch, Entry, Name, Story, keeps }
 
@@ -80,28 +81,31 @@ pub fn spelling(platform: Name, known: [Name]) -> Name {
 pub fn Diary.merge(edit self, theirs: Diary) {
   claim keeps_all(old @stories, @stories)
 
-  for story in theirs.stories { @merge_story(story) }
+  homes = theirs.stories.map(story => home_of(story, @stories, theirs.stories))
+  for i, story in theirs.stories { @merge_story(story, homes[i]) }
 }
 
 spec fn keeps_all(before: [Story], after: [Story]) -> Bool {
   before.size <= after.size and every i, story in before { keeps(story.entries, after[i].entries) }
 }
 
-fn Diary.merge_story(edit self, theirs: Story) {
+fn Diary.merge_story(edit self, theirs: Story, home: Str) {
   claim keeps_all(old @stories, @stories)
 
   known = @platforms()
-  at = @counterpart(theirs) else @stories.size
-  if at == @stories.size { @stories.push(Story(theirs.id, theirs.name)) }
+  at = @stories.find_where(story => story.id == home) else @stories.size
+  if at == @stories.size { @stories.push(Story(home, @free_name(theirs.name))) }
   merge_entries(edit @stories[at], theirs.entries, known)
 }
 
-// Two volunteers may each begin a story for one test, so its name matches as well as its id. Once
-// they've shared entries, those still match if either renames it.
-fn Diary.counterpart(self, theirs: Story) -> Size? {
-  ids = Set.of(theirs.entries.map(entry => entry.id))
-  @stories.find_where(ours => ours.id == theirs.id or ours.entries.any(entry => ids.has(entry.id)))
-    else @stories.find_where(ours => ours.name == theirs.name)
+fn Diary.free_name(self, wanted: Name) -> Name {
+  var name = wanted, number = 1
+  while @stories.any(story => story.name == name) {
+    number += 1
+    name = "{wanted} ({number})"
+  }
+
+  name
 }
 
 fn merge_entries(edit ours: Story, entries: [Entry], known: [Name]) {

@@ -41,6 +41,30 @@ test "stories that two volunteers began for one test become one, even after a re
   expect ours.platforms() == ["Linux"]
 }
 
+test "a new test that takes a renamed test's old name keeps its runs to itself" {
+  var ours = Diary([story_of([ran(1, "Linux", 20, 3), fixed(2)])])
+  var stories: List<Story> = [
+    story_of([ran(1, "Linux", 20, 3), fixed(2)], name: "test_lstsq"),
+    story_of([ran(3, "Linux", 900)], id: "new"),
+  ]
+  if each(false, true) { stories.reverse() }
+
+  ours.merge(Diary(stories))
+  ours.merge(Diary(stories))
+  expect ours.stories.map(story => (story.name, story.entries.size))
+    == [("test_solve", 2), ("test_solve (2)", 1)]
+}
+
+test "a failure reaches its own story, though an earlier one shares an entry with it" {
+  var ours = Diary([story_of([fixed(1)], id: "twin", name: "test_twin"), story_of([fixed(2)])])
+  ours.merge(Diary([story_of([fixed(1), fixed(2), ran(3, "Linux", 9, 1)])]))
+  expect ours.stories.map(story => story.entries.count(it => it.is_failure())) == [0, 1]
+
+  var restored = Diary()
+  restored.merge(ours)
+  expect restored == ours
+}
+
 test "the later correction wins, whichever diary has it" {
   original = Diary([story_of([fixed(1)])])
   var struck = copy original

@@ -1,0 +1,19 @@
+// Works out how another volunteer's diary lines up with ours.
+import ./story { Story }
+
+// The id under which one of a file's stories belongs in our diary. It's the story's own if it's new.
+//
+// Two volunteers may each begin a story for one test, so a name is enough for a match. But if the
+// file has our story under another name, its old name now means a different test.
+pub fn home_of(story: Story, ours: [Story], file: [Story]) -> Text {
+  if relative(story, ours) is some(found) { return found.id }
+  namesake = ours.first_where(it => it.name == story.name and relative(it, file) is none)
+  namesake?.id else story.id
+}
+
+// Stories that were matched by name go on to share entries, so they still match after a rename.
+fn relative(story: Story, others: [Story]) -> read Story? {
+  ids = Set.of(story.entries.map(entry => entry.id))
+  others.first_where(other => other.id == story.id)
+    else others.first_where(other => other.entries.any(entry => ids.has(entry.id)))
+}
