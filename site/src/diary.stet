@@ -82,17 +82,17 @@ pub fn Diary.merge(edit self, theirs: Diary) {
   claim keeps_all(old @stories, @stories)
 
   homes = theirs.stories.map(story => home_of(story, @stories, theirs.stories))
-  for i, story in theirs.stories { @merge_story(story, homes[i]) }
+  known = @platforms() + theirs.platforms()
+  for i, story in theirs.stories { @merge_story(story, homes[i], known) }
 }
 
 spec fn keeps_all(before: [Story], after: [Story]) -> Bool {
   before.size <= after.size and every i, story in before { keeps(story.entries, after[i].entries) }
 }
 
-fn Diary.merge_story(edit self, theirs: Story, home: Str) {
+fn Diary.merge_story(edit self, theirs: Story, home: Str, known: [Name]) {
   claim keeps_all(old @stories, @stories)
 
-  known = @platforms()
   at = @stories.find_where(story => story.id == home) else @stories.size
   if at == @stories.size { @stories.push(Story(home, @free_name(theirs.name))) }
   merge_entries(edit @stories[at], theirs.entries, known)

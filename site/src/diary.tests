@@ -65,6 +65,12 @@ test "a failure reaches its own story, though an earlier one shares an entry wit
   expect restored == ours
 }
 
+test "a platform that's new to the diary gets one spelling, though the file has two" {
+  var ours = Diary()
+  ours.merge(Diary([story_of([ran(1, "Linux", 20, 3), ran(2, "LINUX", 20, 3)])]))
+  expect ours.platforms() == ["Linux"]
+}
+
 test "the later correction wins, whichever diary has it" {
   original = Diary([story_of([fixed(1)])])
   var struck = copy original
