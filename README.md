@@ -50,6 +50,7 @@ The arithmetic takes runs to be independent, and entries to be dated truly. Noth
 - An entry can't be edited. Strike it out and log it again. It stays in sight, counts for nothing and can be restored.
 - A batch has 1 to 1,000,000 runs. A time in the future is refused, and so is a file with an entry more than an hour ahead.
 - A merge matches tests by their origin or else their name, and keeps your names and your bar for luck. It brings back a test that you deleted, if the file has it. If the file has renamed one of your tests and given its old name to another, that one arrives as "name (2)".
+- A file is refused whole if it gives one id to two different entries, or one of your entries' ids to something else. That can happen if it was edited by hand.
 - If two tabs save within a few milliseconds of each other, the browser may lose one change.
 
 ## The code

@@ -1,7 +1,7 @@
 // All the stories that the volunteers keep.
 import json { Json }
 import unicode
-import ./matching { home_of }
+import ./matching { home_of, ids_agree }
 import ./odds { Confidence }
 import ./story { Batch, Entry, Name, Story, keeps }
 
@@ -77,10 +77,16 @@ pub fn spelling(platform: Name, known: [Name]) -> Name {
   known.first_where(name => unicode.name_key(name) == key) else platform
 }
 
+pub fn Diary.entries(self) -> List<Entry> { @stories.flat_map(story => story.entries) }
+
+// Two different entries have the same id.
+pub type Conflict {}
+
 // Takes in another volunteer's diary.
 pub fn Diary.merge(edit self, theirs: Diary) {
   claim keeps_all(old @stories, @stories)
 
+  if not ids_agree(@entries(), theirs.entries()) { fail Conflict {} }
   homes = theirs.stories.map(story => home_of(story, @stories, theirs.stories))
   known = @platforms() + theirs.platforms()
   for i, story in theirs.stories { @merge_story(story, homes[i], known) }

@@ -1,4 +1,5 @@
-import ./helpers { fixed, ran, story_of }
+import ./examples
+import ./helpers { fixed, hour, ran, story_of }
 
 test "no two tests get the same name" {
   var diary = Diary()
@@ -69,6 +70,28 @@ test "a platform that's new to the diary gets one spelling, though the file has 
   var ours = Diary()
   ours.merge(Diary([story_of([ran(1, "Linux", 20, 3), ran(2, "LINUX", 20, 3)])]))
   expect ours.platforms() == ["Linux"]
+}
+
+test "a file that gives an entry's id to something else is refused whole" {
+  clean = ran(1, "Linux", 20)
+  other = each(
+    ran(1, "Linux", 20, 3),
+    ran(1, "Linux", 21),
+    ran(1, "macOS", 20),
+    ran(2, "Linux", 20),
+    fixed(1),
+  )
+  impostor = Entry { ..other, id: clean.id }
+  var ours = Diary([story_of([clean])]), blank = Diary()
+  expect ours.merge(Diary([story_of([fixed(5), impostor])])) fails Conflict {}
+  expect blank.merge(Diary([story_of([clean, impostor])])) fails Conflict {}
+  expect ours.entries() == [clean] and blank.stories.is_empty()
+}
+
+test "two browsers' examples merge, though each dated them from its own first visit" {
+  var ours = examples.diary(hour(9000))
+  ours.merge(examples.diary(hour(9500)))
+  expect ours == examples.diary(hour(9000))
 }
 
 test "the later correction wins, whichever diary has it" {

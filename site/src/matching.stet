@@ -1,5 +1,7 @@
 // Works out how another volunteer's diary lines up with ours.
-import ./story { Story }
+import unicode
+import ./examples
+import ./story { Entry, Story }
 
 // The id under which one of a file's stories belongs in our diary. It's the story's own if it's new.
 //
@@ -16,4 +18,20 @@ fn relative(story: Story, others: [Story]) -> read Story? {
   ids = Set.of(story.entries.map(entry => entry.id))
   others.first_where(other => other.id == story.id)
     else others.first_where(other => other.entries.any(entry => ids.has(entry.id)))
+}
+
+// A merge knows an entry by its id. If a file gave one id to two different entries, or one of our
+// ids to something else, one of them would be lost, and that might be a failure.
+pub fn ids_agree(ours: [Entry], theirs: [Entry]) -> Bool {
+  by_id = Map.of(theirs, entry => (entry.id, entry))
+  theirs.all(entry => fits(entry, by_id)) and ours.all(entry => fits(entry, by_id))
+}
+
+fn fits(entry: Entry, by_id: Map<Text, Entry>) -> Bool {
+  other = by_id.get(entry.id) else return true
+  if entry.at != other.at and not examples.entry_ids.has(entry.id) { return false }
+  if entry.event == other.event { return true }
+  (:batch(a), :batch(b)) = (entry.event, other.event) else return false
+  (a.runs, a.failures) == (b.runs, b.failures)
+    and unicode.name_key(a.platform) == unicode.name_key(b.platform)
 }

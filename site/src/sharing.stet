@@ -4,7 +4,7 @@ import icons { Icon }
 import json
 import uploads
 import widgets/dialog
-import ./diary { Diary }
+import ./diary { Conflict, Diary }
 import ./saved
 import ./words { count }
 
@@ -14,6 +14,7 @@ const clock_tolerance = 1h
 table BadFile | message: Str {
   not_a_diary | "isn't a diary that this page can read, so nothing was taken from it."
   from_future | "has entries dated in the future, so nothing was taken from it. Check both computers' clocks."
+  conflicting | "uses one id for two different entries, so nothing was taken from it. Was it edited by hand?"
 }
 
 fn read_diary(text: Str?, now: Moment) -> Diary {
@@ -32,7 +33,7 @@ fn sizes(diary: Diary) -> (Int, Int) {
 fn merge_text(text: Str?) -> Text {
   theirs = read_diary(text, Clock.now()) catch bad { return bad.message }
   (old_tests, old_entries) = sizes(saved.diary)
-  saved.merge(theirs)
+  saved.merge(theirs) catch Conflict(_) { return BadFile.conflicting.message }
   (tests, entries) = sizes(saved.diary)
   new_entries = (entries - old_entries).with_noun("new entry", "new entries")
   "was merged, and had {count(tests - old_tests, "new test")} and {new_entries}."

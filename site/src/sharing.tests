@@ -48,3 +48,14 @@ test "a file that's damaged or dated in the future changes nothing" {
   tab.click("Done")
   expect tab.count(css(".ledger li")) == 7
 }
+
+test "a file whose failure has the id of a clean batch is refused, and not said to be merged" {
+  tab = open_story(story_on_trial())
+  tab.click("Share")
+  edited = story_of([ran(8, "Windows", 900), ran(7, "Windows", 20, 1)])
+  drop_file(tab, "edited.json", json.encode(Diary([edited])))
+  expect tab.has_text(css(".reports p"), "edited.json uses one id for two different entries")
+
+  tab.click("Done")
+  expect tab.texts(css(".verdict h2")) == ["52 more clean runs to go"]
+}
