@@ -3,7 +3,7 @@ import json { Json }
 import unicode
 import ./matching { home_of, ids_agree }
 import ./odds { Confidence }
-import ./story { Batch, Entry, Name, Story, keeps }
+import ./story { Batch, Entry, Name, Story, keeps_words, strikes_only }
 
 pub type Diary { pub readonly stories: List<Story>, pub confidence: Confidence = :usual }
 pub Diary is Json
@@ -51,9 +51,26 @@ pub fn Diary.log(edit self, id: Str, entry: Entry) {
 }
 
 pub fn Diary.set_struck(edit self, id: Str, entry_id: Str, is_struck: Bool) {
-  claim keeps_all(old @stories, @stories)
+  claim changes_only(old self, self, id)
+  claim succeeds == any story in old @stories { story.id == id }
+  claim every i, was in old @stories {
+    if succeeds and i == old @position(id) {
+      strikes_only(was.entries, @stories[i].entries, entry_id, is_struck)
+        and @stories[i].name == was.name
+    } else {
+      @stories[i] == was
+    }
+  }
 
   @stories[@position(id)].set_struck(entry_id, is_struck)
+}
+
+spec fn changes_only(before: Diary, after: Diary, id: Str) -> Bool {
+  after.confidence == before.confidence
+    and after.stories.size == before.stories.size
+    and every i, was in before.stories {
+      if was.id == id { after.stories[i].id == id } else { after.stories[i] == was }
+    }
 }
 
 // Every platform that the diary names, in the order that it first does. A batch that's struck out
@@ -84,7 +101,7 @@ pub type Conflict {}
 
 // Takes in another volunteer's diary.
 pub fn Diary.merge(edit self, theirs: Diary) {
-  claim keeps_all(old @stories, @stories)
+  claim keeps_all_words(old @stories, @stories)
 
   if not ids_agree(@entries(), theirs.entries()) { fail Conflict {} }
   homes = theirs.stories.map(story => home_of(story, @stories, theirs.stories))
@@ -92,12 +109,13 @@ pub fn Diary.merge(edit self, theirs: Diary) {
   for i, story in theirs.stories { @merge_story(story, homes[i], known) }
 }
 
-spec fn keeps_all(before: [Story], after: [Story]) -> Bool {
-  before.size <= after.size and every i, story in before { keeps(story.entries, after[i].entries) }
+spec fn keeps_all_words(before: [Story], after: [Story]) -> Bool {
+  before.size <= after.size
+    and every i, story in before { keeps_words(story.entries, after[i].entries) }
 }
 
 fn Diary.merge_story(edit self, theirs: Story, home: Str, known: [Name]) {
-  claim keeps_all(old @stories, @stories)
+  claim keeps_all_words(old @stories, @stories)
 
   at = @stories.find_where(story => story.id == home) else @stories.size
   if at == @stories.size { @stories.push(Story(home, @free_name(theirs.name))) }
@@ -115,7 +133,7 @@ fn Diary.free_name(self, wanted: Name) -> Name {
 }
 
 fn merge_entries(edit ours: Story, entries: [Entry], known: [Name]) {
-  claim keeps(old ours.entries, ours.entries)
+  claim keeps_words(old ours.entries, ours.entries)
 
   for entry in entries { ours.merge(respelled(entry, known)) }
 }

@@ -4,8 +4,8 @@ import ./story { Batch, Entry, Event, Name, Runs, Story }
 
 pub fn is_example(story: Story) -> Bool { story.id.starts_with("example-") }
 
-// Each browser dates these entries from its own first visit, so a merge lets their times differ. All
-// else must agree, so an example that's rewritten needs a new id.
+// Each browser dates these entries from its own first visit, so a merge lets their times differ.
+// All else must agree, so an example that's rewritten needs a new id.
 pub const entry_ids: List<Text> = diary(Moment.from_ms(0)).entries().map(entry => entry.id)
 
 data Step { days_ago: Int, author: Text, event: Event, note: Text }

@@ -3,13 +3,14 @@ import unicode
 import ./examples
 import ./story { Entry, Story }
 
-// The id under which one of a file's stories belongs in our diary. It's the story's own if it's new.
+// The id under which one of a file's stories belongs in our diary. It's the story's own if it's
+// new.
 //
 // Two volunteers may each begin a story for one test, so a name is enough for a match. But if the
 // file has our story under another name, its old name now means a different test.
 pub fn home_of(story: Story, ours: [Story], file: [Story]) -> Text {
   if relative(story, ours) is some(found) { return found.id }
-  namesake = ours.first_where(it => it.name == story.name and relative(it, file) is none)
+  namesake: read Story? = ours.first_where(it => it.name == story.name and relative(it, file) is none)
   namesake?.id else story.id
 }
 

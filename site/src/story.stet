@@ -46,17 +46,34 @@ pub fn Entry.passes_on(self, platform: Str) -> Int {
   if @event is :batch(batch) and @platform() == platform { batch.runs - batch.failures } else { 0 }
 }
 
-// The code and its claims both read entries through the methods above, so this pins those down.
+// The code and its claims both read entries through the methods above, so these three pin those
+// down.
 pub proof fn a_batch_counts_as_it_was_logged(entry: Entry, batch: Batch, other: Text) {
-  require entry.event == :batch(batch) and entry.corrections == 0 and other != batch.platform
+  require entry.event == :batch(batch) and entry.corrections % 2 == 0 and other != batch.platform
   claim entry.is_failure() == (batch.failures >= 1) and not entry.is_fix()
   claim entry.failures_on(batch.platform) == batch.failures
   claim entry.failures_on(batch.platform) + entry.passes_on(batch.platform) == batch.runs
   claim entry.failures_on(other) == 0 and entry.passes_on(other) == 0
 }
 
+pub proof fn a_fix_counts_only_as_a_fix(entry: Entry, platform: Text) {
+  require entry.event == :fix and entry.corrections % 2 == 0
+  claim entry.is_fix() and not entry.is_failure() and not entry.is_struck()
+  claim entry.failures_on(platform) == 0 and entry.passes_on(platform) == 0
+}
+
+pub proof fn a_struck_entry_counts_for_nothing(entry: Entry, platform: Text) {
+  require entry.corrections % 2 == 1
+  claim entry.is_struck() and not entry.is_fix() and not entry.is_failure()
+  claim entry.failures_on(platform) == 0 and entry.passes_on(platform) == 0
+}
+
 // Other files can't write `entries`, so the methods here are the only ways to change the record.
 pub type Story { pub readonly id: Text, pub name: Name, pub readonly entries: List<Entry> }
+  // These cover any method that's added later, too.
+  claim every method { @id == old @id and keeps_words(old @entries, @entries) }
+  claim every method except [set_struck, merge] { keeps(old @entries, @entries) }
+
 pub Story is Json
 
 pub fn Story.new(id: Str, name: Name) -> Story { Story { id, name, entries: [] } }
@@ -70,14 +87,7 @@ pub fn Story.add(edit self, entry: Entry) {
 
 // An entry that's struck out stays on the record, but counts for nothing.
 pub fn Story.set_struck(edit self, id: Str, is_struck: Bool) {
-  claim @entries.size == (old @entries).size
-  claim every i, was in old @entries {
-    if was.id == id {
-      says_the_same(@entries[i], was) and @entries[i].is_struck() == is_struck
-    } else {
-      @entries[i] == was
-    }
-  }
+  claim strikes_only(old @entries, @entries, id, is_struck) and @name == old @name
 
   for edit entry in @entries {
     if entry.id == id and entry.is_struck() != is_struck { entry.corrections +%= 1 }
@@ -86,12 +96,24 @@ pub fn Story.set_struck(edit self, id: Str, is_struck: Bool) {
 
 // Takes in an entry from another volunteer's copy of this story.
 pub fn Story.merge(edit self, theirs: Entry) {
-  claim keeps(old @entries, @entries) and @id == old @id
-  claim any entry in @entries { entry.id == theirs.id }
+  claim @name == old @name
+  claim any entry in @entries {
+    entry.id == theirs.id and entry.corrections >= theirs.corrections
+  }
+
+  // Only a newer copy of an entry can strike it out or restore it.
+  claim every i, was in old @entries {
+    @entries[i] == was
+      or (was.id == theirs.id
+        and was.corrections < theirs.corrections
+        and @entries[i].corrections == theirs.corrections)
+  }
 
   // An entry that's here already isn't added again, or its runs would count twice.
   claim if (old @entries).any(entry => entry.id == theirs.id) {
     @entries.size == (old @entries).size
+  } else {
+    @entries == old @entries + [theirs]
   }
 
   if @entries.find_where(entry => entry.id == theirs.id) is some(at) {
@@ -101,8 +123,27 @@ pub fn Story.merge(edit self, theirs: Entry) {
   }
 }
 
+// Every entry is just as it was, so whatever counted still does.
 pub spec fn keeps(before: [Entry], after: [Entry]) -> Bool {
+  before.size <= after.size and every i, entry in before { after[i] == entry }
+}
+
+// Every entry still says what it did, though it may have been struck out or restored.
+pub spec fn keeps_words(before: [Entry], after: [Entry]) -> Bool {
   before.size <= after.size and every i, entry in before { says_the_same(entry, after[i]) }
+}
+
+// Asking for the state that an entry is in isn't a correction, or it would outrank a real one.
+pub spec fn strikes_only(before: [Entry], after: [Entry], id: Str, is_struck: Bool) -> Bool {
+  before.size == after.size and every i, was in before {
+    if was.id == id and was.is_struck() != is_struck {
+      says_the_same(was, after[i])
+        and after[i].is_struck() == is_struck
+        and after[i].corrections == was.corrections +% 1
+    } else {
+      after[i] == was
+    }
+  }
 }
 
 spec fn says_the_same(a: Entry, b: Entry) -> Bool {
