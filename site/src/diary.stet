@@ -3,10 +3,37 @@ import json { Json }
 import unicode
 import ./matching { home_of, ids_agree }
 import ./odds { Confidence }
-import ./story { Batch, Entry, Name, Story, keeps_words, strikes_only }
+import ./story { Batch, Entry, Name, Story, keeps, keeps_words, strikes_only }
 
 pub type Diary { pub readonly stories: List<Story>, pub confidence: Confidence = :usual }
+  // These cover any method that's added later, too.
+  claim every method except [remove] { keeps_all_words(old @stories, @stories) }
+  claim every pub method except [remove, set_struck, merge] { keeps_all(old @stories, @stories) }
+
+  // begin_story is left out because it relies on its caller for an id that's new.
+  claim every method except [begin_story] {
+    if are_distinct(old @stories) { are_distinct(@stories) }
+  }
+
 pub Diary is Json
+
+spec fn keeps_all(before: [Story], after: [Story]) -> Bool {
+  before.size <= after.size and every i, was in before { keeps(was.entries, after[i].entries) }
+}
+
+spec fn keeps_all_words(before: [Story], after: [Story]) -> Bool {
+  before.size <= after.size and every i, was in before {
+    after[i].id == was.id and keeps_words(was.entries, after[i].entries)
+  }
+}
+
+spec fn are_distinct(stories: [Story]) -> Bool {
+  stories.all_distinct(story => story.id) and stories.all_distinct(story => story.name)
+}
+
+spec fn has_story(stories: [Story], id: Str) -> Bool {
+  any story in stories { story.id == id }
+}
 
 pub table Refusal | message: Str {
   name_taken      | "The diary already has a test by that name."
@@ -15,34 +42,63 @@ pub table Refusal | message: Str {
 
 pub fn Diary.new(take stories: List<Story> = []) -> Diary { Diary { stories } }
 
-pub fn Diary.find(self, id: Str) -> read Story? { @stories.first_where(story => story.id == id) }
+pub fn Diary.find(self, id: Str) -> read Story? {
+  claim if has_story(@stories, id) { result == @stories[@position(id)] } else { result is none }
+
+  @stories.first_where(story => story.id == id)
+}
 
 fn Diary.position(self, id: Str) -> Size {
+  claim succeeds == has_story(@stories, id)
+  claim if succeeds { result < @stories.size and @stories[result].id == id }
+
   @stories.find_where(story => story.id == id) else fail Refusal.no_such_story
 }
 
 // Names are compared exactly, since test_A and test_a are two tests.
 pub fn Diary.begin_story(edit self, id: Str, name: Name) {
+  claim fails == any story in old @stories { story.name == name }
+  claim if fails { @stories == old @stories } else { @stories == old @stories + [Story(id, name)] }
+  claim if are_distinct(old @stories) and not has_story(old @stories, id) { are_distinct(@stories) }
+
   if @stories.any(story => story.name == name) { fail Refusal.name_taken }
   @stories.push(Story(id, name))
 }
 
 pub fn Diary.rename(edit self, id: Str, name: Name) {
+  spec is_taken = any story in old @stories { story.name == name and story.id != id }
+  claim succeeds == (has_story(old @stories, id) and not is_taken)
+  claim @stories.size == (old @stories).size
+  claim every i, was in old @stories {
+    if succeeds and i == old @position(id) {
+      @stories[i].name == name and @stories[i].entries == was.entries
+    } else {
+      @stories[i] == was
+    }
+  }
+
   if @stories.any(story => story.name == name and story.id != id) { fail Refusal.name_taken }
   @stories[@position(id)].name = name
 }
 
-pub fn Diary.remove(edit self, ids: [Text]) { @stories.retain(story => not ids.has(story.id)) }
+pub fn Diary.remove(edit self, ids: [Text]) {
+  claim @stories == (old @stories).filter(story => not ids.has(story.id))
+
+  @stories.retain(story => not ids.has(story.id))
+}
 
 pub fn Diary.log(edit self, id: Str, entry: Entry) {
   // Whatever is logged, every earlier run and every earlier attempt stays on record.
   claim @stories.size == (old @stories).size
   claim every i, was in old @stories {
-    @stories[i].entries == was.entries
-      or (was.id == id and @stories[i].entries == was.entries + [entry])
+    if succeeds and i == old @position(id) {
+      @stories[i].entries == was.entries + [entry] and @stories[i].name == was.name
+    } else {
+      @stories[i] == was
+    }
   }
 
-  claim succeeds == any story in old @stories { story.id == id }
+  claim succeeds == has_story(old @stories, id)
   claim if succeeds {
     any story in @stories { story.id == id and story.entries.last() == entry }
   }
@@ -51,8 +107,8 @@ pub fn Diary.log(edit self, id: Str, entry: Entry) {
 }
 
 pub fn Diary.set_struck(edit self, id: Str, entry_id: Str, is_struck: Bool) {
-  claim changes_only(old self, self, id)
-  claim succeeds == any story in old @stories { story.id == id }
+  claim succeeds == has_story(old @stories, id)
+  claim @stories.size == (old @stories).size
   claim every i, was in old @stories {
     if succeeds and i == old @position(id) {
       strikes_only(was.entries, @stories[i].entries, entry_id, is_struck)
@@ -63,14 +119,6 @@ pub fn Diary.set_struck(edit self, id: Str, entry_id: Str, is_struck: Bool) {
   }
 
   @stories[@position(id)].set_struck(entry_id, is_struck)
-}
-
-spec fn changes_only(before: Diary, after: Diary, id: Str) -> Bool {
-  after.confidence == before.confidence
-    and after.stories.size == before.stories.size
-    and every i, was in before.stories {
-      if was.id == id { after.stories[i].id == id } else { after.stories[i] == was }
-    }
 }
 
 // Every platform that the diary names, in the order that it first does. A batch that's struck out
@@ -107,11 +155,6 @@ pub fn Diary.merge(edit self, theirs: Diary) {
   homes = theirs.stories.map(story => home_of(story, @stories, theirs.stories))
   known = @platforms() + theirs.platforms()
   for i, story in theirs.stories { @merge_story(story, homes[i], known) }
-}
-
-spec fn keeps_all_words(before: [Story], after: [Story]) -> Bool {
-  before.size <= after.size
-    and every i, story in before { keeps_words(story.entries, after[i].entries) }
 }
 
 fn Diary.merge_story(edit self, theirs: Story, home: Str, known: [Name]) {

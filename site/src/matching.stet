@@ -10,7 +10,8 @@ import ./story { Entry, Story }
 // file has our story under another name, its old name now means a different test.
 pub fn home_of(story: Story, ours: [Story], file: [Story]) -> Text {
   if relative(story, ours) is some(found) { return found.id }
-  namesake: read Story? = ours.first_where(it => it.name == story.name and relative(it, file) is none)
+  namesake: read Story? =
+    ours.first_where(it => it.name == story.name and relative(it, file) is none)
   namesake?.id else story.id
 }
 

@@ -76,7 +76,11 @@ pub type Story { pub readonly id: Text, pub name: Name, pub readonly entries: Li
 
 pub Story is Json
 
-pub fn Story.new(id: Str, name: Name) -> Story { Story { id, name, entries: [] } }
+pub fn Story.new(id: Str, name: Name) -> Story {
+  claim result.id == id and result.name == name and result.entries.is_empty()
+
+  Story { id, name, entries: [] }
+}
 
 pub fn Story.add(edit self, entry: Entry) {
   claim @entries == old @entries + [entry]
