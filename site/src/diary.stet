@@ -1,7 +1,10 @@
 // All the stories that the volunteers keep.
 import json { Json }
 import unicode
-import ./matching { home_of, ids_agree }
+import ./matching { homes_of, ids_agree }
+import ./merge_spec {
+  agree, is_merge, is_respelling, is_same_platform, merges_all, merges_one, one_more_story,
+}
 import ./odds { Confidence }
 import ./story { Batch, Entry, Name, Story, keeps, keeps_words, strikes_only }
 
@@ -21,17 +24,21 @@ spec fn keeps_all(before: [Story], after: [Story]) -> Bool {
   before.size <= after.size and every i, was in before { keeps(was.entries, after[i].entries) }
 }
 
-spec fn keeps_all_words(before: [Story], after: [Story]) -> Bool {
+pub spec fn keeps_all_words(before: [Story], after: [Story]) -> Bool {
   before.size <= after.size and every i, was in before {
     after[i].id == was.id and keeps_words(was.entries, after[i].entries)
   }
+}
+
+spec fn keeps_names(before: [Story], after: [Story]) -> Bool {
+  before.size <= after.size and every i, was in before { after[i].name == was.name }
 }
 
 spec fn are_distinct(stories: [Story]) -> Bool {
   stories.all_distinct(story => story.id) and stories.all_distinct(story => story.name)
 }
 
-spec fn has_story(stories: [Story], id: Str) -> Bool {
+pub spec fn has_story(stories: [Story], id: Str) -> Bool {
   any story in stories { story.id == id }
 }
 
@@ -138,6 +145,13 @@ pub fn Diary.platforms(self) -> List<Name> {
 
 // Spells a platform as it's already known, so that "linux" and "Linux" share their evidence.
 pub fn spelling(platform: Name, known: [Name]) -> Name {
+  claim is_same_platform(result, platform)
+  claim if any name in known { is_same_platform(name, platform) } {
+    known.has(result)
+  } else {
+    result == platform
+  }
+
   key = unicode.name_key(platform)
   known.first_where(name => unicode.name_key(name) == key) else platform
 }
@@ -149,16 +163,42 @@ pub type Conflict {}
 
 // Takes in another volunteer's diary.
 pub fn Diary.merge(edit self, theirs: Diary) {
-  claim keeps_all_words(old @stories, @stories)
+  spec places = homes_of(theirs.stories, old @stories)
+  claim succeeds
+    == (agree(old @entries(), theirs.entries()) and agree(theirs.entries(), theirs.entries()))
+  claim if fails { @stories == old @stories }
+  claim @confidence == old @confidence and keeps_names(old @stories, @stories)
+  claim if succeeds {
+    every id in places { has_story(@stories, id) }
+  }
+
+  claim every i in (old @stories).size..@stories.size { places.has(@stories[i].id) }
+  claim if succeeds and are_distinct(old @stories) {
+    merges_all(old @stories, theirs.stories, places, @stories)
+  }
 
   if not ids_agree(@entries(), theirs.entries()) { fail Conflict {} }
-  homes = theirs.stories.map(story => home_of(story, @stories, theirs.stories))
+  homes = homes_of(theirs.stories, @stories)
   known = @platforms() + theirs.platforms()
-  for i, story in theirs.stories { @merge_story(story, homes[i], known) }
+  for done, story in theirs.stories {
+    invariant if are_distinct(old @stories) {
+      are_distinct(@stories) and merges_all(old @stories, theirs.stories[..done], homes, @stories)
+    }
+
+    invariant keeps_all_words(old @stories, @stories)
+    invariant every id in homes[..done] { has_story(@stories, id) }
+
+    spec midway = @stories
+    @merge_story(story, homes[done], known)
+    proof one_more_story(old @stories, midway, @stories, theirs.stories[..done + 1], homes)
+  }
 }
 
 fn Diary.merge_story(edit self, theirs: Story, home: Str, known: [Name]) {
-  claim keeps_all_words(old @stories, @stories)
+  claim @confidence == old @confidence and keeps_names(old @stories, @stories)
+  claim has_story(@stories, home)
+  claim every i in (old @stories).size..@stories.size { @stories[i].id == home }
+  claim if are_distinct(old @stories) { merges_one(old @stories, theirs, home, @stories) }
 
   at = @stories.find_where(story => story.id == home) else @stories.size
   if at == @stories.size { @stories.push(Story(home, @free_name(theirs.name))) }
@@ -176,12 +216,15 @@ fn Diary.free_name(self, wanted: Name) -> Name {
 }
 
 fn merge_entries(edit ours: Story, entries: [Entry], known: [Name]) {
-  claim keeps_words(old ours.entries, ours.entries)
+  claim is_merge(old ours.entries, entries, ours.entries)
+  claim ours.id == old ours.id and ours.name == old ours.name
 
   for entry in entries { ours.merge(respelled(entry, known)) }
 }
 
 fn respelled(entry: Entry, known: [Name]) -> Entry {
+  claim is_respelling(result, entry) and result.corrections == entry.corrections
+
   :batch(batch) = entry.event else return entry
   Entry { ..entry, event: :batch(Batch { ..batch, platform: spelling(batch.platform, known) }) }
 }

@@ -1,14 +1,19 @@
 // Works out how another volunteer's diary lines up with ours.
 import unicode
 import ./examples
+import ./merge_spec { agree }
 import ./story { Entry, Story }
 
-// The id under which one of a file's stories belongs in our diary. It's the story's own if it's
-// new.
-//
+// The id under which each of a file's stories belongs in our diary. A new story keeps its own.
+pub fn homes_of(file: [Story], ours: [Story]) -> List<Text> {
+  claim result.size == file.size
+
+  file.map(story => home_of(story, ours, file))
+}
+
 // Two volunteers may each begin a story for one test, so a name is enough for a match. But if the
 // file has our story under another name, its old name now means a different test.
-pub fn home_of(story: Story, ours: [Story], file: [Story]) -> Text {
+fn home_of(story: Story, ours: [Story], file: [Story]) -> Text {
   if relative(story, ours) is some(found) { return found.id }
   namesake: read Story? =
     ours.first_where(it => it.name == story.name and relative(it, file) is none)
@@ -25,6 +30,8 @@ fn relative(story: Story, others: [Story]) -> read Story? {
 // A merge knows an entry by its id. If a file gave one id to two different entries, or one of our
 // ids to something else, one of them would be lost, and that might be a failure.
 pub fn ids_agree(ours: [Entry], theirs: [Entry]) -> Bool {
+  claim result == (agree(ours, theirs) and agree(theirs, theirs))
+
   by_id = Map.of(theirs, entry => (entry.id, entry))
   theirs.all(entry => fits(entry, by_id)) and ours.all(entry => fits(entry, by_id))
 }

@@ -1,0 +1,166 @@
+// Says slowly and plainly what a merge does. The code is proved to agree with it.
+import unicode
+import ./diary { has_story, keeps_all_words }
+import ./examples
+import ./story { Entry, Event, Story, keeps_words }
+
+// Whether `after` is what a story's entries become when `theirs` are merged into them.
+pub spec fn is_merge(before: [Entry], theirs: [Entry], after: [Entry]) -> Bool {
+  keeps_words(before, after)
+    and brings_all(theirs, after)
+    and adds_only(before, theirs, after)
+    and corrects_only(before, theirs, after)
+    and doubles_nothing(before, after)
+}
+
+spec fn brings_all(theirs: [Entry], after: [Entry]) -> Bool {
+  every sent in theirs {
+    any entry in after {
+      entry.id == sent.id and entry.corrections >= sent.corrections
+    }
+  }
+}
+
+spec fn adds_only(before: [Entry], theirs: [Entry], after: [Entry]) -> Bool {
+  every i in before.size..after.size {
+    any sent in theirs { is_respelling(after[i], sent) }
+  }
+}
+
+// An entry is struck out or restored only to match a copy of theirs that's been corrected more
+// often.
+spec fn corrects_only(before: [Entry], theirs: [Entry], after: [Entry]) -> Bool {
+  every i, entry in after {
+    is_as_sent = any sent in theirs {
+      sent.id == entry.id and sent.corrections == entry.corrections
+    }
+
+    if i < before.size {
+      entry == before[i] or (is_as_sent and entry.corrections > before[i].corrections)
+    } else {
+      is_as_sent
+    }
+  }
+}
+
+spec fn doubles_nothing(before: [Entry], after: [Entry]) -> Bool {
+  every later in before.size..after.size {
+    every earlier in 0..later { after[earlier].id != after[later].id }
+  }
+}
+
+// `homes` has the id of the story that each of the file's stories goes into.
+pub spec fn merges_all(before: [Story], file: [Story], homes: [Text], after: [Story]) -> Bool {
+  file.size <= homes.size and every i, story in after {
+    is_merge(entries_at(before, i), bound_for(story.id, file, homes), story.entries)
+  }
+}
+
+pub spec fn merges_one(before: [Story], theirs: Story, home: Str, after: [Story]) -> Bool {
+  every i, story in after {
+    if story.id == home {
+      is_merge(entries_at(before, i), theirs.entries, story.entries)
+        and (i < before.size or not has_story(before, home))
+    } else {
+      i < before.size and story == before[i]
+    }
+  }
+}
+
+spec fn bound_for(id: Str, file: [Story], homes: [Text]) -> [Entry] {
+  require file.size <= homes.size
+  claim if not homes[..file.size].has(id) { result.is_empty() }
+
+  last = file.last() else return []
+  earlier = bound_for(id, file[..file.size - 1], homes)
+  if homes[file.size - 1] == id { earlier + last.entries } else { earlier }
+}
+
+// A story that a merge begins has had no entries until then.
+spec fn entries_at(stories: [Story], at: Int) -> [Entry] {
+  if 0 <= at < stories.size { stories[at].entries } else { [] }
+}
+
+pub spec fn is_respelling(a: Entry, b: Entry) -> Bool {
+  a.id == b.id
+    and a.at == b.at
+    and a.note == b.note
+    and a.author == b.author
+    and is_same_event(a.event, b.event)
+}
+
+// Whether two entries tell of the same runs or the same fix.
+pub spec fn is_copy(a: Entry, b: Entry) -> Bool {
+  a.id == b.id
+    and is_same_event(a.event, b.event)
+    and (a.at == b.at or examples.entry_ids.has(a.id))
+}
+
+pub spec fn agree(ours: [Entry], theirs: [Entry]) -> Bool {
+  every a in ours {
+    every b in theirs {
+      if a.id == b.id { is_copy(a, b) }
+    }
+  }
+}
+
+spec fn is_same_event(first: Event, second: Event) -> Bool {
+  match (first, second) {
+    (:batch(a), :batch(b)) =>
+      a.runs == b.runs and a.failures == b.failures and is_same_platform(a.platform, b.platform)
+    else => first == second
+  }
+}
+
+pub spec fn is_same_platform(a: Text, b: Text) -> Bool {
+  unicode.name_key(a) == unicode.name_key(b)
+}
+
+pub proof fn one_more_story(
+  before: [Story],
+  midway: [Story],
+  after: [Story],
+  file: [Story],
+  homes: [Text],
+) {
+  require 1 <= file.size <= homes.size
+
+  spec last = file.size - 1
+
+  require keeps_all_words(before, midway) and keeps_all_words(midway, after)
+  require every id in homes[..last] { has_story(midway, id) }
+
+  claim if merges_all(before, file[..last], homes, midway)
+      and merges_one(midway, file[last], homes[last], after) {
+    merges_all(before, file, homes, after)
+  }
+
+  if merges_all(before, file[..last], homes, midway)
+      and merges_one(midway, file[last], homes[last], after) {
+    prove every i, story in after {
+      is_merge(entries_at(before, i), bound_for(story.id, file, homes), story.entries)
+    } by {
+      earlier = bound_for(story.id, file[..last], homes)
+      if story.id == homes[last] and i < midway.size {
+        merges_add_up(
+          entries_at(before, i),
+          earlier,
+          midway[i].entries,
+          file[last].entries,
+          story.entries,
+        )
+      }
+    }
+  }
+}
+
+proof fn merges_add_up(
+  before: [Entry],
+  first: [Entry],
+  midway: [Entry],
+  second: [Entry],
+  after: [Entry],
+) {
+  require is_merge(before, first, midway) and is_merge(midway, second, after)
+  claim is_merge(before, first + second, after)
+}
