@@ -34,7 +34,7 @@ spec fn keeps_names(before: [Story], after: [Story]) -> Bool {
   before.size <= after.size and every i, was in before { after[i].name == was.name }
 }
 
-spec fn are_distinct(stories: [Story]) -> Bool {
+pub spec fn are_distinct(stories: [Story]) -> Bool {
   stories.all_distinct(story => story.id) and stories.all_distinct(story => story.name)
 }
 
@@ -156,7 +156,17 @@ pub fn spelling(platform: Name, known: [Name]) -> Name {
   known.first_where(name => unicode.name_key(name) == key) else platform
 }
 
-pub fn Diary.entries(self) -> List<Entry> { @stories.flat_map(story => story.entries) }
+pub fn Diary.entries(self) -> List<Entry> {
+  claim every story in @stories {
+    every entry in story.entries { result.has(entry) }
+  }
+
+  claim every entry in result {
+    any story in @stories { story.entries.has(entry) }
+  }
+
+  @stories.flat_map(story => story.entries)
+}
 
 // Two different entries have the same id.
 pub type Conflict {}

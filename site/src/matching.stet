@@ -1,12 +1,13 @@
 // Works out how another volunteer's diary lines up with ours.
 import unicode
 import ./examples
-import ./merge_spec { agree }
+import ./merge_spec { agree, is_home }
 import ./story { Entry, Story }
 
 // The id under which each of a file's stories belongs in our diary. A new story keeps its own.
 pub fn homes_of(file: [Story], ours: [Story]) -> List<Text> {
   claim result.size == file.size
+  claim every i, story in file { is_home(result[i], story, ours, file) }
 
   file.map(story => home_of(story, ours, file))
 }
@@ -14,6 +15,8 @@ pub fn homes_of(file: [Story], ours: [Story]) -> List<Text> {
 // Two volunteers may each begin a story for one test, so a name is enough for a match. But if the
 // file has our story under another name, its old name now means a different test.
 fn home_of(story: Story, ours: [Story], file: [Story]) -> Text {
+  claim is_home(result, story, ours, file)
+
   if relative(story, ours) is some(found) { return found.id }
   namesake: read Story? =
     ours.first_where(it => it.name == story.name and relative(it, file) is none)

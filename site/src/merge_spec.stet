@@ -49,6 +49,31 @@ spec fn doubles_nothing(before: [Entry], after: [Entry]) -> Bool {
   }
 }
 
+// Whether one of a file's stories belongs under this id in our diary.
+pub spec fn is_home(id: Str, theirs: Story, ours: [Story], file: [Story]) -> Bool {
+  if has_story(ours, theirs.id) { return id == theirs.id }
+  if any story in ours { share_an_entry(story, theirs) } {
+    return any story in ours { story.id == id and share_an_entry(story, theirs) }
+  }
+
+  if any story in ours { is_namesake(story, theirs, file) } {
+    return any story in ours { story.id == id and is_namesake(story, theirs, file) }
+  }
+
+  id == theirs.id
+}
+
+spec fn share_an_entry(first: Story, second: Story) -> Bool {
+  any a in first.entries {
+    any b in second.entries { a.id == b.id }
+  }
+}
+
+spec fn is_namesake(ours: Story, theirs: Story, file: [Story]) -> Bool {
+  ours.name == theirs.name
+    and every other in file { other.id != ours.id and not share_an_entry(other, ours) }
+}
+
 // `homes` has the id of the story that each of the file's stories goes into.
 pub spec fn merges_all(before: [Story], file: [Story], homes: [Text], after: [Story]) -> Bool {
   file.size <= homes.size and every i, story in after {
@@ -67,9 +92,18 @@ pub spec fn merges_one(before: [Story], theirs: Story, home: Str, after: [Story]
   }
 }
 
-spec fn bound_for(id: Str, file: [Story], homes: [Text]) -> [Entry] {
+pub spec fn bound_for(id: Str, file: [Story], homes: [Text]) -> [Entry] {
   require file.size <= homes.size
   claim if not homes[..file.size].has(id) { result.is_empty() }
+  claim every entry in result {
+    any story in file { story.entries.has(entry) }
+  }
+
+  claim every i, story in file {
+    if homes[i] == id {
+      every entry in story.entries { result.has(entry) }
+    }
+  }
 
   last = file.last() else return []
   earlier = bound_for(id, file[..file.size - 1], homes)
@@ -77,7 +111,7 @@ spec fn bound_for(id: Str, file: [Story], homes: [Text]) -> [Entry] {
 }
 
 // A story that a merge begins has had no entries until then.
-spec fn entries_at(stories: [Story], at: Int) -> [Entry] {
+pub spec fn entries_at(stories: [Story], at: Int) -> [Entry] {
   if 0 <= at < stories.size { stories[at].entries } else { [] }
 }
 

@@ -24,6 +24,22 @@ test "another volunteer's runs count once, however often their file is merged" {
   expect tab.texts(css(".verdict h2")) == ["22 more clean runs to go"]
 }
 
+test "a failure in another volunteer's file reopens the story in every tab, and stays" {
+  tab = open_story(story_on_trial())
+  other_tab = open_tab("/?test=solve")
+  tab.click("Share")
+  drop_file(tab, "ines.json", json.encode(Diary([story_of([ran(8, "LINUX", 9, 1)], id: "hers")])))
+  other_tab.click("Strike out: 500 clean runs on macOS")
+  drop_file(tab, "old-backup.json", json.encode(Diary([story_on_trial()])))
+  tab.reload()
+  for open in [tab, other_tab] {
+    expect open.texts(css(".verdict .stamp")) == ["Relapsed"]
+    expect open.texts(css(".verdict .figure"))[1] == "0"
+    expect open.texts(css(".ledger .role-failure strong"))[0] == "1 of 9 runs failed on Linux"
+    expect open.texts(css(".role-struck strong")) == ["500 clean runs on macOS"]
+  }
+}
+
 test "a download opens in another browser with the same verdict" {
   ours = open_story(story_on_trial())
   ours.click("Share")
