@@ -131,6 +131,12 @@ pub fn Diary.set_struck(edit self, id: Str, entry_id: Str, is_struck: Bool) {
 // Every platform that the diary names, in the order that it first does. A batch that's struck out
 // counts here, since it may be restored.
 pub fn Diary.platforms(self) -> List<Name> {
+  claim every story in @stories {
+    every entry in story.entries {
+      if entry.event is :batch(batch) { result.has(batch.platform) }
+    }
+  }
+
   var names = List<Name>()
   for story in @stories {
     for entry in story.entries {

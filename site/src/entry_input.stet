@@ -2,6 +2,7 @@
 import unicode
 import ./diary { Diary, spelling }
 import ./evidence { latest }
+import ./merge_spec { is_same_platform }
 import ./story { Batch, Entry, Name, Runs, Story }
 
 pub type Kind = batch | fix
@@ -35,6 +36,26 @@ pub fn Input.entry(self, kind: Kind, id: Str, diary: Diary, story: Story, now: M
 
   claim if succeeds and @is_earlier { @at == result.at and result.at <= now }
 
+  // Clean runs that were dated any later might count toward a fix that's still to come.
+  claim if succeeds and not @is_earlier {
+    result.at == now
+      or any entry in story.entries { now <= entry.at and result.at == entry.at + 1ms }
+  }
+
+  claim succeeds == is_complete(self, kind, now)
+  claim if succeeds {
+    result.id == id and result.corrections == 0 and is_as_typed(result, self, kind)
+  }
+
+  // The harm to avoid is a failure that's saved as anything else.
+  claim if succeeds { result.is_failure() == (kind == :batch and @failures != 0) }
+
+  // Nor may it be set aside under a second spelling of a platform that the diary knows.
+  claim if succeeds and result.event is :batch(batch) {
+    diary.platforms().has(batch.platform)
+      or every known in diary.platforms() { not is_same_platform(known, batch.platform) }
+  }
+
   note = unicode.trim(@note)
   if kind == :fix and note.is_empty() { fail Problem.no_description }
   Entry {
@@ -44,6 +65,28 @@ pub fn Input.entry(self, kind: Kind, id: Str, diary: Diary, story: Story, now: M
     note,
     author: unicode.trim(@author),
   }
+}
+
+spec fn is_complete(input: Input, kind: Kind, now: Moment) -> Bool {
+  has_time = not input.is_earlier or (input.at is some(at) and at <= now)
+  if kind == :fix { return has_time and not unicode.trim(input.note).is_empty() }
+  (some(runs), some(failures)) = (input.runs, input.failures) else return false
+  has_time
+    and not unicode.trim(input.platform).is_blank()
+    and 1 <= runs <= 1_000_000
+    and 0 <= failures <= runs
+}
+
+spec fn is_as_typed(entry: Entry, input: Input, kind: Kind) -> Bool {
+  if entry.note != unicode.trim(input.note) or entry.author != unicode.trim(input.author) {
+    return false
+  }
+
+  :batch(batch) = entry.event else return kind == :fix
+  kind == :batch
+    and input.runs == batch.runs
+    and input.failures == batch.failures
+    and is_same_platform(batch.platform, unicode.trim(input.platform))
 }
 
 fn Input.batch(self, diary: Diary) -> Batch {
