@@ -1,6 +1,8 @@
 // Sorts each platform's runs into the clean streak and what came before it. Only an entry's time
 // matters here, and not the order in which it was logged.
-import ./evidence_spec { describes, has_failed_on, is_enough, is_recent, is_since_last_break }
+import ./evidence_spec {
+  describes, fewest_runs, has_failed_on, is_enough, is_recent, is_since_last_break,
+}
 import ./odds { Chance, Confidence, Count, Tally }
 import ./story { Entry }
 
@@ -24,6 +26,7 @@ pub fn Standing.luck(self) -> Chance { @luck_of(@clean) }
 
 pub fn Standing.needed(self, confidence: Confidence) -> Count {
   claim every streak: Count { (streak >= result) == is_enough(self, streak, confidence) }
+  claim result == fewest_runs(self, confidence)
 
   max(odds.runs_needed(@before, confidence), odds.runs_needed(@recent, confidence))
 }
@@ -39,6 +42,7 @@ pub fn Standing.remaining(self, confidence: Confidence) -> Count {
 
 pub fn standings(entries: [Entry]) -> List<Standing> {
   claim every found in result { describes(found, entries) }
+  claim result.all_distinct(found => found.platform)
   claim every platform: Text {
     if has_failed_on(entries, platform) {
       any found in result { found.platform == platform }
@@ -82,6 +86,7 @@ fn last_failed_fix(entries: [Entry], platform: Str) -> Moment? {
 
 // Every platform that has runs, once.
 pub fn platforms(entries: [Entry]) -> List<Text> {
+  claim result.all_distinct(name => name)
   claim every entry in entries {
     if entry.platform() is some(name) { result.has(name) }
   }

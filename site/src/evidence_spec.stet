@@ -58,8 +58,37 @@ pub spec fn is_enough(standing: Standing, streak: Int, confidence: Confidence) -
     and rules_out_luck(standing.recent, streak, confidence)
 }
 
+pub spec fn fewest_runs(standing: Standing, confidence: Confidence) -> Int {
+  first_enough(standing, confidence, 0)
+}
+
+// Tries each streak in turn. Stopping at the largest Int shows that the search ends.
+spec fn first_enough(standing: Standing, confidence: Confidence, from: Int) -> Int {
+  require 0 <= from <= Int.max_value()
+  claim from <= result <= Int.max_value()
+  claim result == Int.max_value() or is_enough(standing, result, confidence)
+  claim every streak in from..result { not is_enough(standing, streak, confidence) }
+  decreases Int.max_value() - from
+
+  if from >= Int.max_value() or is_enough(standing, from, confidence) { return from }
+  first_enough(standing, confidence, from + 1)
+}
+
+pub spec fn runs_owed(standing: Standing, confidence: Confidence) -> Int {
+  max(fewest_runs(standing, confidence) - standing.clean, 0)
+}
+
 pub spec fn has_failed_on(entries: [Entry], platform: Str) -> Bool {
   all_failures(entries, platform) > 0
+}
+
+// Whether a batch belongs in the clean streak that the page shows.
+pub spec fn is_evidence(entries: [Entry], entry: Entry) -> Bool {
+  entry.event is :batch(batch)
+    and batch.failures == 0
+    and not entry.is_struck()
+    and has_failed_on(entries, batch.platform)
+    and is_since_last_break(entries, entry.at)
 }
 
 // Whether the test has failed, and some fix is later than every failure.
