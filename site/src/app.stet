@@ -4,16 +4,28 @@ import site
 import widgets/dialog
 import widgets/toasts
 import widgets/tooltips
+import ./diary { Diary }
+import ./entry_input { Input }
+import ./ledger
 import ./method { MethodDialog }
 import ./overview { Overview }
 import ./saved
 import ./sharing { ShareDialog }
+import ./story { Story }
 import ./story_screen { MissingStory, StoryScreen }
 
 const config = site.Config { base: "./" }
 
 // No story is deleted unless someone has said yes.
 claim before saved.remove(_) { dialog.confirm returned true }
+claim never uses Diary.remove except [saved.remove]
+
+// Only its own button strikes an entry out.
+claim never uses Story.set_struck except [ledger.StrikeButton]
+
+// Nothing gets into the diary without passing the form's checks, or a file's.
+claim before saved.log(_, entry) { Input.entry returned entry }
+claim before saved.merge(theirs) { sharing.read_diary returned theirs }
 
 view Page() {
   <div class="shell">

@@ -18,6 +18,10 @@ table BadFile | message: Str {
 }
 
 fn read_diary(text: Str?, now: Moment) -> Diary {
+  claim if succeeds {
+    every entry in result.entries() { entry.at <= now + 1h }
+  }
+
   found = json.try_decode<Diary>(text else "") else fail BadFile.not_a_diary
   is_ahead =
     found.stories.any(story => story.entries.any(entry => entry.at > now + clock_tolerance))

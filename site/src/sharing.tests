@@ -1,5 +1,5 @@
 import test_tabs { BrowserTab, css, open_tab }
-import ./helpers { ran, story_of }
+import ./helpers { hour, ran, story_of }
 import ./page_helpers { open_story, story_on_trial }
 
 with test_tabs
@@ -74,4 +74,10 @@ test "a file whose failure has the id of a clean batch is refused, and not said 
 
   tab.click("Done")
   expect tab.texts(css(".verdict h2")) == ["52 more clean runs to go"]
+}
+
+test "a file may be an hour ahead of this clock, and no more" {
+  file = json.encode(Diary([story_of([], id: "empty"), story_of([ran(13, "Linux", 9, 1)])]))
+  expect read_diary(file, hour(12)).entries() == [ran(13, "Linux", 9, 1)]
+  expect read_diary(file, hour(12) - 1ms) fails BadFile.from_future
 }
