@@ -17,6 +17,13 @@ pub data Line { entry: Entry, role: Role }
 
 // A story's entries from the oldest to the newest, each with its part in the verdict.
 pub fn lines(story: Story, verdict: Verdict) -> List<Line> {
+  claim is_permutation(result.map(line => line.entry), story.entries)
+  claim every i in 1..result.size { result[i - 1].entry.at <= result[i].entry.at }
+  claim every line in result {
+    (line.role == :failure) == line.entry.is_failure()
+      and (line.role == :fix) == line.entry.is_fix()
+  }
+
   streak_start = last_break(story.entries)
   story.in_order().map(entry => Line { entry, role: role_of(entry, verdict, streak_start) })
 }

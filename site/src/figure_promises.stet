@@ -1,4 +1,5 @@
 // What the figures that a volunteer reads first mean, in terms of the entries that were logged.
+import ./chapters { lines }
 import ./evidence { Standing }
 import ./evidence_spec {
   all_failures, clean_runs, describes, earlier_passes, has_failed_on, has_standing_fix,
@@ -6,7 +7,7 @@ import ./evidence_spec {
   recent_passes,
 }
 import ./odds { Confidence }
-import ./story { Entry }
+import ./story { Entry, Story }
 import ./verdict { judge }
 
 pub proof fn the_streak_counts_only_evidence(entries: [Entry], confidence: Confidence) {
@@ -20,6 +21,13 @@ pub proof fn the_streak_counts_only_evidence(entries: [Entry], confidence: Confi
     it => clean_runs_in(entries, it, verdict.affected),
     it => if is_evidence(entries, it) { runs_in(it) } else { 0 },
   )
+}
+
+// The record marks as "In the streak" just the batches that the streak adds up.
+pub proof fn the_record_agrees_with_the_streak(story: Story, confidence: Confidence) {
+  claim every line in lines(story, judge(story.entries, confidence)) {
+    (line.role == :evidence) == is_evidence(story.entries, line.entry)
+  }
 }
 
 pub proof fn the_chance_shown_is_the_worst(entries: [Entry], confidence: Confidence) {

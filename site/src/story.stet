@@ -158,6 +158,7 @@ spec fn says_the_same(a: Entry, b: Entry) -> Bool {
 // it and failures after it.
 pub fn Story.in_order(self) -> List<Entry> {
   claim is_permutation(result, @entries)
+  claim every i in 1..result.size { result[i - 1].at <= result[i].at }
 
   @entries.sorted_by(entry => (entry.at, place_in_tie(entry.event)))
 }
