@@ -1,5 +1,7 @@
 import test_tabs
+import ./helpers { fixed, ran, story_of }
 import ./page_helpers { open_story, story_on_trial }
+import ./verdict { judge }
 
 test "the summary that's copied has the page's own figures" with test_tabs {
   tab = open_story(story_on_trial())
@@ -16,4 +18,16 @@ test "the summary that's copied has the page's own figures" with test_tabs {
 
     1. Fix at 4: On trial.
     """
+}
+
+test "the summary lists every attempt, and credits only the last" {
+  story = story_of([
+    ran(1, "Linux", 9, 3), fixed(2), ran(3, "Linux", 12), ran(4, "Linux", 9, 1), fixed(5), fixed(6),
+    ran(7, "Linux", 900),
+  ])
+  expect attempt_lines(story, judge(story.entries, :usual)) == [
+    "1. Fix at 2: Failed after 12 clean runs.",
+    "2. Fix at 5: Followed by another fix, with no failure between.",
+    "3. Fix at 6: Probably worked.",
+  ]
 }
