@@ -126,3 +126,42 @@ test "however two diaries overlap, a merge has each run once" (batches: [(OfThre
   ours.merge(theirs)
   expect ours.stories.map(story => story.entries.sum(it => it.passes_on("Linux"))) == expected
 }
+
+type Act = begin | rename | remove | log | strike | share
+type Acts = List<(OfThree, Act, OfThree)> where it.size <= 40
+
+// The claims say when a merge is refused, but not that honest use never comes to that.
+test "three volunteers can always merge each other's files, whatever they've done" (acts: Acts) {
+  var diaries = List.filled_by(3, who => {
+    Diary([story_of([ran(who, "Linux", 9, 1)], id: "first-{who}", name: "test_{who % 2}")])
+  })
+
+  for step, (who, act, choice) in acts {
+    file = json.encode(diaries[choice])
+    edit diary = diaries[who]
+    story: Story? = if diary.stories.is_empty() {
+      none
+    } else {
+      diary.stories[choice % diary.stories.size]
+    }
+
+    platform: Name = if who == 0 { "macOS" } else { "MACOS" }
+    match (act, story) {
+      (:share, _) => diary.merge(json.decode<Diary>(file))
+      (:begin, _) => diary.begin_story("story-{step}", "test_{choice}") catch :name_taken {}
+      (_, none) => {}
+      (:rename, some(it)) => diary.rename(it.id, "test_{choice}") catch :name_taken {}
+      (:remove, some(it)) => diary.remove([it.id])
+      (:log, some(it)) => diary.log(it.id, ran(step, platform, 9, choice))
+      (:strike, some(it)) => if it.entries.last() is some(entry) {
+        diary.set_struck(it.id, entry.id, not entry.is_struck())
+      }
+    }
+  }
+
+  var pooled = Diary()
+  for diary in diaries { pooled.merge(diary) }
+  ids = Set.of(pooled.entries().map(entry => entry.id))
+  expect diaries.all(diary => diary.entries().all(entry => ids.has(entry.id)))
+  expect pooled.platforms().count(name => name != "Linux") <= 1
+}

@@ -53,6 +53,18 @@ test "a download opens in another browser with the same verdict" {
   expect theirs.texts(css(".verdict h2")) == ["52 more clean runs to go"]
 }
 
+test "a diary takes back its own download, with an entry that was just logged" {
+  tab = open_tab("/?test=example-fft")
+  tab.click("Record a fix")
+  tab.type("What was changed", "Try a lock")
+  tab.click("Save")
+  tab.click("Share")
+  tab.click("Download the diary")
+  drop_file(tab, "backup.json", tab.downloads()[0].body.utf8_lossy())
+  expect tab.texts(css(".reports p"))
+    == ["backup.json was merged, and had 0 new tests and 0 new entries."]
+}
+
 test "a file that's damaged or dated in the future changes nothing" {
   tab = open_story(story_on_trial())
   tab.click("Share")
