@@ -19,8 +19,13 @@ The brief leaves these open. This is what the page does today.
 - **May failures from before a fix affect its verdict?** They set the rate that the streak has to beat, so logging more of them can lower the number of runs needed.
 - **What's the chance by luck if a test has failed on several platforms?** Each needs its own streak, and the page reports the least proven one.
 - **Can a test be probably fixed without a fix that's holding?** No. The page only points out that it has gone quiet.
+- **Who wins if one volunteer strikes an entry out and another restores it?** The copy that's been struck out and restored more often, which may not be the later one. So a file can strike out a failure of yours, and the merge's report doesn't say so.
 
 ## The rules, and what's proved
+
+A proof says what a call returns, and not that it can't panic. Overflow and indexes are checked at run time, and so are a batch's limits when a file or the saved diary is read.
+
+### The brief's rules
 
 These are proved for every story. The first four are in [promises.stet](site/src/promises.stet).
 
@@ -28,16 +33,47 @@ These are proved for every story. The first four are in [promises.stet](site/src
 - **Passes on a platform where the test never failed are no evidence.** Adding them never changes whether it's probably fixed.
 - **One new failure resets the streak to zero** on every platform, and is a relapse if there's been a fix. An entry logged as just now is never dated before those on record.
 - A test that's probably fixed has passed, since every fix and every failure, on each platform where it ever failed.
-- **Earlier attempts stay on record.** Logging, striking out and merging never remove an entry or change what it says. Deleting a whole test does, and the page's function for that is only called after a yes.
+- **Earlier attempts stay on record.** Apart from deleting a test, no method of the diary removes an entry or changes what it says, and only striking out and merging change whether one counts. That covers methods that are added later.
+- Adding, renaming or deleting a test, or logging in it, leaves the other tests just as they were. Striking out changes only the entry that was named.
 - A test is probably fixed exactly when it has failed, a fix is later than every failure, and the chance by luck is below the bar on each platform where it failed.
-- The runs that a platform is said to need are enough to bring that chance below the bar, and one fewer isn't.
 
-These are only tested:
+### The figures
 
-- That the chance by luck is Laplace's rule of succession, rounded up. It's compared with a plain version of that rule.
-- Failure rates and their 95% Wilson ranges, totals over platforms, and the forecast for a fix that's still to come.
-- That the form's numbers reach the right test, and that a platform is matched whatever its capitals.
-- That a merge brings in all of the other diary's entries, each once and in the right story.
+See [figure_promises.stet](site/src/figure_promises.stet), [verdict.stet](site/src/verdict.stet) and [odds_promises.stet](site/src/odds_promises.stet). These proofs stop at the numbers. Wording and drawing them is only tested.
+
+- The clean streak is the runs in clean batches since every fix and failure, on platforms where the test has failed, each counted once. The record has every entry in order of time, and marks just those as in the streak.
+- The runs that a platform is said to need are enough to bring its chance below the bar, and one fewer isn't. The forecast for a fix that's still to come is what that fix is asked for, if it's the next entry.
+- The runs still to go are the sum of what each platform that failed still lacks. While a fix is holding, they're zero exactly when it's believed.
+- The chance by luck is the highest among the platforms where the test has failed.
+- That chance is never below what Laplace's rule of succession gives. It's above by at most a billionth for each failure, and one more.
+
+### The form
+
+See [entry_input.stet](site/src/entry_input.stet). These proofs start from the fields' values. Reading those from the screen is only tested.
+
+- A form is accepted exactly when it's complete and within the limits. Its entry has the runs, failures and time that were typed, so a typed failure is always a failure.
+- Its platform is the one typed, in the diary's spelling if it has one.
+
+### Merging
+
+See [merge_promises.stet](site/src/merge_promises.stet) and [merge_spec.stet](site/src/merge_spec.stet). These proofs start once the file has been read. The first three suppose that no two of your tests share an id or a name. Every method is proved to keep that so, given a new id for a new test, but the saved diary isn't checked for it as it loads.
+
+- **A failure in the file counts in your diary,** unless either of you has struck it out. If the story has fixes and none is later, that's a relapse. The examples' made-up entries keep your own dates, so their relapses aren't covered.
+- **A failure of yours still counts,** unless the file has struck it out.
+- Each story gains the entries of the file's matching stories, each once, and no others. An entry is struck out or restored only to match a copy that's been corrected more often.
+- A story is matched by its id, or else by a shared entry, or else by its name. Your names and your bar for luck stay.
+- A merge is refused, and changes nothing, exactly when the file uses an id for two different entries, or for one that differs from yours. Notes, authors and the examples' dates aren't compared.
+
+### The page
+
+[app.stet](site/src/app.stet) has claims about every handler. A test is removed only after a yes, and only the record's strike-out button can ask for an entry to be struck out. What's logged or merged has first passed the form's checks or a file's, and no file with an entry over an hour ahead passes. These don't stop new code in `saved.stet` from replacing the whole diary.
+
+### Only tested
+
+- Failure rates and their 95% Wilson ranges, and what's said to have become of each attempt.
+- That the bars for luck are 10%, 5% and 1%, and that spellings which differ only in capitals count as one platform.
+- That a button or a form acts on the right test and entry, and which entries are the examples'.
+- That a download reads back the same, and that a file which the page wrote isn't refused for its ids.
 - Saving, two tabs at once, and all that the page says and draws.
 
 The arithmetic takes runs to be independent, and entries to be dated truly. Nothing checks that.
@@ -49,12 +85,13 @@ The arithmetic takes runs to be independent, and entries to be dated truly. Noth
 - After a relapse, a streak has to beat both the platform's overall rate and its rate since the fix that failed there.
 - An entry can't be edited. Strike it out and log it again. It stays in sight, counts for nothing and can be restored.
 - A batch has 1 to 1,000,000 runs. A time in the future is refused, and so is a file with an entry more than an hour ahead.
-- A merge matches tests by their origin or else their name, and keeps your names and your bar for luck. It brings back a test that you deleted, if the file has it. If the file has renamed one of your tests and given its old name to another, that one arrives as "name (2)".
+- If one of a file's tests matches two of yours, only the better match gets its entries.
+- A merge brings back a test that you deleted, if the file has it. If the file has renamed one of your tests and given its old name to another, that one arrives as "name (2)".
 - A file is refused whole if it gives one id to two different entries, or one of your entries' ids to something else. That can happen if it was edited by hand.
 - If two tabs save within a few milliseconds of each other, the browser may lose one change.
 
 ## The code
 
-In site/src, the rules are in `odds`, `story`, `evidence`, `verdict` and `diary`, and are proved against `odds_spec` and `evidence_spec`. `saved` holds the state, and the views start from `app`.
+In site/src, the rules are in `odds`, `story`, `evidence`, `verdict`, `diary` and `matching`, and are proved against `odds_spec`, `evidence_spec` and `merge_spec`. The files whose names end in `promises` say what follows for a volunteer. `saved` holds the state, and the views start from `app`.
 
 The page uses Stet's look, data_table, uploads, icons, dialog, menus, combobox, toasts and tooltips. It leaves out tabs, since a story reads best as one page, shortcuts, since it has few commands, and extra/undo, since a mistake should stay on record. Stet has no part for charts here, so those are drawn by hand.
