@@ -1,7 +1,12 @@
-import ./helpers { hour, ran, story_of }
+import ./helpers { hour, ran, story_of, struck }
 
 fn read_at_noon(input: Input, kind: Kind = :batch, last_hour: Int = 1) -> Entry {
-  story = story_of([ran(last_hour, "Linux", 9)])
+  read_after([ran(last_hour, "Linux", 9)], input, kind: kind)
+}
+
+// It's noon here too.
+fn read_after(entries: [Entry], input: Input, kind: Kind = :batch) -> Entry {
+  story = story_of(entries)
   input.entry(kind, "new", Diary([story]), story, hour(12))
 }
 
@@ -13,6 +18,10 @@ test "a batch is dated now, and takes the diary's spelling of its platform" {
 
 test "just now comes after an entry from a clock that runs fast" {
   expect read_at_noon(good, last_hour: 13).at == hour(13) + 1ms
+}
+
+test "a wrong date that's been struck out doesn't pass to the next entry" {
+  expect read_after([struck(ran(9000, "Linux", 9))], good).at == hour(12)
 }
 
 test "a time that was typed is used only while Earlier is chosen" {

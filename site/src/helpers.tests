@@ -11,6 +11,8 @@ pub fn fixed(at: Int) -> Entry {
   Entry { id: "fix-{at}", at: hour(at), event: :fix, note: "Fix at {at}" }
 }
 
+pub fn struck(entry: Entry) -> Entry { Entry { ..entry, corrections: 1 } }
+
 pub fn story_of(entries: [Entry], id: Str = "solve", name: Name = "test_solve") -> Story {
   var story = Story(id, name)
   for entry in entries { story.add(entry) }

@@ -1,5 +1,5 @@
 import test_tabs { BrowserTab, css, open_tab }
-import ./helpers { hour, ran, story_of }
+import ./helpers { hour, ran, story_of, struck }
 import ./page_helpers { open_story, story_on_trial }
 
 with test_tabs
@@ -92,4 +92,9 @@ test "a file may be an hour ahead of this clock, and no more" {
   file = json.encode(Diary([story_of([], id: "empty"), story_of([ran(13, "Linux", 9, 1)])]))
   expect read_diary(file, hour(12)).entries() == [ran(13, "Linux", 9, 1)]
   expect read_diary(file, hour(12) - 1ms) fails BadFile.from_future
+}
+
+test "a backup can be restored once its entry from the future has been struck out" {
+  backup = Diary([story_of([ran(1, "Linux", 9, 1), struck(ran(9000, "Linux", 9))])])
+  expect read_diary(json.encode(backup), hour(12)) == backup
 }
