@@ -38,8 +38,9 @@ pub fn Input.entry(self, kind: Kind, id: Str, diary: Diary, story: Story, now: M
 
   // Clean runs that were dated any later might count toward a fix that's still to come.
   claim if succeeds and not @is_earlier {
-    result.at == now
-      or any entry in story.entries { now <= entry.at and result.at == entry.at + 1ms }
+    result.at == now or any entry in story.entries {
+      not entry.is_struck() and now <= entry.at and result.at == entry.at + 1ms
+    }
   }
 
   claim succeeds == is_complete(self, kind, now)

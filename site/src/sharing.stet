@@ -18,9 +18,11 @@ table BadFile | message: Str {
 }
 
 fn read_diary(text: Str?, now: Moment) -> Diary {
-  claim if succeeds {
-    every entry in result.entries() { entry.at <= now + 1h }
-  }
+  spec decoded = json.try_decode<Diary>(text else "")
+  claim if succeeds { decoded == result }
+  claim succeeds
+    == (decoded is some(file)
+      and every entry in file.entries() { entry.is_struck() or entry.at <= now + 1h })
 
   found = json.try_decode<Diary>(text else "") else fail BadFile.not_a_diary
   is_ahead =
