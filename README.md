@@ -31,7 +31,7 @@ These are proved for every story. The first four are in [promises.stet](site/src
 
 - **Runs made before a fix never count toward proving it.** They add nothing to its streak, and adding clean ones never makes a test probably fixed.
 - **Passes on a platform where the test never failed are no evidence.** Adding them never changes whether it's probably fixed.
-- **One new failure resets the streak to zero** on every platform, and is a relapse if there's been a fix. An entry logged as just now is never dated before those on record.
+- **One new failure resets the streak to zero** on every platform, and is a relapse if there's been a fix. An entry logged as just now is never dated before those that count.
 - A test that's probably fixed has passed, since every fix and every failure, on each platform where it ever failed.
 - **Earlier attempts stay on record.** Apart from deleting a test, no method of the diary removes an entry or changes what it says, and only striking out and merging change whether one counts. That covers methods that are added later.
 - Adding, renaming or deleting a test, or logging in it, leaves the other tests just as they were. Striking out changes only the entry that was named.
@@ -66,7 +66,7 @@ See [merge_promises.stet](site/src/merge_promises.stet) and [merge_spec.stet](si
 
 ### The page
 
-[app.stet](site/src/app.stet) has claims about every handler. A test is removed only after a yes, and only the record's strike-out button can ask for an entry to be struck out. What's logged or merged has first passed the form's checks or a file's, and no file with an entry over an hour ahead passes. These don't stop new code in `saved.stet` from replacing the whole diary.
+[app.stet](site/src/app.stet) has claims about every handler. A test is removed only after a yes, and only the record's strike-out button can ask for an entry to be struck out. What's logged or merged has first passed the form's checks or a file's, and a file that can be read passes unless an entry that counts is over an hour ahead. These don't stop new code in `saved.stet` from replacing the whole diary.
 
 ### Only tested
 
@@ -84,7 +84,7 @@ The arithmetic takes runs to be independent, and entries to be dated truly. Noth
 - A tie in time goes against the fix: clean runs count as before it, and failures as after it.
 - After a relapse, a streak has to beat both the platform's overall rate and its rate since the fix that failed there.
 - An entry can't be edited. Strike it out and log it again. It stays in sight, counts for nothing and can be restored.
-- A batch has 1 to 1,000,000 runs. A time in the future is refused, and so is a file with an entry more than an hour ahead.
+- A batch has 1 to 1,000,000 runs. A time in the future is refused, and so is a file with an entry more than an hour ahead, until that's struck out.
 - If one of a file's tests matches two of yours, only the better match gets its entries.
 - A merge brings back a test that you deleted, if the file has it. If the file has renamed one of your tests and given its old name to another, that one arrives as "name (2)".
 - A file is refused whole if it gives one id to two different entries, or one of your entries' ids to something else. That can happen if it was edited by hand.

@@ -31,7 +31,7 @@ pub table Problem | field: Str | message: Str {
 pub fn Input.entry(self, kind: Kind, id: Str, diary: Diary, story: Story, now: Moment) -> Entry {
   // So a failure that's logged as just now always resets the streak.
   claim if succeeds and not @is_earlier {
-    every entry in story.entries { entry.at <= result.at }
+    every entry in story.entries { entry.is_struck() or entry.at <= result.at }
   }
 
   claim if succeeds and @is_earlier { @at == result.at and result.at <= now }
@@ -105,8 +105,8 @@ fn Input.earlier_moment(self, now: Moment) -> Moment {
   at
 }
 
-// This follows all that's on record, even if some of that was dated by a clock that runs fast.
+// This follows all that counts, even if some of that was dated by a clock that runs fast.
 fn just_now(story: Story, now: Moment) -> Moment {
-  last = latest(story.entries, _ => true) else return now
+  last = latest(story.entries, entry => not entry.is_struck()) else return now
   if now > last { now } else { last + 1ms }
 }

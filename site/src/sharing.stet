@@ -13,7 +13,7 @@ const clock_tolerance = 1h
 
 table BadFile | message: Str {
   not_a_diary | "isn't a diary that this page can read, so nothing was taken from it."
-  from_future | "has entries dated in the future, so nothing was taken from it. Check both computers' clocks."
+  from_future | "has entries dated in the future, so nothing was taken from it. Check this computer's clock, or ask the sender to strike them out."
   conflicting | "uses one id for two different entries, so nothing was taken from it. Was it edited by hand?"
 }
 
@@ -25,8 +25,7 @@ fn read_diary(text: Str?, now: Moment) -> Diary {
       and every entry in file.entries() { entry.is_struck() or entry.at <= now + 1h })
 
   found = json.try_decode<Diary>(text else "") else fail BadFile.not_a_diary
-  is_ahead =
-    found.stories.any(story => story.entries.any(entry => entry.at > now + clock_tolerance))
+  is_ahead = found.entries().any(it => not it.is_struck() and it.at > now + clock_tolerance)
   if is_ahead { fail BadFile.from_future }
   found
 }
