@@ -1,4 +1,5 @@
-import ./helpers { hour, ran, story_of, struck }
+import ./helpers { fixed, hour, ran, story_of, struck }
+import ./verdict { judge }
 
 fn read_at_noon(input: Input, kind: Kind = :batch, last_hour: Int = 1) -> Entry {
   read_after([ran(last_hour, "Linux", 9)], input, kind: kind)
@@ -18,6 +19,13 @@ test "a batch is dated now, and takes the diary's spelling of its platform" {
 
 test "just now comes after an entry from a clock that runs fast" {
   expect read_at_noon(good, last_hour: 13).at == hour(13) + 1ms
+}
+
+test "a clock that runs fast doesn't carry our clean runs past a fix that's still to come" {
+  entries: List<Entry> = [ran(1, "Linux", 9, 5), Entry { ..ran(2, "macOS", 9), at: hour(12) + 50m }]
+  ours = read_after(entries, Input { ..good, failures: 0 })
+  fix = Entry { ..fixed(12), at: hour(12) + 20m }
+  expect judge(entries + [ours, fix], :usual).streak() == 0
 }
 
 test "a wrong date that's been struck out doesn't pass to the next entry" {
