@@ -37,6 +37,8 @@ pub fn Input.entry(self, kind: Kind, id: Str, diary: Diary, story: Story, now: M
   claim if succeeds and @is_earlier { @at == result.at and result.at <= now }
 
   // Clean runs that were dated any later might count toward a fix that's still to come.
+  claim if succeeds and kind == :batch and @failures == 0 { result.at <= now }
+
   claim if succeeds and not @is_earlier {
     result.at == now or any entry in story.entries {
       not entry.is_struck() and now <= entry.at and result.at == entry.at + 1ms
