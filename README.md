@@ -29,9 +29,9 @@ A proof says what a call returns, and not that it can't panic. Overflow and inde
 
 These are proved for every story. The first four are in [promises.stet](site/src/promises.stet).
 
-- **Runs made before a fix never count toward proving it.** They add nothing to its streak, and adding clean ones never makes a test probably fixed.
+- **Runs made before a fix never count toward proving it.** They add nothing to its streak, and adding clean ones never makes a test probably fixed. The form never dates clean runs ahead of the clock.
 - **Passes on a platform where the test never failed are no evidence.** Adding them never changes whether it's probably fixed.
-- **One new failure resets the streak to zero** on every platform, and is a relapse if there's been a fix. An entry logged as just now is never dated before those that count.
+- **One new failure resets the streak to zero** on every platform, and is a relapse if there's been a fix. A failure or a fix that's logged as just now is never dated before the entries that count.
 - A test that's probably fixed has passed, since every fix and every failure, on each platform where it ever failed.
 - **Earlier attempts stay on record.** Apart from deleting a test, no method of the diary removes an entry or changes what it says, and only striking out and merging change whether one counts. That covers methods that are added later.
 - Adding, renaming or deleting a test, or logging in it, leaves the other tests just as they were. Striking out changes only the entry that was named.
@@ -82,6 +82,7 @@ The arithmetic takes runs to be independent, and entries to be dated truly. Noth
 
 - A new fix starts the streak over. The passes in a batch that has a failure aren't in any streak.
 - A tie in time goes against the fix: clean runs count as before it, and failures as after it.
+- If a fix or a failure came from a clock that runs fast, your clean runs count as before it until your clock catches up.
 - After a relapse, a streak has to beat both the platform's overall rate and its rate since the fix that failed there.
 - An entry can't be edited. Strike it out and log it again. It stays in sight, counts for nothing and can be restored.
 - A batch has 1 to 1,000,000 runs. A time in the future is refused, and so is a file with an entry more than an hour ahead, until that's struck out.

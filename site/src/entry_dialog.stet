@@ -25,7 +25,12 @@ pub view EntryDialog(story: Story, kind: Kind, on.close) {
     restart on @input
 
     @problem = ""
-    @now = Clock.now()
+
+    // The preview has to keep up with the clock, since another tab may log an entry meanwhile.
+    loop {
+      @now = Clock.now()
+      await sleep(1s)
+    }
   }
 
   fn save() {

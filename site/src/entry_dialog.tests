@@ -1,10 +1,11 @@
-import test_tabs { BrowserTab, css, open_tab, role }
+import test_tabs { BrowserTab, css, open_tab, role, wait }
 import ./helpers { story_of }
 import ./page_helpers { open_story, story_on_trial }
 
 with test_tabs
 
 fn fill_runs(tab: BrowserTab, platform: Str, runs: Str, failures: Str) {
+  wait(1s)  // Otherwise the clock stands still, and these would tie with the entry before.
   tab.click("Log runs")
   tab.type("Platform", platform)
   tab.press("tab")

@@ -3,7 +3,7 @@ import unicode
 import ./diary { Diary, spelling }
 import ./evidence { latest }
 import ./merge_spec { is_same_platform }
-import ./story { Batch, Entry, Name, Runs, Story }
+import ./story { Batch, Entry, Event, Name, Runs, Story }
 
 pub type Kind = batch | fix
 
@@ -29,16 +29,17 @@ pub table Problem | field: Str | message: Str {
 }
 
 pub fn Input.entry(self, kind: Kind, id: Str, diary: Diary, story: Story, now: Moment) -> Entry {
-  // So a failure that's logged as just now always resets the streak.
-  claim if succeeds and not @is_earlier {
+  spec is_clean = kind == :batch and @failures == 0
+
+  // So a failure or a fix that's logged as just now always resets the streak.
+  claim if succeeds and not @is_earlier and not is_clean {
     every entry in story.entries { entry.is_struck() or entry.at <= result.at }
   }
 
   claim if succeeds and @is_earlier { @at == result.at and result.at <= now }
 
   // Clean runs that were dated any later might count toward a fix that's still to come.
-  claim if succeeds and kind == :batch and @failures == 0 { result.at <= now }
-
+  claim if succeeds and is_clean { result.at <= now }
   claim if succeeds and not @is_earlier {
     result.at == now or any entry in story.entries {
       not entry.is_struck() and now <= entry.at and result.at == entry.at + 1ms
@@ -61,10 +62,11 @@ pub fn Input.entry(self, kind: Kind, id: Str, diary: Diary, story: Story, now: M
 
   note = unicode.trim(@note)
   if kind == :fix and note.is_empty() { fail Problem.no_description }
+  event: Event = if kind == :fix { :fix } else { :batch(@batch(diary)) }
   Entry {
     id,
-    event: if kind == :fix { :fix } else { :batch(@batch(diary)) },
-    at: if @is_earlier { @earlier_moment(now) } else { just_now(story, now) },
+    event,
+    at: if @is_earlier { @earlier_moment(now) } else { just_now(event, story, now) },
     note,
     author: unicode.trim(@author),
   }
@@ -107,8 +109,9 @@ fn Input.earlier_moment(self, now: Moment) -> Moment {
   at
 }
 
-// This follows all that counts, even if some of that was dated by a clock that runs fast.
-fn just_now(story: Story, now: Moment) -> Moment {
+// A failure or a fix follows all that counts, even if a clock that runs fast dated some of that.
+fn just_now(event: Event, story: Story, now: Moment) -> Moment {
+  if event is :batch(batch) and batch.failures == 0 { return now }
   last = latest(story.entries, entry => not entry.is_struck()) else return now
   if now > last { now } else { last + 1ms }
 }

@@ -1,5 +1,5 @@
 import json
-import test_tabs { BrowserTab, css, open_tab }
+import test_tabs { BrowserTab, css, open_tab, wait }
 import ./helpers { fixed, ran, story_of }
 import ./page_helpers { open_diary, story_on_trial }
 import ./story { Story }
@@ -46,6 +46,7 @@ test "a form that's open while another tab logs a failure can't bring the old ve
 
   expect fixing.has_text(css(".preview"), "enough to believe the fix")
   failing.click("Save")
+  wait(1s)
   expect fixing.has_text(css(".preview"), "there's no fix on trial")
   fixing.click("Save")
   for tab in [fixing, failing] { expect tab.texts(css(".verdict .stamp")) == ["Relapsed"] }
