@@ -79,6 +79,30 @@ test "an old failure that's logged late leaves the runs since it" {
   expect tab.count(css(".verdict.stage-relapsed")) == 1 and streak(tab) == "20"
 }
 
+// The page's clock starts at 09:00.
+test "a failure that's typed with the minute of the fix is a relapse" {
+  tab = open_story(story_on_trial())
+  wait(20s)
+  fill_fix(tab, "Try a lock")
+  tab.click("Save")
+  fill_runs(tab, "Linux", "9", "1")
+  tab.click("They began earlier, not just now")
+  tab.type("Date and time", "2027-03-01T09:00")
+  tab.click("Save")
+  expect tab.texts(css(".verdict .stamp")) == ["Relapsed"]
+}
+
+test "a fix that's typed with the minute of some clean runs isn't proved by them" {
+  tab = open_story(story_on_trial())
+  fill_runs(tab, "Windows", "900", "0")
+  tab.click("Save")
+  fill_fix(tab, "Try a lock")
+  tab.click("It landed earlier, not just now")
+  tab.type("Date and time", "2027-03-01T09:00")
+  tab.click("Save")
+  expect tab.is_visible("Try a lock") and streak(tab) == "0"
+}
+
 test "a new fix starts the streak over" {
   tab = open_story(story_on_trial())
   fill_fix(tab, "Try a lock")
