@@ -38,6 +38,11 @@ pub fn Input.entry(self, kind: Kind, id: Str, diary: Diary, story: Story, now: M
 
   claim if succeeds and @is_earlier { @at == result.at and result.at <= now }
 
+  // A typed time doesn't say which came first in its minute, and that doubt never helps a fix.
+  claim if succeeds and @is_earlier and @at is some(minute) {
+    goes_against_the_fix(result, in_minute(story, minute))
+  }
+
   // Clean runs that were dated any later might count toward a fix that's still to come.
   claim if succeeds and is_clean { result.at <= now }
   claim if succeeds and not @is_earlier {
@@ -92,6 +97,23 @@ spec fn is_as_typed(entry: Entry, input: Input, kind: Kind) -> Bool {
     and input.runs == batch.runs
     and input.failures == batch.failures
     and is_same_platform(batch.platform, unicode.trim(input.platform))
+}
+
+// A fix can't both follow the clean runs and precede a failure, and then the relapse matters more.
+spec fn goes_against_the_fix(entry: Entry, tied: [Entry]) -> Bool {
+  every other in tied {
+    if entry.is_failure() {
+      other.at <= entry.at
+    } else if entry.is_fix() and not tied.any(it => it.is_failure()) {
+      other.at <= entry.at
+    } else {
+      entry.at <= other.at
+    }
+  }
+}
+
+spec fn in_minute(story: Story, start: Moment) -> [Entry] {
+  story.entries.filter(entry => not entry.is_struck() and start <= entry.at < start + 1m)
 }
 
 fn Input.batch(self, diary: Diary) -> Batch {
