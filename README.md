@@ -51,7 +51,8 @@ See [figure_promises.stet](site/src/figure_promises.stet), [verdict.stet](site/s
 
 See [entry_input.stet](site/src/entry_input.stet). These proofs start from the fields' values. Reading those from the screen is only tested.
 
-- A form is accepted exactly when it's complete and within the limits. Its entry has the runs, failures and time that were typed, so a typed failure is always a failure.
+- A form is accepted exactly when it's complete and within the limits. Its entry has the runs, failures and minute that were typed, so a typed failure is always a failure.
+- A typed time ties with the entries that are already on record in its minute. A failure goes after them, and clean runs before. A fix goes after them, unless one is a failure.
 - Its platform is the one typed, in the diary's spelling if it has one.
 
 ### Merging

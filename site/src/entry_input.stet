@@ -36,7 +36,7 @@ pub fn Input.entry(self, kind: Kind, id: Str, diary: Diary, story: Story, now: M
     every entry in story.entries { entry.is_struck() or entry.at <= result.at }
   }
 
-  claim if succeeds and @is_earlier { @at == result.at and result.at <= now }
+  claim if succeeds and @is_earlier { @at is some(minute) and 0s <= result.at - minute < 1m }
 
   // A typed time doesn't say which came first in its minute, and that doubt never helps a fix.
   claim if succeeds and @is_earlier and @at is some(minute) {
@@ -71,7 +71,11 @@ pub fn Input.entry(self, kind: Kind, id: Str, diary: Diary, story: Story, now: M
   Entry {
     id,
     event,
-    at: if @is_earlier { @earlier_moment(now) } else { just_now(event, story, now) },
+    at: if @is_earlier {
+      during(@earlier_moment(now), event, story)
+    } else {
+      just_now(event, story, now)
+    },
     note,
     author: unicode.trim(@author),
   }
@@ -129,6 +133,18 @@ fn Input.earlier_moment(self, now: Moment) -> Moment {
   at = @at else fail Problem.no_time
   if at > now { fail Problem.in_future }
   at
+}
+
+// The form takes no seconds, though an entry that was logged as just now has them. This ties with
+// such an entry wherever coming before it would help a fix.
+fn during(minute: Moment, event: Event, story: Story) -> Moment {
+  tied = story.entries.filter(it => not it.is_struck() and minute <= it.at < minute + 1m)
+  goes_last = match event {
+    :batch(batch) => batch.failures > 0
+    :fix => not tied.any(entry => entry.is_failure())
+  }
+
+  if goes_last { latest(tied, _ => true) else minute } else { minute }
 }
 
 // A failure or a fix follows all that counts, even if a clock that runs fast dated some of that.
