@@ -40,6 +40,16 @@ test "a failure in another volunteer's file reopens the story in every tab, and 
   }
 }
 
+test "a file that strikes out a failure of ours is said to" {
+  tab = open_story(story_on_trial())
+  tab.click("Share")
+  drop_file(tab, "ines.json", json.encode(Diary([story_of([struck(ran(2, "Windows", 20, 1))])])))
+  expect tab.texts(css(".verdict .stamp")) == ["Probably fixed"]
+  expect tab.texts(css(".reports p")) == [
+    "ines.json was merged, and had 0 new tests and 0 new entries. It struck out “1 of 20 runs failed on Windows” in test_solve.",
+  ]
+}
+
 test "a download opens in another browser with the same verdict" {
   ours = open_story(story_on_trial())
   ours.click("Share")
