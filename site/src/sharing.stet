@@ -30,18 +30,18 @@ fn read_diary(text: Str?, now: Moment) -> Diary {
   found
 }
 
-fn sizes(diary: Diary) -> (Int, Int) {
-  (diary.stories.size, diary.stories.sum(story => story.entries.size))
-}
-
 // Returns the end of a sentence about the file.
 fn merge_text(text: Str?) -> Text {
   theirs = read_diary(text, Clock.now()) catch bad { return bad.message }
-  (old_tests, old_entries) = sizes(saved.diary)
+  before = saved.diary
   saved.merge(theirs) catch Conflict(_) { return BadFile.conflicting.message }
-  (tests, entries) = sizes(saved.diary)
-  new_entries = (entries - old_entries).with_noun("new entry", "new entries")
-  "was merged, and had {count(tests - old_tests, "new test")} and {new_entries}."
+  what_changed(before, saved.diary)
+}
+
+fn what_changed(before: Diary, after: Diary) -> Text {
+  tests = count(after.stories.size - before.stories.size, "new test")
+  entries = (after.entries().size - before.entries().size).with_noun("new entry", "new entries")
+  "was merged, and had {tests} and {entries}."
 }
 
 fn download() {

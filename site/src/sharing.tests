@@ -1,6 +1,7 @@
 import test_tabs { BrowserTab, css, open_tab }
 import ./helpers { hour, ran, story_of, struck }
 import ./page_helpers { open_story, story_on_trial }
+import ./story { Entry }
 
 with test_tabs
 
@@ -107,4 +108,31 @@ test "a file may be an hour ahead of this clock, and no more" {
 test "a backup can be restored once its entry from the future has been struck out" {
   backup = Diary([story_of([ran(1, "Linux", 9, 1), struck(ran(9000, "Linux", 9))])])
   expect read_diary(json.encode(backup), hour(12)) == backup
+}
+
+type Corrections = u32 where it <= 3
+
+// Each entry is in one of two tests, and each diary has corrected it some number of times.
+test "a report names just the entries that stopped or began counting" (
+  copies: [(Bool, Corrections, Corrections)],
+) {
+  blank = Diary([story_of([], id: "a", name: "test_a"), story_of([], id: "b", name: "test_b")])
+  var before = copy blank, theirs = copy blank
+  for at, (is_first, in_ours, in_theirs) in copies {
+    (id, entry) = (if is_first { "a" } else { "b" }, ran(at, "Linux", at + 2, 1))
+    before.log(id, Entry { ..entry, corrections: in_ours })
+    theirs.log(id, Entry { ..entry, corrections: in_theirs })
+  }
+
+  var after = copy before
+  after.merge(theirs)
+  said = what_changed(before, after)
+  for i, story in after.stories {
+    for j, entry in story.entries {
+      was = before.stories[i].entries[j]
+      named = "“{words.title(entry)}” in {story.name}."
+      expect said.contains("struck out {named}") == (was.is_failure() and not entry.is_failure())
+      expect said.contains("restored {named}") == (entry.is_failure() and not was.is_failure())
+    }
+  }
 }
