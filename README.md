@@ -19,7 +19,7 @@ The brief leaves these open. This is what the page does today.
 - **May failures from before a fix affect its verdict?** They set the rate that the streak has to beat, so logging more of them can lower the number of runs needed.
 - **What's the chance by luck if a test has failed on several platforms?** Each needs its own streak, and the page reports the least proven one.
 - **Can a test be probably fixed without a fix that's holding?** No. The page only points out that it has gone quiet.
-- **Who wins if one volunteer strikes an entry out and another restores it?** The copy that's been struck out and restored more often, which may not be the later one. So a file can strike out a failure of yours, and the merge's report doesn't say so.
+- **Who wins if one volunteer strikes an entry out and another restores it?** The copy that's been struck out and restored more often, which may not be the later one. So a file can strike out a failure of yours. The merge's report names each entry of yours that it struck out or restored.
 
 ## The rules, and what's proved
 

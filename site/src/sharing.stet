@@ -41,7 +41,18 @@ fn merge_text(text: Str?) -> Text {
 fn what_changed(before: Diary, after: Diary) -> Text {
   tests = count(after.stories.size - before.stories.size, "new test")
   entries = (after.entries().size - before.entries().size).with_noun("new entry", "new entries")
-  "was merged, and had {tests} and {entries}."
+  var said = "was merged, and had {tests} and {entries}."
+
+  // A merge leaves each of our stories and entries in its place.
+  for i, story in before.stories {
+    for j, was in story.entries {
+      if after.stories[i].entries[j].is_struck() == was.is_struck() { continue }
+      verb = if was.is_struck() { "restored" } else { "struck out" }
+      said.add(" It {verb} “{words.title(was)}” in {story.name}.")
+    }
+  }
+
+  said
 }
 
 fn download() {
