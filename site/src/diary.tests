@@ -94,6 +94,17 @@ test "two browsers' examples merge, though each dated them from its own first vi
   expect ours == examples.diary(hour(9000))
 }
 
+test "a real test and an example that have one name stay apart" {
+  real = story_of([ran(1, "Linux", 9, 3)], name: "fft.test_plan_cache_threads")
+  var ours = Diary([real]), theirs = examples.diary(hour(9000))
+  ours.merge(theirs)
+  expect ours.stories[0].entries.size == 1
+
+  theirs.merge(Diary([real]))
+  expect theirs.stories.filter(it => not examples.is_example(it)).map(it => it.entries)
+    == [real.entries]
+}
+
 test "the later correction wins, whichever diary has it" {
   original = Diary([story_of([fixed(1)])])
   var struck = copy original
