@@ -2,7 +2,9 @@
 import ./diary { Diary }
 import ./story { Batch, Entry, Event, Name, Runs, Story }
 
-pub fn is_example(story: Story) -> Bool { story.id.starts_with("example-") }
+pub fn is_example(story: Story) -> Bool { is_example_id(story.id) }
+
+pub fn is_example_id(story_id: Str) -> Bool { story_id.starts_with("example-") }
 
 // Each browser dates these entries from its own first visit, so a merge lets their times differ.
 // All else must agree, so an example that's rewritten needs a new id.

@@ -1,6 +1,6 @@
 // Works out how another volunteer's diary lines up with ours.
 import unicode
-import ./examples
+import ./examples { is_example }
 import ./merge_spec { agree, is_home }
 import ./story { Entry, Story }
 
@@ -8,6 +8,9 @@ import ./story { Entry, Story }
 pub fn homes_of(file: [Story], ours: [Story]) -> List<Text> {
   claim result.size == file.size
   claim every i, story in file { is_home(result[i], story, ours, file) }
+
+  // The harm to avoid is a real test that's judged on made-up runs, or removed with the examples.
+  claim every i, story in file { examples.is_example_id(result[i]) == is_example(story) }
 
   file.map(story => home_of(story, ours, file))
 }
