@@ -62,7 +62,7 @@ See [merge_promises.stet](site/src/merge_promises.stet) and [merge_spec.stet](si
 - **A failure in the file counts in your diary,** unless either of you has struck it out. If the story has fixes and none is later, that's a relapse. The examples' made-up entries keep your own dates, so their relapses aren't covered.
 - **A failure of yours still counts,** unless the file has struck it out.
 - Each story gains the entries of the file's matching stories, each once, and no others. An entry is struck out or restored only to match a copy that's been corrected more often.
-- A story is matched by its id, or else by a shared entry, or else by its name. Your names and your bar for luck stay.
+- A story is matched by its id, or else by a shared entry, or else by its name. Your names and your bar for luck stay. An example is matched only by its id, so it's never paired with a real test.
 - A merge is refused, and changes nothing, exactly when the file uses an id for two different entries, or for one that differs from yours. Notes, authors and the examples' dates aren't compared.
 
 ### The page
@@ -88,7 +88,7 @@ The arithmetic takes runs to be independent, and entries to be dated truly. Noth
 - An entry can't be edited. Strike it out and log it again. It stays in sight, counts for nothing and can be restored.
 - A batch has 1 to 1,000,000 runs. A time in the future is refused, and so is a file with an entry more than an hour ahead, until that's struck out.
 - If one of a file's tests matches two of yours, only the better match gets its entries.
-- A merge brings back a test that you deleted, if the file has it. If the file has renamed one of your tests and given its old name to another, that one arrives as "name (2)".
+- A merge brings back a test that you deleted, if the file has it. A test that has a name of yours but doesn't match arrives as "name (2)". That happens if either is an example, or if the file has renamed yours and reused its name.
 - A file is refused whole if it gives one id to two different entries, or one of your entries' ids to something else. That can happen if it was edited by hand.
 - If two tabs save within a few milliseconds of each other, the browser may lose one change.
 

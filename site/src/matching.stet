@@ -20,9 +20,10 @@ pub fn homes_of(file: [Story], ours: [Story]) -> List<Text> {
 fn home_of(story: Story, ours: [Story], file: [Story]) -> Text {
   claim is_home(result, story, ours, file)
 
+  if is_example(story) { return story.id }
   if relative(story, ours) is some(found) { return found.id }
   namesake: read Story? =
-    ours.first_where(it => it.name == story.name and relative(it, file) is none)
+    ours.first_where(it => it.name == story.name and not is_example(it) and relative(it, file) is none)
   namesake?.id else story.id
 }
 
@@ -30,7 +31,7 @@ fn home_of(story: Story, ours: [Story], file: [Story]) -> Text {
 fn relative(story: Story, others: [Story]) -> read Story? {
   ids = Set.of(story.entries.map(entry => entry.id))
   others.first_where(other => other.id == story.id)
-    else others.first_where(other => other.entries.any(entry => ids.has(entry.id)))
+    else others.first_where(it => not is_example(it) and it.entries.any(entry => ids.has(entry.id)))
 }
 
 // A merge knows an entry by its id. If a file gave one id to two different entries, or one of our

@@ -1,7 +1,7 @@
 // Says slowly and plainly what a merge does. The code is proved to agree with it.
 import unicode
 import ./diary { has_story, keeps_all_words }
-import ./examples
+import ./examples { is_example }
 import ./story { Entry, Event, Story, keeps_words }
 
 // Whether `after` is what a story's entries become when `theirs` are merged into them.
@@ -51,9 +51,9 @@ spec fn doubles_nothing(before: [Entry], after: [Entry]) -> Bool {
 
 // Whether one of a file's stories belongs under this id in our diary.
 pub spec fn is_home(id: Str, theirs: Story, ours: [Story], file: [Story]) -> Bool {
-  if has_story(ours, theirs.id) { return id == theirs.id }
-  if any story in ours { share_an_entry(story, theirs) } {
-    return any story in ours { story.id == id and share_an_entry(story, theirs) }
+  if has_story(ours, theirs.id) or is_example(theirs) { return id == theirs.id }
+  if any story in ours { are_related(story, theirs) } {
+    return any story in ours { story.id == id and are_related(story, theirs) }
   }
 
   if any story in ours { is_namesake(story, theirs, file) } {
@@ -63,15 +63,16 @@ pub spec fn is_home(id: Str, theirs: Story, ours: [Story], file: [Story]) -> Boo
   id == theirs.id
 }
 
-spec fn share_an_entry(first: Story, second: Story) -> Bool {
-  any a in first.entries {
+spec fn are_related(first: Story, second: Story) -> Bool {
+  not is_example(first) and not is_example(second) and any a in first.entries {
     any b in second.entries { a.id == b.id }
   }
 }
 
 spec fn is_namesake(ours: Story, theirs: Story, file: [Story]) -> Bool {
   ours.name == theirs.name
-    and every other in file { other.id != ours.id and not share_an_entry(other, ours) }
+    and not is_example(ours)
+    and every other in file { other.id != ours.id and not are_related(other, ours) }
 }
 
 // `homes` has the id of the story that each of the file's stories goes into.
