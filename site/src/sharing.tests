@@ -99,6 +99,15 @@ test "a file whose failure has the id of a clean batch is refused, and not said 
   expect tab.texts(css(".verdict h2")) == ["52 more clean runs to go"]
 }
 
+test "a file that gives two tests one id is refused, so neither's runs prove the other's fix" {
+  tab = open_story(story_on_trial())
+  tab.click("Share")
+  other = story_of([ran(8, "Windows", 900)], name: "test_other")
+  drop_file(tab, "edited.json", json.encode(Diary([story_on_trial(), other])))
+  expect tab.texts(css(".verdict h2")) == ["52 more clean runs to go"]
+  expect tab.has_text(css(".reports p"), "edited.json uses one id for two tests")
+}
+
 test "a file may be an hour ahead of this clock, and no more" {
   file = json.encode(Diary([story_of([], id: "empty"), story_of([ran(13, "Linux", 9, 1)])]))
   expect read_diary(file, hour(12)).entries() == [ran(13, "Linux", 9, 1)]
