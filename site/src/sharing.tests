@@ -145,3 +145,20 @@ test "a report names just the entries that stopped or began counting" (
     }
   }
 }
+
+type Choice = Int where 0 <= it <= 4
+
+test "a file that's accepted keeps each test's runs to itself" (tests: [(Choice, Choice)]) {
+  file = Diary(List.filled_by(tests.size, i => {
+    story_of([ran(i, "Linux", 9)], id: "{tests[i].0}", name: "test_{tests[i].1}")
+  }))
+
+  theirs = read_diary(json.encode(file), hour(tests.size)) catch _ {
+    expect Set.of(tests.map(it => it.0)).size < tests.size
+    return
+  }
+
+  var ours = Diary()
+  ours.merge(theirs)
+  expect ours.stories.map(story => story.entries) == file.stories.map(story => story.entries)
+}
