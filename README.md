@@ -67,7 +67,7 @@ See [merge_promises.stet](site/src/merge_promises.stet) and [merge_spec.stet](si
 
 ### The page
 
-[app.stet](site/src/app.stet) has claims about every handler. A test is removed only after a yes, and only the record's strike-out button can ask for an entry to be struck out. What's logged or merged has first passed the form's checks or a file's, and a file that can be read passes unless an entry that counts is over an hour ahead. These don't stop new code in `saved.stet` from replacing the whole diary.
+[app.stet](site/src/app.stet) has claims about every handler. A test is removed only after a yes, and only the record's strike-out button can ask for an entry to be struck out. What's logged or merged has first passed the form's checks or a file's, and a file that can be read passes unless two of its tests share an id, or an entry that counts is over an hour ahead. These don't stop new code in `saved.stet` from replacing the whole diary.
 
 ### Only tested
 
@@ -89,7 +89,7 @@ The arithmetic takes runs to be independent, and entries to be dated truly. Noth
 - A batch has 1 to 1,000,000 runs. A time in the future is refused, and so is a file with an entry more than an hour ahead, until that's struck out.
 - If one of a file's tests matches two of yours, only the better match gets its entries.
 - A merge brings back a test that you deleted, if the file has it. A test that has a name of yours but doesn't match arrives as "name (2)". That happens if either is an example, or if the file has renamed yours and reused its name.
-- A file is refused whole if it gives one id to two different entries, or one of your entries' ids to something else. That can happen if it was edited by hand.
+- A file is refused whole if it gives one id to two tests or to two different entries, or one of your entries' ids to something else. That can happen if it was edited by hand.
 - If two tabs save within a few milliseconds of each other, the browser may lose one change.
 
 ## The code
