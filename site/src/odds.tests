@@ -41,3 +41,11 @@ test "the extremes have answers" {
   expect runs_needed(Tally { failures: 1_000_000 }, :strict) == 1
   expect runs_needed(Tally { failures: 1, passes: 999_999 }, :usual) == 3_472_138
 }
+
+// A browser has room for some 30,000 batches of a million runs.
+test "more passes than a diary can hold still have an answer" {
+  // After one failure, as many passes again have a chance of just under 1/2 × 1/2.
+  before = Tally { failures: 1, passes: 100_000_000_000 }
+  expect luck(before, before.runs() + 1) == 250_000_000
+  expect runs_needed(before, :strict) / 1_000_000 == 900_000
+}
