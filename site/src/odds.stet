@@ -47,7 +47,7 @@ fn product(passes: Count, terms: Count, gap: Count) -> Chance {
   var chance: Chance = certain
   for term in 0..terms {
     top = passes + term + 1
-    chance = (chance * top).ceil_div(top + gap)
+    chance = chance.mul_div(top, top + gap, :ceiling) else never
   }
 
   chance
