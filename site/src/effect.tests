@@ -1,4 +1,5 @@
 import ./helpers { fixed, ran, story_of }
+import ./story { Runs }
 
 // The test failed at hour 2, and has had 900 clean runs at hour 4.
 fn preview(entry: Entry) -> Text {
@@ -16,3 +17,15 @@ test preview {
 
 expect of(story_of([]), fixed(1), :usual)
   == "There's no failure on record yet to judge this fix by."
+
+// The fix at hour 5 needs 64 clean runs.
+fn late_preview(streak: Runs, entry: Entry) -> Text {
+  of(story_of([ran(2, "Linux", 100, 5), fixed(5), ran(6, "Linux", streak)]), entry, :usual)
+}
+
+test late_preview {
+  64, ran(3, "macOS", 1, 1) => "This came before the latest fix, which will have to be proved on this platform too. The fix is then no longer believed, with 5 clean runs to go."
+  63, ran(3, "Linux", 1, 1) => "This came before the latest fix, so it only changes the rate that the fix has to beat. The streak is then enough to believe the fix."
+  64, ran(3, "Linux", 10)   => "These runs came before the latest fix, so they don't count toward proving it. The fix is then no longer believed, with 7 clean runs to go."
+  64, fixed(1)              => "A later fix is on record, so this goes down as an earlier attempt."
+}
