@@ -1,5 +1,5 @@
 import ./helpers { fixed, ran, story_of }
-import ./story { Runs }
+import ./story { Name, Runs }
 
 // The test failed at hour 2, and has had 900 clean runs at hour 4.
 fn preview(entry: Entry) -> Text {
@@ -28,4 +28,31 @@ test late_preview {
   63, ran(3, "Linux", 1, 1) => "This came before the latest fix, so it only changes the rate that the fix has to beat. The streak is then enough to believe the fix."
   64, ran(3, "Linux", 10)   => "These runs came before the latest fix, so they don't count toward proving it. The fix is then no longer believed, with 7 clean runs to go."
   64, fixed(1)              => "A later fix is on record, so this goes down as an earlier attempt."
+}
+
+type Hour = Int where 0 <= it <= 8
+type Few = Int where 1 <= it <= 40
+type Logged = fix | clean(Few) | failed(Few)
+
+test "a preview says so whenever belief in a fix begins or ends" (
+  streak: Few,
+  at: Hour,
+  logged: Logged,
+  is_elsewhere: Bool,
+) {
+  story = story_of([ran(2, "Linux", 9, 2), fixed(5), ran(7, "Linux", streak)])
+  platform: Name = if is_elsewhere { "macOS" } else { "Linux" }
+  entry = match logged {
+    :fix => fixed(at)
+    :clean(runs) => ran(at, platform, runs)
+    :failed(runs) => ran(at, platform, runs, 1)
+  }
+
+  was_believed = judge(story.entries, :usual).stage == :probably_fixed
+  is_believed = judge(story.entries + [entry], :usual).stage == :probably_fixed
+  said = of(story, entry, :usual)
+  says_believed = said.contains("enough to believe")
+  says_doubted = ["no longer believed", "reopens", "It will take"].any(it => said.contains(it))
+  expect if is_believed { not says_doubted } else { not says_believed }
+  if was_believed != is_believed { expect says_believed or says_doubted }
 }
