@@ -8,12 +8,13 @@ import ./words { count }
 
 pub fn of(story: Story, entry: Entry, confidence: Confidence) -> Text {
   entries = story.entries + [entry]
-  after = judge(entries, confidence)
+  (before, after) = (judge(story.entries, confidence), judge(entries, confidence))
   match role_of(entry, after, last_break(entries)) {
-    :failure => of_failure(judge(story.entries, confidence), after)
+    :failure => of_failure(before, after)
     :evidence => of_evidence(after)
+    :fix if entries.any(it => it.is_fix() and it.at > entry.at) => "A later fix is on record, so this goes down as an earlier attempt.{change_in_belief(before, after)}"
     :fix => of_fix(after)
-    :before_fix => "These runs came before the latest fix, so they don't count toward proving it."
+    :before_fix => "These runs came before the latest fix, so they don't count toward proving it.{change_in_belief(before, after)}"
     :before_failure => "These runs came before the latest failure, so they aren't in the streak."
     :elsewhere =>
       "The test has never failed on this platform, so these passes are no evidence of a cure."
@@ -21,9 +22,25 @@ pub fn of(story: Story, entry: Entry, confidence: Confidence) -> Text {
   }
 }
 
+// An entry from before the latest fix can tip the verdict, through the rate that it's judged by.
+fn change_in_belief(before: Verdict, after: Verdict) -> Text {
+  match (before.stage == :probably_fixed, after.stage == :probably_fixed) {
+    (false, true) => " The streak is then enough to believe the fix."
+    (true, false) =>
+      " The fix is then no longer believed, with {count(after.remaining(), "clean run")} to go."
+    else => ""
+  }
+}
+
 fn of_failure(before: Verdict, after: Verdict) -> Text {
   if after.has_standing_fix() {
-    return "This came before the latest fix, so it only changes the rate that the fix has to beat."
+    consequence = if after.affected.size > before.affected.size {
+      "which will have to be proved on this platform too"
+    } else {
+      "so it only changes the rate that the fix has to beat"
+    }
+
+    return "This came before the latest fix, {consequence}.{change_in_belief(before, after)}"
   }
 
   streak = if after.streak() == 0 {
