@@ -37,6 +37,30 @@ test "a save that fails is reported" {
   expect tab.has_text(css("#notices"), "couldn't be saved")
 }
 
+test "an entry that wasn't saved can't be taken for saved, or be lost without a question" {
+  tab = open_story(story_on_trial())
+  tab.set_storage_full(true)
+  tab.click("Record a fix")
+  tab.type("What was changed", "Try a lock")
+  tab.click("Save")
+  tab.click("Dismiss")
+  expect tab.has_text(css("main"), "aren't saved")
+
+  tab.click("Share")
+  tab.click("Download the diary")
+  expect tab.downloads()[0].body.contains("Try a lock")
+
+  tab.reload()
+  expect tab.browser_messages() == ["Leave site?"]
+}
+
+test "a link to a test says that the diary can't be read" {
+  tab = open_tab("/?test=solve")
+  tab.store(:unsent, "diary", "damaged")
+  tab.reload()
+  expect tab.has_text(css("main"), "couldn't be read")
+}
+
 test "random use doesn't break either screen" {
   set_time_limit(3m)
   open_tab(each("/", "/?test=example-eigsh")).run_random_steps(80)
