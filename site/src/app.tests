@@ -61,6 +61,22 @@ test "a link to a test says that the diary can't be read" {
   expect tab.has_text(css("main"), "couldn't be read")
 }
 
+test "every screen tells of trouble with storage, and only while there is some" {
+  tab = open_tab(each("/", "/?test=example-fft", "/?test=gone"))
+  (is_damaged, is_full) = each((false, false), (true, false), (false, true))
+  if is_damaged { tab.store(:unsent, "diary", "damaged") }
+  tab.reload()
+  expect tab.has_text(css("main"), "couldn't be read") == is_damaged
+
+  tab.set_storage_full(is_full)
+  tab.click("How it decides")
+  tab.type("Believe a fix when that chance is", "strict")
+  tab.click("Done")
+  is_warned = tab.has_text(css("main"), "aren't saved")
+  tab.reload()
+  expect (is_warned, tab.browser_messages().has("Leave site?")) == (is_full, is_full)
+}
+
 test "random use doesn't break either screen" {
   set_time_limit(3m)
   open_tab(each("/", "/?test=example-eigsh")).run_random_steps(80)
