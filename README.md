@@ -90,6 +90,7 @@ The arithmetic takes runs to be independent, and entries to be dated truly. Noth
 - If one of a file's tests matches two of yours, only the better match gets its entries.
 - A merge brings back a test that you deleted, if the file has it. A test that has a name of yours but doesn't match arrives as "name (2)". That happens if either is an example, or if the file has renamed yours and reused its name.
 - A file is refused whole if it gives one id to two tests or to two different entries, or one of your entries' ids to something else. That can happen if it was edited by hand.
+- If a save fails, the change stays in that tab and can still be downloaded. Every screen says so, and the browser asks before you leave.
 - If two tabs save within a few milliseconds of each other, the browser may lose one change.
 
 ## The code

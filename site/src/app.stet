@@ -1,3 +1,4 @@
+import browser
 import icons { Icon }
 import router
 import site
@@ -34,12 +35,34 @@ view Page() {
       <Tools/>
     </header>
     <main class="flow">
+      <StorageTrouble/>
       <Screen/>
     </main>
     <dialog.ConfirmDialog/>
     <toasts.ToastList/>
     <tooltips.Tooltips/>
   </div>
+}
+
+view StorageTrouble() {
+  task ask_before_leaving {
+    run while saved.has_failed
+
+    // The router's own question would come at every link too, though those lose nothing.
+    window.on_beforeunload(event => event.prevent_default())
+    await until not saved.has_failed
+  }
+
+  if saved.is_unreadable {
+    <p class="alert danger" role="alert">
+      "The diary in this browser couldn't be read, so these are the examples. If you save anything, the old text is kept aside in the browser's storage."
+    </p>
+  }
+  if saved.has_failed {
+    <p class="alert danger" role="alert">
+      "Your latest changes aren't saved, and will be lost when this tab closes. To keep them, choose Share and download the diary."
+    </p>
+  }
 }
 
 // The screen is named in the query and not the path, so that any host of plain files will do.

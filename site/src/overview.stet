@@ -38,11 +38,6 @@ pub view Overview() {
       </button>
     </div>
   </header>
-  if saved.is_unreadable {
-    <p class="alert danger" role="alert">
-      "The diary in this browser couldn't be read, so these are the examples. If you save anything, the old text is kept aside in the browser's storage."
-    </p>
-  }
   if saved.diary.stories.any(is_example) {
     <p class="alert">
       <span>
