@@ -39,4 +39,11 @@ pub fn log(story_id: Str, entry: Entry) {
   @last_author.set(entry.author)
 }
 
-pub fn merge(theirs: Diary) { @slot.change(it => it.merge(theirs)) }
+// Returns the diary as it was just before, with any change that this tab hadn't yet heard of.
+pub fn merge(theirs: Diary) -> Diary {
+  @slot.change(it => {
+    before = copy it
+    it.merge(theirs)
+    before
+  })
+}

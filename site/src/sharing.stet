@@ -39,8 +39,7 @@ spec fn is_sound(file: Diary, now: Moment) -> Bool {
 // Returns the end of a sentence about the file.
 fn merge_text(text: Str?) -> Text {
   theirs = read_diary(text, Clock.now()) catch bad { return bad.message }
-  before = saved.diary
-  saved.merge(theirs) catch Conflict(_) { return BadFile.conflicting.message }
+  before = saved.merge(theirs) catch Conflict(_) { return BadFile.conflicting.message }
   what_changed(before, saved.diary)
 }
 
