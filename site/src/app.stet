@@ -46,11 +46,11 @@ view Page() {
 
 view StorageTrouble() {
   task ask_before_leaving {
-    run while saved.has_failed
+    run while saved.is_unsaved
 
     // The router's own question would come at every link too, though those lose nothing.
     window.on_beforeunload(event => event.prevent_default())
-    await until not saved.has_failed
+    await until not saved.is_unsaved
   }
 
   if saved.is_unreadable {
@@ -58,7 +58,7 @@ view StorageTrouble() {
       "The diary in this browser couldn't be read, so these are the examples. If you save anything, the old text is kept aside in the browser's storage."
     </p>
   }
-  if saved.has_failed {
+  if saved.is_unsaved {
     <p class="alert danger" role="alert">
       "Your latest changes aren't saved, and will be lost when this tab closes. To keep them, choose Share and download the diary."
     </p>

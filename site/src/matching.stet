@@ -22,8 +22,10 @@ fn home_of(story: Story, ours: [Story], file: [Story]) -> Text {
 
   if is_example(story) { return story.id }
   if relative(story, ours) is some(found) { return found.id }
-  namesake: read Story? =
-    ours.first_where(it => it.name == story.name and not is_example(it) and relative(it, file) is none)
+  namesake: read Story? = ours.first_where(it => {
+    it.name == story.name and not is_example(it) and relative(it, file) is none
+  })
+
   namesake?.id else story.id
 }
 

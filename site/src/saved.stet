@@ -15,7 +15,7 @@ live last_author = storage.slot<Text>("author", "")
 pub live author = @last_author.value
 pub live diary = @slot.value
 pub live is_unreadable = @slot.is_unreadable
-pub live has_failed = @slot.has_failed
+pub live is_unsaved = @slot.has_failed
 
 pub fn set_confidence(confidence: Confidence) { @slot.change(it => it.confidence = confidence) }
 
