@@ -16,10 +16,14 @@ The diary stays in your browser, which has room for about 5 MB. **Share** downlo
 The brief leaves these open. This is what the page does today.
 
 - **Is a failure "new" if it's logged late?** Entries go by when they happened. An old failure leaves the clean runs made since it, and reopens the story only if it came after the latest fix.
-- **May failures from before a fix affect its verdict?** They set the rate that the streak has to beat, so logging more of them can lower the number of runs needed.
+- **May failures from before a fix affect its verdict?** They set the rate that the streak has to beat, so logging one more can make a test probably fixed with no new run. The form says so first. If that's counting toward the fix, the runs needed could be frozen when a fix is recorded.
 - **What's the chance by luck if a test has failed on several platforms?** Each needs its own streak, and the page reports the least proven one.
 - **Can a test be probably fixed without a fix that's holding?** No. The page only points out that it has gone quiet.
-- **Who wins if one volunteer strikes an entry out and another restores it?** The copy that's been struck out and restored more often, which may not be the later one. So a file can strike out a failure of yours. The merge's report names each entry of yours that it struck out or restored.
+- **Who wins if one volunteer strikes an entry out and another restores it?** The copy that's been struck out and restored more often, which may not be the later one. So a file can strike out a failure of yours. The merge's report names each entry of yours that it struck out or restored. It could ask first instead.
+- **Should the form ask when every batch began?** It supposes just now. So an overnight batch counts toward a fix that landed during the night, unless its volunteer says that it began earlier.
+- **How far should another volunteer's clock be trusted?** A file may be an hour ahead, and its dates are taken as true. So their runs from just before your fix can count toward it, and your failure from just after their fix can seem to be before it. The same goes for a typed minute and an entry in it that's merged later. Treating the hour round a fix as a tie would be safer, and would waste honest runs.
+- **What if one of a file's tests matches two of yours?** Only the better match gets its entries, so the other can stay probably fixed after a failure. The page could offer to join the two.
+- **Should the page help to recover a saved diary that it can't read?** It says so, and keeps the text aside in the browser's storage, where only the developer tools reach it.
 
 ## The rules, and what's proved
 
@@ -67,7 +71,7 @@ See [merge_promises.stet](site/src/merge_promises.stet) and [merge_spec.stet](si
 
 ### The page
 
-[app.stet](site/src/app.stet) has claims about every handler. A test is removed only after a yes, and only the record's strike-out button can ask for an entry to be struck out. What's logged or merged has first passed the form's checks or a file's, and a file that can be read passes unless two of its tests share an id, or an entry that counts is over an hour ahead. These don't stop new code in `saved.stet` from replacing the whole diary.
+[app.stet](site/src/app.stet) has claims about every handler. A test is removed only after a yes, and apart from a merge, only the record's strike-out button can ask for an entry to be struck out. What's logged or merged has first passed the form's checks or a file's, and a file that can be read passes unless two of its tests share an id, or an entry that counts is over an hour ahead. These don't stop new code in `saved.stet` from replacing the whole diary.
 
 ### Only tested
 
@@ -75,7 +79,7 @@ See [merge_promises.stet](site/src/merge_promises.stet) and [merge_spec.stet](si
 - That the bars for luck are 10%, 5% and 1%, and that spellings which differ only in capitals count as one platform.
 - That a button or a form acts on the right test and entry, and which entries are the examples'.
 - That a download reads back the same, and that a file which the page wrote isn't refused for its ids.
-- Saving, two tabs at once, and all that the page says and draws.
+- Saving, two tabs at once, and all that the page says and draws, including the form's preview and a merge's report.
 
 The arithmetic takes runs to be independent, and entries to be dated truly. Nothing checks that.
 
@@ -85,12 +89,14 @@ The arithmetic takes runs to be independent, and entries to be dated truly. Noth
 - A tie in time goes against the fix: clean runs count as before it, and failures as after it.
 - If a fix or a failure came from a clock that runs fast, your clean runs count as before it until your clock catches up.
 - After a relapse, a streak has to beat both the platform's overall rate and its rate since the fix that failed there.
+- A chance is shown cut to a tenth of a percent, so that it reads as below the bar exactly when it is.
 - An entry can't be edited. Strike it out and log it again. It stays in sight, counts for nothing and can be restored.
 - A batch has 1 to 1,000,000 runs. A time in the future is refused, and so is a file with an entry more than an hour ahead, until that's struck out.
-- If one of a file's tests matches two of yours, only the better match gets its entries.
 - A merge brings back a test that you deleted, if the file has it. A test that has a name of yours but doesn't match arrives as "name (2)". That happens if either is an example, or if the file has renamed yours and reused its name.
 - A file is refused whole if it gives one id to two tests or to two different entries, or one of your entries' ids to something else. That can happen if it was edited by hand.
-- If a save fails, the change stays in that tab and can still be downloaded. Every screen says so, and the browser asks before you leave.
+- If a save fails, the change stays in that tab and can still be downloaded. Every screen says so, and the browser asks before you leave. The next save tries again, unless another tab has saved meanwhile.
+- A form that's half filled in is lost at a reload.
+- A backup doesn't restore the bar for luck.
 - If two tabs save within a few milliseconds of each other, the browser may lose one change.
 
 ## The code
