@@ -15,15 +15,20 @@ The diary stays in your browser, which has room for about 5 MB. **Share** downlo
 
 The brief leaves these open. This is what the page does today.
 
-- **Is a failure "new" if it's logged late?** Entries go by when they happened. An old failure leaves the clean runs made since it, and reopens the story only if it came after the latest fix.
-- **May failures from before a fix affect its verdict?** They set the rate that the streak has to beat, so logging one more can make a test probably fixed with no new run. The form says so first. If that's counting toward the fix, the runs needed could be frozen when a fix is recorded.
-- **What's the chance by luck if a test has failed on several platforms?** Each needs its own streak, and the page reports the least proven one.
-- **Can a test be probably fixed without a fix that's holding?** No. The page only points out that it has gone quiet.
-- **Who wins if one volunteer strikes an entry out and another restores it?** The copy that's been struck out and restored more often, which may not be the later one. So a file can strike out a failure of yours. The merge's report names each entry of yours that it struck out or restored. It could ask first instead.
 - **Should the form ask when every batch began?** It supposes just now. So an overnight batch counts toward a fix that landed during the night, unless its volunteer says that it began earlier.
-- **How far should another volunteer's clock be trusted?** A file may be an hour ahead, and its dates are taken as true. So their runs from just before your fix can count toward it, and your failure from just after their fix can seem to be before it. The same goes for a typed minute and an entry in it that's merged later. Treating the hour round a fix as a tie would be safer, and would waste honest runs.
 - **What if one of a file's tests matches two of yours?** Only the better match gets its entries, so the other can stay probably fixed after a failure. The page could offer to join the two.
 - **Should the page help to recover a saved diary that it can't read?** It says so, and keeps the text aside in the browser's storage, where only the developer tools reach it.
+
+## Rules that the brief leaves open
+
+- **Entries go by when they happened,** and not by when they were logged. An old failure leaves the clean runs made since it, and reopens the story only if it wasn't before the latest fix.
+- **Failures from before a fix set the rate to beat, even if they're logged late.** So logging one more can make a test probably fixed with no new run. The form says so first.
+- **Each platform that failed needs its own streak.** The page reports the chance by luck of the least proven one.
+- **Without a fix that's holding, no test is probably fixed.** The page only points out that it has gone quiet.
+- **The form takes a time to the minute, and a tie in that minute goes against the fix.** Clean runs from just now are dated by your clock, and a failure or a fix from just now follows every entry that counts. An entry that's struck out dates nothing.
+- **In a merge, the copy of an entry that's been corrected more often wins,** though it may not be the later one. So a file can strike out a failure of yours without asking. The report names each entry of yours that it struck out or restored.
+- **A file may be an hour ahead, and its dates are taken as true.** So its runs from just before your fix can count toward it, and your failure from just after its fix can seem to be before it. The same goes for a typed minute and an entry in it that's merged later.
+- **A file that misuses an id is refused whole.** That's one that gives an id to two tests or to two different entries, or one of your entries' ids to something else. It can happen if the file was edited by hand.
 
 ## The rules, and what's proved
 
@@ -93,7 +98,6 @@ The arithmetic takes runs to be independent, and entries to be dated truly. Noth
 - An entry can't be edited. Strike it out and log it again. It stays in sight, counts for nothing and can be restored.
 - A batch has 1 to 1,000,000 runs. A time in the future is refused, and so is a file with an entry more than an hour ahead, until that's struck out.
 - A merge brings back a test that you deleted, if the file has it. A test that has a name of yours but doesn't match arrives as "name (2)". That happens if either is an example, or if the file has renamed yours and reused its name.
-- A file is refused whole if it gives one id to two tests or to two different entries, or one of your entries' ids to something else. That can happen if it was edited by hand.
 - If a save fails, the change stays in that tab and can still be downloaded. Every screen says so, and the browser asks before you leave. The next save tries again, unless another tab has saved meanwhile.
 - A form that's half filled in is lost at a reload.
 - A backup doesn't restore the bar for luck.
