@@ -1,5 +1,7 @@
 import test_tabs { BrowserTab, css, open_tab, role, wait }
-import ./helpers { story_of }
+import time
+import ./helpers { fixed, ran, story_of }
+import ./story { Entry, Story }
 import ./page_helpers { open_story, story_on_trial }
 
 with test_tabs
@@ -159,4 +161,25 @@ test "picking a platform clears the complaint that there was none" {
   tab.click("Platform")
   tab.click(role(:option, "Linux"))
   expect not tab.is_visible("Say which platform these runs were on.")
+}
+
+// The page's clock starts at 09:00 on 1 March 2027.
+fn hours_ago(hours: Int, entry: Entry) -> Entry {
+  Entry { ..entry, at: (time.parse("2027-03-01T09:00:00Z") else panic("it's a time")) - 1h * hours }
+}
+
+// It has 64 clean runs to go.
+fn fixed_in_the_night() -> Story {
+  story_of([
+    hours_ago(7 * 24, ran(1, "Windows", 100, 5)),
+    hours_ago(6, Entry { ..fixed(2), note: "seed it" }),
+  ])
+}
+
+test "an overnight batch doesn't prove a fix that landed in the night, if nobody says when it began" {
+  tab = open_story(fixed_in_the_night())
+  fill_runs(tab, "Windows", "500", "0")
+  tab.click("Save")
+  expect tab.texts(css(".verdict .stamp")) == ["Fix on trial"]
+  expect tab.count(css(".ledger li")) == 2
 }
