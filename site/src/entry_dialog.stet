@@ -116,14 +116,18 @@ view BatchFields(edit input: Input) {
 
 view WhenFields(edit input: Input, kind: Kind) {
   <label>
-    <input type="checkbox" checked={edit @input.is_earlier}/>
+    <input
+      type="checkbox"
+      checked={@input.when == :earlier}
+      on.change={@input.when = if checked { :earlier } else { none }}
+    />
     if kind == :fix {
       "It landed earlier, not just now"
     } else {
       "They began earlier, not just now"
     }
   </label>
-  if @input.is_earlier {
+  if @input.when == :earlier {
     <input id="at" type="datetime-local" aria-label="Date and time" value={edit @input.at}/>
   }
 }

@@ -6,12 +6,13 @@ import ./merge_spec { is_same_platform }
 import ./story { Batch, Entry, Event, Name, Runs, Story }
 
 pub type Kind = batch | fix
+pub type When = just_now | earlier
 
 pub data Input {
   platform: Text = "",
   runs: Int? = none,
   failures: Int? = none,  // This starts blank, so that no batch is logged as clean by an oversight.
-  is_earlier: Bool = false,
+  when: When? = none,
   at: Moment? = none,
   note: Text = "",
   author: Text = "",
@@ -32,24 +33,27 @@ pub fn Input.entry(self, kind: Kind, id: Str, diary: Diary, story: Story, now: M
   spec is_clean = kind == :batch and @failures == 0
 
   // So a failure or a fix that's logged as just now always resets the streak.
-  claim if succeeds and not @is_earlier and not is_clean {
+  claim if succeeds and @when != :earlier and not is_clean {
     every entry in story.entries { entry.is_struck() or entry.at <= result.at }
   }
 
-  claim if succeeds and @is_earlier { @at is some(minute) and 0s <= result.at - minute < 1m }
+  claim if succeeds and @when == :earlier { @at is some(minute) and 0s <= result.at - minute < 1m }
 
   // A typed time doesn't say which came first in its minute, and that doubt never helps a fix.
-  claim if succeeds and @is_earlier and @at is some(minute) {
+  claim if succeeds and @when == :earlier and @at is some(minute) {
     goes_against_the_fix(result, in_minute(story, minute))
   }
 
   // Clean runs that were dated any later might count toward a fix that's still to come.
   claim if succeeds and is_clean { result.at <= now }
-  claim if succeeds and not @is_earlier {
+  claim if succeeds and @when != :earlier {
     result.at == now or any entry in story.entries {
       not entry.is_struck() and now <= entry.at and result.at == entry.at + 1ms
     }
   }
+
+  // A batch is never dated by a guess, which might put it after a fix that it never ran.
+  claim if succeeds and kind == :batch { @when is not none }
 
   claim succeeds == is_complete(self, kind, now)
   claim if succeeds {
@@ -71,7 +75,7 @@ pub fn Input.entry(self, kind: Kind, id: Str, diary: Diary, story: Story, now: M
   Entry {
     id,
     event,
-    at: if @is_earlier {
+    at: if @when == :earlier {
       during(@earlier_moment(now), event, story)
     } else {
       just_now(event, story, now)
@@ -82,7 +86,7 @@ pub fn Input.entry(self, kind: Kind, id: Str, diary: Diary, story: Story, now: M
 }
 
 spec fn is_complete(input: Input, kind: Kind, now: Moment) -> Bool {
-  has_time = not input.is_earlier or (input.at is some(at) and at <= now)
+  has_time = input.when != :earlier or (input.at is some(at) and at <= now)
   if kind == :fix { return has_time and not unicode.trim(input.note).is_empty() }
   (some(runs), some(failures)) = (input.runs, input.failures) else return false
   has_time

@@ -33,7 +33,7 @@ test "a wrong date that's been struck out doesn't pass to the next entry" {
 }
 
 test "a time that was typed is used only while Earlier is chosen" {
-  expect read_at_noon(Input { ..good, is_earlier: true, at: hour(3) }).at == hour(3)
+  expect read_at_noon(Input { ..good, when: :earlier, at: hour(3) }).at == hour(3)
   expect read_at_noon(Input { ..good, at: hour(3) }).at == hour(12)
 }
 
@@ -45,7 +45,7 @@ test "each mistake has its own message" {
   expect read_at_noon(Input { ..good, failures: none }) fails Problem.bad_failures
   expect read_at_noon(Input { ..good, failures: -1 }) fails Problem.bad_failures
   expect read_at_noon(Input { ..good, failures: 11 }) fails Problem.too_many
-  expect read_at_noon(Input { ..good, is_earlier: true }) fails Problem.no_time
-  expect read_at_noon(Input { ..good, is_earlier: true, at: hour(13) }) fails Problem.in_future
+  expect read_at_noon(Input { ..good, when: :earlier }) fails Problem.no_time
+  expect read_at_noon(Input { ..good, when: :earlier, at: hour(13) }) fails Problem.in_future
   expect read_at_noon(Input { note: " " }, kind: :fix) fails Problem.no_description
 }
