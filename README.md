@@ -15,7 +15,6 @@ The diary stays in your browser, which has room for about 5 MB. **Share** downlo
 
 The brief leaves these open. This is what the page does today.
 
-- **Should the form ask when every batch began?** It supposes just now. So an overnight batch counts toward a fix that landed during the night, unless its volunteer says that it began earlier.
 - **What if one of a file's tests matches two of yours?** Only the better match gets its entries, so the other can stay probably fixed after a failure. The page could offer to join the two.
 - **Should the page help to recover a saved diary that it can't read?** It says so, and keeps the text aside in the browser's storage, where only the developer tools reach it.
 
@@ -25,6 +24,7 @@ The brief leaves these open. This is what the page does today.
 - **Failures from before a fix set the rate to beat, even if they're logged late.** So logging one more can make a test probably fixed with no new run. The form says so first.
 - **Each platform that failed needs its own streak.** The page reports the chance by luck of the least proven one.
 - **Without a fix that's holding, no test is probably fixed.** The page only points out that it has gone quiet.
+- **The form asks when every batch began:** just now, or at an earlier date and time. It never guesses or remembers the answer, and previews and saves nothing without one. A fix landed just now unless you say otherwise.
 - **The form takes a time to the minute, and a tie in that minute goes against the fix.** Clean runs from just now are dated by your clock, and a failure or a fix from just now follows every entry that counts. An entry that's struck out dates nothing.
 - **In a merge, the copy of an entry that's been corrected more often wins,** though it may not be the later one. So a file can strike out a failure of yours without asking. The report names each entry of yours that it struck out or restored.
 - **A file may be an hour ahead, and its dates are taken as true.** So its runs from just before your fix can count toward it, and your failure from just after its fix can seem to be before it. The same goes for a typed minute and an entry in it that's merged later.
@@ -60,6 +60,7 @@ See [figure_promises.stet](site/src/figure_promises.stet), [verdict.stet](site/s
 
 See [entry_input.stet](site/src/entry_input.stet). These proofs start from the fields' values. Reading those from the screen is only tested.
 
+- **No batch is saved unless its volunteer has said when it began.** That the form opens with neither answer chosen is only tested.
 - A form is accepted exactly when it's complete and within the limits. Its entry has the runs, failures and minute that were typed, so a typed failure is always a failure.
 - A typed time ties with the entries that are already on record in its minute. A failure goes after them, and clean runs before. A fix goes after them, unless one is a failure.
 - Its platform is the one typed, in the diary's spelling if it has one.

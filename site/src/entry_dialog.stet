@@ -61,7 +61,10 @@ pub view EntryDialog(story: Story, kind: Kind, on.close) {
           />
         </label>
       }
-      <WhenFields input={edit @input} kind={kind}/>
+      match kind {
+        :batch => <WhenBegun input={edit @input}/>
+        :fix => <WhenLanded input={edit @input}/>
+      }
       <label>
         "Your name (optional)" <input autocomplete="nickname" value={edit @input.author}/>
       </label>
@@ -114,19 +117,46 @@ view BatchFields(edit input: Input) {
   <label>"Note (optional)" <input value={edit @input.note}/></label>
 }
 
-view WhenFields(edit input: Input, kind: Kind) {
+// Neither answer is chosen at first, since a wrong guess would let old runs prove a new fix.
+view WhenBegun(edit input: Input) {
+  <fieldset>
+    <legend>"When did these runs begin?"</legend>
+    <label>
+      <input
+        id="when"
+        type="radio"
+        name="when"
+        checked={@input.when == :just_now}
+        on.change={@input.when = :just_now}
+      />
+      "Just now"
+    </label>
+    <label>
+      <input
+        type="radio"
+        name="when"
+        checked={@input.when == :earlier}
+        on.change={@input.when = :earlier}
+      />
+      "At an earlier date and time"
+    </label>
+    <EarlierTime input={edit @input}/>
+  </fieldset>
+}
+
+view WhenLanded(edit input: Input) {
   <label>
     <input
       type="checkbox"
       checked={@input.when == :earlier}
-      on.change={@input.when = if checked { :earlier } else { none }}
+      on.change={@input.when = if checked { :earlier } else { :just_now }}
     />
-    if kind == :fix {
-      "It landed earlier, not just now"
-    } else {
-      "They began earlier, not just now"
-    }
+    "It landed earlier, not just now"
   </label>
+  <EarlierTime input={edit @input}/>
+}
+
+view EarlierTime(edit input: Input) {
   if @input.when == :earlier {
     <input id="at" type="datetime-local" aria-label="Date and time" value={edit @input.at}/>
   }

@@ -6,13 +6,18 @@ import ./page_helpers { open_story, story_on_trial }
 
 with test_tabs
 
-fn fill_runs(tab: BrowserTab, platform: Str, runs: Str, failures: Str) {
+fn type_runs(tab: BrowserTab, platform: Str, runs: Str, failures: Str) {
   wait(1s)  // Otherwise the clock stands still, and these would tie with the entry before.
   tab.click("Log runs")
   tab.type("Platform", platform)
   tab.press("tab")
   tab.type("Runs", runs)
   tab.type("Failures", failures)
+}
+
+fn fill_runs(tab: BrowserTab, platform: Str, runs: Str, failures: Str) {
+  type_runs(tab, platform, runs, failures)
+  tab.click("Just now")
 }
 
 fn fill_fix(tab: BrowserTab, description: Str) {
@@ -62,7 +67,7 @@ test "a test is suspected, fixed, believed and reopened, as the form says it wil
 test "runs from before the fix don't count, though they're logged after it" {
   tab = open_story(story_on_trial())
   fill_runs(tab, "Windows", "900", "0")
-  tab.click("They began earlier, not just now")
+  tab.click("At an earlier date and time")
   tab.type("Date and time", "1970-01-01T03:30")
   expect save(tab)
     == "These runs came before the latest fix, so they don't count toward proving it."
@@ -72,7 +77,7 @@ test "runs from before the fix don't count, though they're logged after it" {
 test "an old failure that's logged late leaves the runs since it" {
   tab = open_story(story_on_trial())
   fill_runs(tab, "Linux", "9", "1")
-  tab.click("They began earlier, not just now")
+  tab.click("At an earlier date and time")
   tab.type("Date and time", "1970-01-01T03:30")
   expect tab.has_text(css(".preview"), "only changes the rate")
 
@@ -88,7 +93,7 @@ test "a failure that's typed with the minute of the fix is a relapse" {
   fill_fix(tab, "Try a lock")
   tab.click("Save")
   fill_runs(tab, "Linux", "9", "1")
-  tab.click("They began earlier, not just now")
+  tab.click("At an earlier date and time")
   tab.type("Date and time", "2027-03-01T09:00")
   tab.click("Save")
   expect tab.texts(css(".verdict .stamp")) == ["Relapsed"]
@@ -134,6 +139,7 @@ test "a double click saves once, and the next form has the same name in it" {
   tab.click(role(:option, "Windows"))
   tab.type("Runs", "5")
   tab.type("Failures", "0")
+  tab.click("Just now")
   tab.type("Your name (optional)", "Ines")
   tab.double_click("Save")
   expect streak(tab) == "95"
@@ -178,8 +184,76 @@ fn fixed_in_the_night() -> Story {
 
 test "an overnight batch doesn't prove a fix that landed in the night, if nobody says when it began" {
   tab = open_story(fixed_in_the_night())
-  fill_runs(tab, "Windows", "500", "0")
-  tab.click("Save")
+  type_runs(tab, "Windows", "500", "0")
+  expect save(tab) == "Fill this in to see what it changes."
+  expect tab.is_visible("Say when these runs began.") and tab.is_focused("Just now")
+  expect is_unanswered(tab)
+  expect ["Platform", "Runs", "Failures"].map(it => tab.value(it)) == ["Windows", "500", "0"]
   expect tab.texts(css(".verdict .stamp")) == ["Fix on trial"]
   expect tab.count(css(".ledger li")) == 2
+}
+
+fn is_unanswered(tab: BrowserTab) -> Bool {
+  not tab.is_checked("Just now") and not tab.is_checked("At an earlier date and time")
+}
+
+fn begin_ten_hours_ago(tab: BrowserTab) {
+  tab.click("At an earlier date and time")
+  tab.type("Date and time", "2027-02-28T23:00")
+}
+
+test "an overnight batch leaves the fix on trial, and its answer isn't remembered" {
+  tab = open_story(fixed_in_the_night())
+  type_runs(tab, "Windows", "500", "0")
+  begin_ten_hours_ago(tab)
+  tab.click("Save")
+  expect tab.texts(css(".verdict .stamp")) == ["Fix on trial"]
+  expect (headline(tab), streak(tab)) == ("388 more clean runs to go", "0")
+
+  tab.click("Log runs")
+  expect is_unanswered(tab)
+}
+
+test "the keyboard is enough to log runs that began just now" {
+  tab = open_story(fixed_in_the_night())
+  tab.press_in("Log runs", "enter")
+  for (field, text) in [("Platform", "Windows"), ("Runs", "64"), ("Failures", "0")] {
+    expect tab.is_focused(field)
+    tab.type(field, text)
+    tab.press("tab")
+  }
+
+  tab.press("tab")
+  expect tab.is_focused("Just now") and is_unanswered(tab)
+  tab.press("space")
+  tab.press("down")
+  expect tab.is_visible("Date and time")
+  tab.press("up")
+  tab.press("enter")
+  expect tab.texts(css(".verdict .stamp")) == ["Probably fixed"]
+}
+
+test "a batch that failed needs an answer too, which decides whether it's a relapse" {
+  tab = open_story(fixed_in_the_night())
+  type_runs(tab, "Windows", "10", "1")
+  tab.click("Save")
+  expect tab.is_visible("Say when these runs began.") and tab.count(css(".ledger li")) == 2
+
+  begin_ten_hours_ago(tab)
+  is_just_now = each(false, true)
+  if is_just_now { tab.click("Just now") }
+  tab.click("Save")
+  if is_just_now {
+    expect tab.texts(css(".verdict .stamp")) == ["Relapsed"]
+  } else {
+    expect tab.texts(css(".verdict .stamp, .verdict h2"))
+      == ["Fix on trial", "58 more clean runs to go"]
+  }
+}
+
+test "a batch needs an answer though there's no fix yet" {
+  tab = open_story(story_of([]))
+  type_runs(tab, "Linux", "10", each("0", "1"))
+  tab.click("Save")
+  expect tab.is_visible("Say when these runs began.") and tab.count(css(".ledger li")) == 0
 }

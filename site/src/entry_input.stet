@@ -12,7 +12,7 @@ pub data Input {
   platform: Text = "",
   runs: Int? = none,
   failures: Int? = none,  // This starts blank, so that no batch is logged as clean by an oversight.
-  when: When? = none,
+  when: When? = none,     // A batch needs an answer. Without one, a fix landed just now.
   at: Moment? = none,
   note: Text = "",
   author: Text = "",
@@ -25,6 +25,7 @@ pub table Problem | field: Str | message: Str {
   bad_failures    | "failures" | "Give the number of failures, or 0 if there were none."
   too_many        | "failures" | "There can't be more failures than runs."
   no_description  | "note"     | "Say what was changed."
+  no_beginning    | "when"     | "Say when these runs began."
   no_time         | "at"       | "Give the date and the time."
   in_future       | "at"       | "That time is still in the future."
 }
@@ -72,6 +73,7 @@ pub fn Input.entry(self, kind: Kind, id: Str, diary: Diary, story: Story, now: M
   note = unicode.trim(@note)
   if kind == :fix and note.is_empty() { fail Problem.no_description }
   event: Event = if kind == :fix { :fix } else { :batch(@batch(diary)) }
+  if kind == :batch and @when is none { fail Problem.no_beginning }
   Entry {
     id,
     event,
@@ -90,6 +92,7 @@ spec fn is_complete(input: Input, kind: Kind, now: Moment) -> Bool {
   if kind == :fix { return has_time and not unicode.trim(input.note).is_empty() }
   (some(runs), some(failures)) = (input.runs, input.failures) else return false
   has_time
+    and input.when is not none
     and not unicode.trim(input.platform).is_blank()
     and 1 <= runs <= 1_000_000
     and 0 <= failures <= runs

@@ -11,7 +11,7 @@ fn read_after(entries: [Entry], input: Input, kind: Kind = :batch) -> Entry {
   input.entry(kind, "new", Diary([story]), story, hour(12))
 }
 
-const good = Input { platform: " linux ", runs: 10, failures: 10 }
+const good = Input { platform: " linux ", runs: 10, failures: 10, when: :just_now }
 
 test "a batch is dated now, and takes the diary's spelling of its platform" {
   expect read_at_noon(good) == Entry { ..ran(12, "Linux", 10, 10), id: "new" }
@@ -37,6 +37,10 @@ test "a time that was typed is used only while Earlier is chosen" {
   expect read_at_noon(Input { ..good, at: hour(3) }).at == hour(12)
 }
 
+test "a fix needs no answer, and then landed just now" {
+  expect read_at_noon(Input { note: "Seed it" }, kind: :fix).at == hour(12)
+}
+
 test "each mistake has its own message" {
   expect read_at_noon(Input { ..good, platform: " " }) fails Problem.no_platform
   expect read_at_noon(Input { ..good, runs: none }) fails Problem.bad_runs
@@ -45,6 +49,8 @@ test "each mistake has its own message" {
   expect read_at_noon(Input { ..good, failures: none }) fails Problem.bad_failures
   expect read_at_noon(Input { ..good, failures: -1 }) fails Problem.bad_failures
   expect read_at_noon(Input { ..good, failures: 11 }) fails Problem.too_many
+  expect read_at_noon(Input { ..good, when: none }) fails Problem.no_beginning
+  expect read_at_noon(Input { ..good, when: none, at: hour(3) }) fails Problem.no_beginning
   expect read_at_noon(Input { ..good, when: :earlier }) fails Problem.no_time
   expect read_at_noon(Input { ..good, when: :earlier, at: hour(13) }) fails Problem.in_future
   expect read_at_noon(Input { note: " " }, kind: :fix) fails Problem.no_description

@@ -42,6 +42,7 @@ test "a form that's open while another tab logs a failure can't bring the old ve
     tab.press("tab")
     tab.type("Runs", "900")
     tab.type("Failures", failures)
+    tab.click("Just now")
   }
 
   expect fixing.has_text(css(".preview"), "enough to believe the fix")
