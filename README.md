@@ -24,7 +24,7 @@ The brief leaves these open. This is what the page does today.
 - **Failures from before a fix set the rate to beat, even if they're logged late.** So logging one more can make a test probably fixed with no new run. The form says so first.
 - **Each platform that failed needs its own streak.** The page reports the chance by luck of the least proven one.
 - **Without a fix that's holding, no test is probably fixed.** The page only points out that it has gone quiet.
-- **The form asks when every batch began:** just now, or at an earlier date and time. It never guesses or remembers the answer, and previews and saves nothing without one. A fix landed just now unless you say otherwise.
+- **The form asks when every batch began:** just now, or at an earlier date and time. It never guesses or remembers the answer, and previews and saves nothing without one. The latest fix that counts is shown beside the question. A fix landed just now unless you say otherwise.
 - **The form takes a time to the minute, and a tie in that minute goes against the fix.** Clean runs from just now are dated by your clock, and a failure or a fix from just now follows every entry that counts. An entry that's struck out dates nothing.
 - **In a merge, the copy of an entry that's been corrected more often wins,** though it may not be the later one. So a file can strike out a failure of yours without asking. The report names each entry of yours that it struck out or restored.
 - **A file may be an hour ahead, and its dates are taken as true.** So its runs from just before your fix can count toward it, and your failure from just after its fix can seem to be before it. The same goes for a typed minute and an entry in it that's merged later.

@@ -1,4 +1,5 @@
 // The form for a batch of runs or a fix, which says what the entry will do before it's saved.
+import locale
 import page
 import text_search
 import widgets/combobox
@@ -6,7 +7,7 @@ import widgets/dialog
 import ./effect
 import ./entry_input { Input, Kind }
 import ./saved
-import ./story { Story }
+import ./story { Entry, Story }
 
 pub view EntryDialog(story: Story, kind: Kind, on.close) {
   var id = page.uuid()
@@ -62,7 +63,7 @@ pub view EntryDialog(story: Story, kind: Kind, on.close) {
         </label>
       }
       match kind {
-        :batch => <WhenBegun input={edit @input}/>
+        :batch => <WhenBegun input={edit @input} latest_fix={story.latest_fix()}/>
         :fix => <WhenLanded input={edit @input}/>
       }
       <label>
@@ -118,9 +119,14 @@ view BatchFields(edit input: Input) {
 }
 
 // Neither answer is chosen at first, since a wrong guess would let old runs prove a new fix.
-view WhenBegun(edit input: Input) {
+view WhenBegun(edit input: Input, latest_fix: Entry?) {
   <fieldset>
     <legend>"When did these runs begin?"</legend>
+    if latest_fix is some(fix) {
+      <p class="muted latest-fix">
+        "The latest fix, “{fix.note}”, landed on {locale.moment_date(fix.at)} at {locale.moment_time(fix.at)}."
+      </p>
+    }
     <label>
       <input
         id="when"

@@ -1,6 +1,6 @@
 import test_tabs { BrowserTab, css, open_tab, role, wait }
 import time
-import ./helpers { fixed, ran, story_of }
+import ./helpers { fixed, ran, story_of, struck }
 import ./story { Entry, Story }
 import ./page_helpers { open_story, story_on_trial }
 
@@ -256,4 +256,21 @@ test "a batch needs an answer though there's no fix yet" {
   type_runs(tab, "Linux", "10", each("0", "1"))
   tab.click("Save")
   expect tab.is_visible("Say when these runs began.") and tab.count(css(".ledger li")) == 0
+}
+
+test "the question shows the latest fix that counts, whenever that was logged" {
+  var story = fixed_in_the_night()
+  story.add(hours_ago(2, struck(fixed(3))))
+  story.add(hours_ago(30, fixed(4)))
+  if each(false, true) { story.add(hours_ago(1, ran(5, "Windows", 9, 1))) }
+  tab = open_story(story)
+  tab.click("Log runs")
+  expect tab.texts(css("fieldset .latest-fix"))
+    == ["The latest fix, “seed it”, landed on Mar 1, 2027 at 3:00 AM."]
+}
+
+test "the question shows no fix if none counts" {
+  tab = open_story(story_of([ran(1, "Linux", 9, 1), struck(fixed(2))]))
+  tab.click("Log runs")
+  expect tab.is_visible("When did these runs begin?") and tab.count(css(".latest-fix")) == 0
 }

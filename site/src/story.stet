@@ -163,6 +163,17 @@ pub fn Story.in_order(self) -> List<Entry> {
   @entries.sorted_by(entry => (entry.at, place_in_tie(entry.event)))
 }
 
+pub fn Story.latest_fix(self) -> Entry? {
+  claim (result is none) == not @entries.any(entry => entry.is_fix())
+  claim if result is some(fix) {
+    fix.is_fix() and @entries.has(fix) and every entry in @entries {
+      if entry.is_fix() { entry.at <= fix.at }
+    }
+  }
+
+  @in_order().last_where(entry => entry.is_fix())
+}
+
 fn place_in_tie(event: Event) -> Int {
   match event {
     :batch(batch) if batch.failures == 0 => 0
