@@ -162,3 +162,27 @@ test "a file that's accepted keeps each test's runs to itself" (tests: [(Choice,
   ours.merge(theirs)
   expect ours.stories.map(story => story.entries) == file.stories.map(story => story.entries)
 }
+
+// This is written out as the page has always saved it, so that old diaries are known to open.
+const strict_backup = """
+  \{"stories":[\{"id":"qr","name":"test_qr","entries":[
+  \{"id":"a","at":"2027-02-22T09:00:00.000252Z","event":\{"type":"batch","platform":"Windows","runs":100,"failures":5},"note":"","author":"Ines","corrections":0},
+  \{"id":"b","at":"2027-02-23T09:00:00Z","event":\{"type":"fix"},"note":"seed it","author":"","corrections":0},
+  \{"id":"c","at":"2027-02-24T09:00:00Z","event":\{"type":"batch","platform":"Windows","runs":64,"failures":0},"note":"","author":"","corrections":0}
+  ]}],"confidence":"strict"}
+  """
+
+test "a backup with a stricter bar is judged by ours, and the report says so" {
+  home = open_tab("/?test=qr")
+  home.store(:unsent, "diary", strict_backup)
+  home.reload()
+  expect home.texts(css(".verdict h2")) == ["50 more clean runs to go"]
+
+  fresh = open_tab("/?test=qr", browser: "laptop")
+  fresh.click("Share")
+  drop_file(fresh, "backup.json", strict_backup)
+  expect fresh.texts(css(".verdict .stamp")) == ["Probably fixed"]
+  expect fresh.texts(css(".reports p")) == [
+    "backup.json was merged, and had 1 new test and 3 new entries. The file's bar for luck is 1%, and yours is still 5%. You can change yours in “How it decides”.",
+  ]
+}
