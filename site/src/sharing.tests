@@ -1,5 +1,6 @@
 import test_tabs { BrowserTab, css, open_tab }
 import ./helpers { hour, ran, story_of, struck }
+import ./odds { Confidence }
 import ./page_helpers { open_story, story_on_trial }
 import ./story { Entry }
 
@@ -185,4 +186,28 @@ test "a backup with a stricter bar is judged by ours, and the report says so" {
   expect fresh.texts(css(".reports p")) == [
     "backup.json was merged, and had 1 new test and 3 new entries. The file's bar for luck is 1%, and yours is still 5%. You can change yours in “How it decides”.",
   ]
+}
+
+test "a merge keeps our bar, and its report gives both bars exactly when they differ" {
+  bars: List<(Confidence, Text)> = [(:relaxed, "10%"), (:usual, "5%"), (:strict, "1%")]
+  (our_bar, our_percent) = bars[each(0..3)]
+  tab = open_tab("/")
+  tab.click("How it decides")
+  tab.type("Believe a fix when that chance is", our_bar.name)
+  tab.click("Done")
+  tab.click("Share")
+  for i, (their_bar, their_percent) in bars {
+    var theirs = Diary()
+    theirs.confidence = their_bar
+    drop_file(tab, "{i}.json", json.encode(theirs))
+    said = tab.texts(css(".reports p"))[i]
+    if their_bar == our_bar {
+      expect not said.contains("bar")
+    } else {
+      expect said.contains(
+        "file's bar for luck is {their_percent}, and yours is still {our_percent}."
+      )
+      expect said.contains("How it decides")
+    }
+  }
 }
