@@ -101,7 +101,7 @@ The arithmetic takes runs to be independent, and entries to be dated truly. Noth
 - A merge brings back a test that you deleted, if the file has it. A test that has a name of yours but doesn't match arrives as "name (2)". That happens if either is an example, or if the file has renamed yours and reused its name.
 - If a save fails, the change stays in that tab and can still be downloaded. Every screen says so, and the browser asks before you leave. The next save tries again, unless another tab has saved meanwhile.
 - A form that's half filled in is lost at a reload.
-- A backup doesn't restore the bar for luck.
+- A merge keeps your bar for luck, so a backup doesn't restore it. If the file's bar differs, the report gives both and says where to change yours.
 - If two tabs save within a few milliseconds of each other, the browser may lose one change.
 
 ## The code

@@ -40,7 +40,7 @@ spec fn is_sound(file: Diary, now: Moment) -> Bool {
 fn merge_text(text: Str?) -> Text {
   theirs = read_diary(text, Clock.now()) catch bad { return bad.message }
   before = saved.merge(theirs) catch Conflict(_) { return BadFile.conflicting.message }
-  what_changed(before, saved.diary)
+  what_changed(before, saved.diary) + what_is_in_doubt(before, theirs)
 }
 
 fn what_changed(before: Diary, after: Diary) -> Text {
@@ -55,6 +55,18 @@ fn what_changed(before: Diary, after: Diary) -> Text {
       verb = if was.is_struck() { "restored" } else { "struck out" }
       said.add(" It {verb} “{words.title(was)}” in {story.name}.")
     }
+  }
+
+  said
+}
+
+// `ours` is the diary from before the merge.
+fn what_is_in_doubt(ours: Diary, theirs: Diary) -> Text {
+  var said = ""
+  if theirs.confidence != ours.confidence {
+    said.add(
+      " The file's bar for luck is {words.chance(theirs.confidence.doubt)}, and yours is still {words.chance(ours.confidence.doubt)}. You can change yours in “How it decides”."
+    )
   }
 
   said
