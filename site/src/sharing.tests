@@ -1,8 +1,8 @@
 import test_tabs { BrowserTab, css, open_tab }
-import ./helpers { hour, ran, story_of, struck }
+import ./helpers { fixed, hour, ran, story_of, struck }
 import ./odds { Confidence }
-import ./page_helpers { open_story, story_on_trial }
-import ./story { Entry }
+import ./page_helpers { open_diary, open_story, story_on_trial }
+import ./story { Entry, Name, Story }
 
 with test_tabs
 
@@ -210,4 +210,38 @@ test "a merge keeps our bar, and its report gives both bars exactly when they di
       expect said.contains("How it decides")
     }
   }
+}
+
+fn believed(id: Str, name: Name, from: Int) -> Story {
+  entries = [ran(from, "Linux", 100, 5), fixed(from + 1), ran(from + 2, "Linux", 64)]
+  story_of(entries, id: id, name: name)
+}
+
+const qr = believed("qr", "test_qr", 1)
+const linalg_qr = believed("linalg", "linalg.test_qr", 4)
+
+test "a file's test that may be either of two of ours goes into one, with a warning" {
+  entries = qr.entries + [ran(9, "Linux", 9, 1)]
+  (theirs, added) = each(
+    (story_of(entries, id: "qr", name: "linalg.test_qr"), "1 new entry"),
+    (story_of(entries + linalg_qr.entries, id: "qr", name: "test_qr"), "4 new entries"),
+  )
+  tab = open_diary([qr, linalg_qr])
+  tab.click("Share")
+  drop_file(tab, "ines.json", json.encode(Diary([theirs])))
+  expect tab.texts(css(".board .stage-relapsed h3")) == ["test_qr"]
+  expect tab.texts(css(".board .stage-probably_fixed h3")) == ["linalg.test_qr"]
+  expect json.decode<Diary>(tab.stored(:unsent, "diary") else "").stories[1] == linalg_qr
+  expect tab.texts(css(".reports p")) == [
+    "ines.json was merged, and had 0 new tests and {added}. Your test_qr got the entries of the file's {theirs.name}, but your linalg.test_qr may be the same test, and may have missed them.",
+  ]
+}
+
+test "our own download brings no warning, though two tests' names are alike" {
+  tab = open_diary([qr, linalg_qr])
+  tab.click("Share")
+  tab.click("Download the diary")
+  drop_file(tab, "backup.json", tab.downloads()[0].body.utf8_lossy())
+  expect tab.texts(css(".reports p"))
+    == ["backup.json was merged, and had 0 new tests and 0 new entries."]
 }
