@@ -245,3 +245,45 @@ test "our own download brings no warning, though two tests' names are alike" {
   expect tab.texts(css(".reports p"))
     == ["backup.json was merged, and had 0 new tests and 0 new entries."]
 }
+
+// Entries are named by their hours, so two tests that have drawn the same hour share an entry.
+data Drawn { id: Choice, name: Choice, hours: List<Choice> } where hours.size <= 2
+
+fn diary_of(tests: [Drawn]) -> Diary {
+  var made = Diary()
+  for test in tests {
+    id = if test.id == 0 { "example-0" } else { "{test.id}" }
+    if made.find(id) is not none { continue }
+    made.begin_story(id, "test_{test.name}") catch :name_taken { continue }
+    for at in Set.of(test.hours) { made.log(id, ran(at, "Linux", 9)) }
+  }
+
+  made
+}
+
+// Each of the file's tests has a failure of its own, which shows where the merge really put it.
+test "a report warns of just the real tests of ours that may have missed a file's failure" (
+  our_tests: [Drawn],
+  their_tests: [Drawn],
+) {
+  before = diary_of(our_tests)
+  var theirs = diary_of(their_tests), after = copy before
+  for i, story in copy theirs.stories { theirs.log(story.id, ran(10 + i, "Linux", 9, 1)) }
+  after.merge(theirs)
+
+  var expected = ""
+  for i, sent in theirs.stories {
+    ours = after.stories[..before.stories.size]
+    home = ours.first_where(it => it.entries.has(ran(10 + i, "Linux", 9, 1))) else continue
+    for other in before.stories {
+      if other.id == home.id or other.id == "example-0" { continue }
+      if other.name == sent.name or other.entries.any(entry => sent.entries.has(entry)) {
+        expected.add(
+          " Your {home.name} got the entries of the file's {sent.name}, but your {other.name} may be the same test, and may have missed them."
+        )
+      }
+    }
+  }
+
+  expect what_is_in_doubt(before, theirs) == expected
+}
