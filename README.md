@@ -15,7 +15,6 @@ The diary stays in your browser, which has room for about 5 MB. **Share** downlo
 
 The brief leaves these open. This is what the page does today.
 
-- **What if one of a file's tests matches two of yours?** Only the better match gets its entries, so the other can stay probably fixed after a failure. The page could offer to join the two.
 - **Should the page help to recover a saved diary that it can't read?** It says so, and keeps the text aside in the browser's storage, where only the developer tools reach it.
 
 ## Rules that the brief leaves open
@@ -28,6 +27,7 @@ The brief leaves these open. This is what the page does today.
 - **The form takes a time to the minute, and a tie in that minute goes against the fix.** Clean runs from just now are dated by your clock, and a failure or a fix from just now follows every entry that counts. An entry that's struck out dates nothing.
 - **In a merge, the copy of an entry that's been corrected more often wins,** though it may not be the later one. So a file can strike out a failure of yours without asking. The report names each entry of yours that it struck out or restored.
 - **A file may be an hour ahead, and its dates are taken as true.** So its runs from just before your fix can count toward it, and your failure from just after its fix can seem to be before it. The same goes for a typed minute and an entry in it that's merged later.
+- **A file's test goes into just one of yours.** If it also has the name or an entry of another real test of yours, the page can't know whether they're one test, so that other can stay probably fixed after a failure. The report warns of this. It names both, and says which got the entries.
 - **A file that misuses an id is refused whole.** That's one that gives an id to two tests or to two different entries, or one of your entries' ids to something else. It can happen if the file was edited by hand.
 
 ## The rules, and what's proved
@@ -73,6 +73,7 @@ See [merge_promises.stet](site/src/merge_promises.stet) and [merge_spec.stet](si
 - **A failure of yours still counts,** unless the file has struck it out.
 - Each story gains the entries of the file's matching stories, each once, and no others. An entry is struck out or restored only to match a copy that's been corrected more often.
 - A story is matched by its id, or else by a shared entry, or else by its name. Your names and your bar for luck stay. An example is matched only by its id, so it's never paired with a real test.
+- The other tests that may have missed a file's entries are all found, and no more: they're your real tests that share a name or an entry with the file's, and aren't the one that it's matched with. That the report names them is only tested.
 - A merge is refused, and changes nothing, exactly when the file uses an id for two different entries, or for one that differs from yours. Notes, authors and the examples' dates aren't compared.
 
 ### The page

@@ -1,7 +1,7 @@
 // Works out how another volunteer's diary lines up with ours.
 import unicode
 import ./examples { is_example }
-import ./merge_spec { agree, is_home }
+import ./merge_spec { agree, is_home, may_have_missed }
 import ./story { Entry, Story }
 
 // The id under which each of a file's stories belongs in our diary. A new story keeps its own.
@@ -34,6 +34,64 @@ fn relative(story: Story, others: [Story]) -> read Story? {
   ids = Set.of(story.entries.map(entry => entry.id))
   others.first_where(other => other.id == story.id)
     else others.first_where(it => not is_example(it) and it.entries.any(entry => ids.has(entry.id)))
+}
+
+// For each of a file's stories, the positions of our other real tests that it might be.
+pub fn passed_over(file: [Story], homes: [Text], ours: [Story]) -> List<List<Int>> {
+  require homes.size == file.size
+  claim result.size == file.size
+  claim every i, story in file {
+    every at: Int {
+      result[i].has(at) == (0 <= at < ours.size and may_have_missed(ours[at], story, homes[i]))
+    }
+  }
+
+  holders = holders_of(ours)
+  List.filled_by(file.size, i => {
+    relatives = Set.of(file[i].entries.flat_map(entry => holders.get(entry.id) else []))
+    var found = List<Int>()
+    for at, other in ours {
+      invariant every j: Int {
+        found.has(j) == (0 <= j < at and may_have_missed(ours[j], file[i], homes[i]))
+      }
+
+      is_alike = other.name == file[i].name or relatives.has(at)
+      if is_alike and other.id != homes[i] and not is_example(other) { found.push(at) }
+    }
+
+    found
+  })
+}
+
+// The positions of the stories that hold each entry, so that no story has to search the diary.
+fn holders_of(stories: [Story]) -> Map<Text, List<Int>> {
+  claim every id: Text, at: Int { (result.get(id) else []).has(at) == holds(stories, at, id) }
+
+  var holders = Map<Text, List<Int>>()
+  for at, story in stories {
+    invariant every id: Text, i: Int {
+      (holders.get(id) else []).has(i) == (i < at and holds(stories, i, id))
+    }
+
+    for done, entry in story.entries {
+      invariant every id: Text, i: Int {
+        (holders.get(id) else []).has(i)
+          == if i == at {
+            story.entries[..done].any(it => it.id == id)
+          } else {
+            i < at and holds(stories, i, id)
+          }
+      }
+
+      holders.get_or_insert(entry.id, []).push(at)
+    }
+  }
+
+  holders
+}
+
+spec fn holds(stories: [Story], at: Int, id: Text) -> Bool {
+  0 <= at < stories.size and stories[at].entries.any(entry => entry.id == id)
 }
 
 // A merge knows an entry by its id. If a file gave one id to two different entries, or one of our

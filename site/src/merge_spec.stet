@@ -75,6 +75,15 @@ spec fn is_namesake(ours: Story, theirs: Story, file: [Story]) -> Bool {
     and every other in file { other.id != ours.id and not are_related(other, ours) }
 }
 
+// Whether a story of ours may be the same test as a file's, whose entries went into `home` instead.
+pub spec fn may_have_missed(ours: Story, theirs: Story, home: Str) -> Bool {
+  shares_an_entry = any a in ours.entries {
+    any b in theirs.entries { a.id == b.id }
+  }
+
+  ours.id != home and not is_example(ours) and (ours.name == theirs.name or shares_an_entry)
+}
+
 // `homes` has the id of the story that each of the file's stories goes into.
 pub spec fn merges_all(before: [Story], file: [Story], homes: [Text], after: [Story]) -> Bool {
   file.size <= homes.size and every i, story in after {

@@ -5,6 +5,7 @@ import json
 import uploads
 import widgets/dialog
 import ./diary { Conflict, Diary }
+import ./matching { homes_of, passed_over }
 import ./saved
 import ./words { count }
 
@@ -63,6 +64,16 @@ fn what_changed(before: Diary, after: Diary) -> Text {
 // `ours` is the diary from before the merge.
 fn what_is_in_doubt(ours: Diary, theirs: Diary) -> Text {
   var said = ""
+  homes = homes_of(theirs.stories, ours.stories)
+  for i, others in passed_over(theirs.stories, homes, ours.stories) {
+    home = ours.find(homes[i]) else continue
+    for at in others {
+      said.add(
+        " Your {home.name} got the entries of the file's {theirs.stories[i].name}, but your {ours.stories[at].name} may be the same test, and may have missed them."
+      )
+    }
+  }
+
   if theirs.confidence != ours.confidence {
     said.add(
       " The file's bar for luck is {words.chance(theirs.confidence.doubt)}, and yours is still {words.chance(ours.confidence.doubt)}. You can change yours in “How it decides”."
