@@ -89,3 +89,13 @@ test "the table of platforms fits a tablet" {
     expect not tab.overflows_horizontally(css(".platforms"))
   }
 }
+
+test "a diary that can't be read can be downloaded from its warning" {
+  text = `{"stories":[{"name":"naïve`
+  tab = open_tab(each("/", "/?test=solve"))
+  tab.store(:unsent, "diary", text)
+  tab.reload()
+  tab.click("Download the unreadable diary")
+  expect tab.downloads().map(file => file.body.utf8()) == [text]
+  expect tab.stored(:unsent, "diary") == text
+}
