@@ -99,3 +99,36 @@ test "a diary that can't be read can be downloaded from its warning" {
   expect tab.downloads().map(file => file.body.utf8()) == [text]
   expect tab.stored(:unsent, "diary") == text
 }
+
+test "wherever the warning shows, it gives just the text that's stored, and changes nothing" {
+  tab = open_tab(each("/", "/?test=example-fft", "/?test=gone"))
+  damaged: List<Text> = [
+    "",
+    " \r\n\t\n",
+    "\u{feff}\{}",
+    "a\u{0}😀",
+    `{"stories": [{"id": "a", "name": " ", "entries": []}]}`,
+  ]
+  for text in damaged {
+    tab.store(:unsent, "diary", text)
+    screen = tab.screen()
+    tab.click("Download the unreadable diary")
+    expect tab.downloads().last()?.body == text.bytes
+    expect tab.stored(:unsent, "diary") == text and tab.stored(:unsent, "diary.unread") is none
+    expect tab.screen() == screen
+  }
+
+  expect tab.downloads().size == damaged.size
+}
+
+test "a save that fails leaves an unreadable diary within reach" {
+  tab = open_tab("/")
+  tab.store(:unsent, "diary", "damaged")
+  tab.reload()
+  tab.set_storage_full(true)
+  tab.click("How it decides")
+  tab.type("Believe a fix when that chance is", "strict")
+  tab.click("Done")
+  tab.click("Download the unreadable diary")
+  expect tab.downloads().map(file => file.body.utf8()) == ["damaged"]
+}
