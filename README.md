@@ -11,12 +11,6 @@ The page opens with made-up tests, which you can remove. **Add a test**, **Log r
 
 The diary stays in your browser, which has room for about 5 MB. **Share** downloads it, or merges in another volunteer's file.
 
-## Open questions
-
-The brief leaves these open. This is what the page does today.
-
-- **Should the page help to recover a saved diary that it can't read?** It says so, and keeps the text aside in the browser's storage, where only the developer tools reach it.
-
 ## Rules that the brief leaves open
 
 - **Entries go by when they happened,** and not by when they were logged. An old failure leaves the clean runs made since it, and reopens the story only if it wasn't before the latest fix.
@@ -86,7 +80,7 @@ See [merge_promises.stet](site/src/merge_promises.stet) and [merge_spec.stet](si
 - That the bars for luck are 10%, 5% and 1%, and that spellings which differ only in capitals count as one platform.
 - That a button or a form acts on the right test and entry, and which entries are the examples'.
 - That a download reads back the same, and that a file which the page wrote isn't refused for its ids.
-- Saving, two tabs at once, and all that the page says and draws, including the form's preview and a merge's report.
+- Saving, the download of an unreadable diary, two tabs at once, and all that the page says and draws, including the form's preview and a merge's report.
 
 The arithmetic takes runs to be independent, and entries to be dated truly. Nothing checks that.
 
@@ -101,6 +95,7 @@ The arithmetic takes runs to be independent, and entries to be dated truly. Noth
 - A batch has 1 to 1,000,000 runs. A time in the future is refused, and so is a file with an entry more than an hour ahead, until that's struck out.
 - A merge brings back a test that you deleted, if the file has it. A test that has a name of yours but doesn't match arrives as "name (2)". That happens if either is an example, or if the file has renamed yours and reused its name.
 - If a save fails, the change stays in that tab and can still be downloaded. Every screen says so, and the browser asks before you leave. The next save tries again, unless another tab has saved meanwhile.
+- If the saved diary can't be read, every screen says so, and offers to download its text exactly as it's stored, to be mended and merged back. That changes nothing. The next save ends the offer, and keeps the text aside in the browser's storage, where only the developer tools reach it.
 - A form that's half filled in is lost at a reload.
 - A merge keeps your bar for luck, so a backup doesn't restore it. If the file's bar differs, the report gives both and says where to change yours.
 - If two tabs save within a few milliseconds of each other, the browser may lose one change.

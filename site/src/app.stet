@@ -54,9 +54,14 @@ view StorageTrouble() {
   }
 
   if saved.is_unreadable {
-    <p class="alert danger" role="alert">
-      "The diary in this browser couldn't be read, so these are the examples. If you save anything, the old text is kept aside in the browser's storage."
-    </p>
+    <div class="alert danger row" role="alert">
+      <p>
+        "The diary in this browser couldn't be read, so these are the examples. Download it before you save anything, so that someone can mend it and merge it back. After a save, the old text is only kept aside in the browser's storage."
+      </p>
+      <button on.click={sharing.download_unreadable()}>
+        <Icon name={icons.download}/>"Download the unreadable diary"
+      </button>
+    </div>
   }
   if saved.is_unsaved {
     <p class="alert danger" role="alert">

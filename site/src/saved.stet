@@ -6,16 +6,21 @@ import ./examples
 import ./odds { Confidence }
 import ./story { Entry, Name }
 
+const diary_key = "diary"
+
 var opened_at = Clock.now()
 
 // This area outlasts a crash of the browser.
-live slot = storage.slot("diary", examples.diary(@opened_at), area: :unsent)
+live slot = storage.slot(diary_key, examples.diary(@opened_at), area: :unsent)
 live last_author = storage.slot<Text>("author", "")
 
 pub live author = @last_author.value
 pub live diary = @slot.value
 pub live is_unreadable = @slot.is_unreadable
 pub live is_unsaved = @slot.has_failed
+
+// The diary's text exactly as it's stored, whether or not it can be read.
+pub fn stored_text() -> Text? { Storage.get(:unsent, diary_key) }
 
 pub fn set_confidence(confidence: Confidence) { @slot.change(it => it.confidence = confidence) }
 

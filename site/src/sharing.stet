@@ -87,6 +87,11 @@ fn download() {
   Files.download(File([json.pretty(json.encode(saved.diary))], "flaky-test-diary.json"))
 }
 
+pub fn download_unreadable() {
+  text = saved.stored_text() else return
+  Files.download(File([text], "flaky-test-diary-unreadable.json"))
+}
+
 pub view ShareDialog(on.close) {
   var reports = List<Text>()
 

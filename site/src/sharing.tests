@@ -287,3 +287,13 @@ test "a report warns of just the real tests of ours that may have missed a file'
 
   expect what_is_in_doubt(before, theirs) == expected
 }
+
+test "an unreadable diary can be downloaded, mended and merged back" {
+  tab = open_tab("/?test=qr")
+  tab.store(:unsent, "diary", strict_backup.replace(`"strict"}`, `"str`))
+  tab.reload()
+  tab.click("Download the unreadable diary")
+  tab.click("Share")
+  drop_file(tab, "mended.json", tab.downloads()[0].body.utf8_lossy() + `ict"}`)
+  expect tab.count(css(".ledger li")) == 3 and not tab.has_text(css("main"), "couldn't be read")
+}
