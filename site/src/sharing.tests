@@ -297,3 +297,12 @@ test "an unreadable diary can be downloaded, mended and merged back" {
   drop_file(tab, "mended.json", tab.downloads()[0].body.utf8_lossy() + `ict"}`)
   expect tab.count(css(".ledger li")) == 3 and not tab.has_text(css("main"), "couldn't be read")
 }
+
+test "a report that names a long test fits a phone" {
+  name: Name = "scipy_sparse_linalg_tests_arpack_TestEigsh_converges_float32"
+  tab = open_diary([qr, story_of([], name: name)])
+  tab.resize(360, 800)
+  tab.click("Share")
+  drop_file(tab, "ines.json", json.encode(Diary([story_of([], id: "qr", name: name)])))
+  expect tab.has_text(css(".reports p"), name) and not tab.overflows_horizontally(css(".reports p"))
+}

@@ -1,0 +1,1 @@
+.reports p { overflow-wrap: anywhere }
