@@ -21,7 +21,7 @@ The diary stays in your browser, which has room for about 5 MB. **Share** downlo
 - **The form takes a time to the minute, and a tie in that minute goes against the fix.** Clean runs from just now are dated by your clock, and a failure or a fix from just now follows every entry that counts. An entry that's struck out dates nothing.
 - **In a merge, the copy of an entry that's been corrected more often wins,** though it may not be the later one. So a file can strike out a failure of yours without asking. The report names each entry of yours that it struck out or restored.
 - **A file may be an hour ahead, and its dates are taken as true.** So its runs from just before your fix can count toward it, and your failure from just after its fix can seem to be before it. The same goes for a typed minute and an entry in it that's merged later.
-- **A file's test goes into just one of yours.** If it also has the name or an entry of another real test of yours, the page can't know whether they're one test, so that other can stay probably fixed after a failure. The report warns of this. It names both, and says which got the entries.
+- **A file's test goes into just one of yours.** If it also has the name or an entry of another real test of yours, the page can't know whether they're one test, so that other can stay probably fixed after a failure. The report warns of this. It names both, and says which got the entries. Once two of your tests share an entry, even your own backup brings that warning.
 - **A file that misuses an id is refused whole.** That's one that gives an id to two tests or to two different entries, or one of your entries' ids to something else. It can happen if the file was edited by hand.
 
 ## The rules, and what's proved
@@ -54,7 +54,7 @@ See [figure_promises.stet](site/src/figure_promises.stet), [verdict.stet](site/s
 
 See [entry_input.stet](site/src/entry_input.stet). These proofs start from the fields' values. Reading those from the screen is only tested.
 
-- **No batch is saved unless its volunteer has said when it began.** That the form opens with neither answer chosen is only tested.
+- **No batch is saved from the form unless its volunteer has said when it began.** That the form opens with neither answer chosen is only tested.
 - A form is accepted exactly when it's complete and within the limits. Its entry has the runs, failures and minute that were typed, so a typed failure is always a failure.
 - A typed time ties with the entries that are already on record in its minute. A failure goes after them, and clean runs before. A fix goes after them, unless one is a failure.
 - Its platform is the one typed, in the diary's spelling if it has one.
@@ -78,7 +78,7 @@ See [merge_promises.stet](site/src/merge_promises.stet) and [merge_spec.stet](si
 
 - Failure rates and their 95% Wilson ranges, and what's said to have become of each attempt.
 - That the bars for luck are 10%, 5% and 1%, and that spellings which differ only in capitals count as one platform.
-- That a button or a form acts on the right test and entry, and which entries are the examples'.
+- That a button or a form acts on the right test and entry, and which tests and entries are the examples'.
 - That a download reads back the same, and that a file which the page wrote isn't refused for its ids.
 - Saving, the download of an unreadable diary, two tabs at once, and all that the page says and draws, including the form's preview and a merge's report.
 
