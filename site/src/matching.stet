@@ -69,10 +69,6 @@ fn holders_of(stories: [Story]) -> Map<Text, List<Int>> {
 
   var holders = Map<Text, List<Int>>()
   for at, story in stories {
-    invariant every id: Text, i: Int {
-      (holders.get(id) else []).has(i) == (i < at and holds(stories, i, id))
-    }
-
     for done, entry in story.entries {
       invariant every id: Text, i: Int {
         (holders.get(id) else []).has(i)
