@@ -9,6 +9,8 @@ A volunteers' log of tests that fail only sometimes, which says how many clean r
 
 The page opens with made-up tests, which you can remove. **Add a test**, **Log runs** as you make them, and **Record a fix** when one lands. The form says what an entry will change before you save it. Each test shows its failure rate, where it fails, the chance of its streak by luck and the runs still needed. **How it decides** explains the arithmetic, and sets the bar for luck at 10%, 5% or 1%.
 
+**Read reports,** on the first screen, takes CI's JUnit XML files in place of the form. You give one platform for them all, and a preview says what they'll change. Only the batches are kept, and never the reports.
+
 The diary stays in your browser, which has room for about 5 MB. **Share** downloads it, or merges in another volunteer's file.
 
 ## Rules that the brief leaves open
@@ -23,6 +25,18 @@ The diary stays in your browser, which has room for about 5 MB. **Share** downlo
 - **A file may be an hour ahead, and its dates are taken as true.** So its runs from just before your fix can count toward it, and your failure from just after its fix can seem to be before it. The same goes for a typed minute and an entry in it that's merged later.
 - **A file's test goes into just one of yours.** If it also has the name or an entry of another real test of yours, the page can't know whether they're one test, so that other can stay probably fixed after a failure. The report warns of this. It names both, and says which got the entries. Once two of your tests share an entry, even your own backup brings that warning.
 - **A file that misuses an id is refused whole.** That's one that gives an id to two tests or to two different entries, or one of your entries' ids to something else. It can happen if the file was edited by hand.
+
+## Reading CI's reports
+
+- **Each `testcase` is one run** of the test named `classname.name`, or `name` if the `classname` is missing or empty. It failed if it holds a `failure` or an `error`. Otherwise it's no run if it holds `skipped`. Each `flakyFailure`, `flakyError`, `rerunFailure` or `rerunError` is one more run, which failed, even in a skipped `testcase`.
+- **A report gives one batch to each test of exactly that name,** even an example, with the file's name as its note. A test that failed and isn't in the diary is added only if you tick it. Other unknown tests are ignored, and so is a `testcase` whose whole name is blank.
+- **A report began at the earliest `timestamp` of its `testsuite` elements. One with no zone is UTC,** whatever your browser's zone. A timestamp needs a date and a time with seconds, as in `2026-12-06T02:00:00`.
+- **A clean batch is dated by the start of its minute,** so it counts as before a fix or a failure in that minute. A batch with a failure keeps its exact time.
+- **A file is refused whole** if it's malformed or isn't UTF-8, if its outermost element isn't `testsuites` or `testsuite`, if it has no timestamp or an unreadable one, if it began in the future, or if it runs one test more often than a batch can hold. The other files still go in.
+- **Files with the same text are the same report,** whatever they're called. So **an edited report is a new one,** even if only its line endings changed, and its runs count again.
+- **Reading a report again adds nothing to a test that has it,** even after a rename, and restores nothing. While its batch counts on one platform, the test can't get it on another. To correct the platform, strike the batch out and read the report again. If you then restore the first batch, both count.
+- **If two volunteers read one report, a merge counts it once. If they named different platforms, both batches stay,** since the page can't know who's right. Strike out the wrong one.
+- **A batch is known by its report, its platform and the name that its test had when it was read.** So if two volunteers call one test by two names that a report both runs, a merge keeps the runs of each name. And if you rename a test, add another under its old name and read the same report for both, the two share an entry, so a merge may take them for one test.
 
 ## The rules, and what's proved
 
@@ -92,6 +106,7 @@ The arithmetic takes runs to be independent, and entries to be dated truly. Noth
 - After a relapse, a streak has to beat both the platform's overall rate and its rate since the fix that failed there.
 - A chance is shown cut to a tenth of a percent, so that it reads as below the bar exactly when it is.
 - An entry can't be edited. Strike it out and log it again. It stays in sight, counts for nothing and can be restored.
+- The timeline and the record fold four or more clean batches on one platform into one item, if no fix or failure of that test comes between them. The item stands where its latest batch would, and opens in the record. An entry that's struck out is never folded, and doesn't split a fold.
 - A batch has 1 to 1,000,000 runs. A time in the future is refused, and so is a file with an entry more than an hour ahead, until that's struck out.
 - A merge brings back a test that you deleted, if the file has it. A test that has a name of yours but doesn't match arrives as "name (2)". That happens if either is an example, or if the file has renamed yours and reused its name.
 - If a save fails, the change stays in that tab and can still be downloaded. Every screen says so, and the browser asks before you leave. The next save tries again, unless another tab has saved meanwhile.
