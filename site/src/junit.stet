@@ -1,0 +1,135 @@
+// Reads a JUnit XML report: when it began, and how often each test passed and failed.
+import codec
+import sha256
+import time
+import xml
+import ./odds { Count, Tally }
+import ./story { max_runs }
+
+// Each message is the end of a sentence about the file.
+pub table BadReport | message: Str {
+  not_text          | "couldn't be read as UTF-8 text."
+  malformed         | "is malformed XML. Was it cut off?"
+  not_a_report      | "isn't a JUnit XML report."
+  no_timestamp      | "has no timestamp, so there's no telling whether it ran before a fix."
+  bad_timestamp     | "has a timestamp that can't be read."
+  from_future       | "began in the future. Check its time zone, and this computer's clock."
+  too_many_runs     | "runs one test over 1,000,000 times, which is more than a batch can hold."
+}
+
+// Other files can't build one, so every report has passed the checks in `read_report`.
+pub type Report {
+  pub readonly digest: Text,  // Files with the same text have the same digest.
+  pub readonly file_name: Text,
+  pub readonly began: Moment,
+  pub readonly is_utc_assumed: Bool,
+  pub readonly tallies: Map<Text, Tally>,
+}
+
+pub fn Report.tally(self, name: Str) -> Tally { @tallies.get(name) else Tally {} }
+
+pub fn read_report(file_name: Str, text: Str, now: Moment) -> Report {
+  claim if succeeds { result.began <= now and result.digest == digest_of(text) }
+
+  contents = contents_of(text) catch xml.ParseError(_) { fail BadReport.malformed }
+  began = contents.starts.map(start => start.at).min() else fail BadReport.no_timestamp
+  if began > now { fail BadReport.from_future }
+  tallies = add_up(contents.cases)
+  if tallies.any((_, tally) => tally.runs() > max_runs) { fail BadReport.too_many_runs }
+  Report {
+    digest: digest_of(text),
+    file_name,
+    began,
+    is_utc_assumed: contents.starts.any(start => not start.has_zone),
+    tallies,
+  }
+}
+
+// Saved entries' ids are made of these, so a change here would let old reports count again.
+pub fn digest_of(text: Str) -> Text { codec.hex(sha256.sha256(text)[..12]) }
+
+// What one `testcase` element holds.
+data Case { name: Text, has_failed: Bool = false, is_skipped: Bool = false, reruns: Count = 0 }
+
+fn Case.tally(self) -> Tally {
+  Tally {
+    failures: @reruns + if @has_failed { 1 } else { 0 },
+    passes: if @has_failed or @is_skipped { 0 } else { 1 },
+  }
+}
+
+fn add_up(cases: [Case]) -> Map<Text, Tally> {
+  // A skipped run is never a pass, and no failure is left out.
+  claim every name: Text {
+    (result.get(name) else Tally {}).passes
+      == cases.count(it => it.name == name and not it.has_failed and not it.is_skipped)
+  }
+
+  claim every name: Text {
+    (result.get(name) else Tally {}).failures
+      == cases.count(it => it.name == name and it.has_failed)
+        + cases.sum(it => if it.name == name { it.reruns } else { 0 })
+  }
+
+  var tallies = Map<Text, Tally>()
+  for case in cases {
+    edit tally = tallies.get_or_insert(case.name, Tally {})
+    tally = tally.plus(case.tally())
+  }
+
+  tallies
+}
+
+data Start { at: Moment, has_zone: Bool }
+data Contents { starts: List<Start> = [], cases: List<Case> = [] }
+
+fn contents_of(text: Str) -> Contents {
+  if not text.trim().starts_with("<") { fail BadReport.not_a_report }
+
+  // Nothing can be nested more deeply than the text is long.
+  var reader = xml.new_reader(text, xml.Limits { max_depth: text.size })
+  var contents = Contents {}
+
+  // For each element that's open, the position of the innermost case that it is or is in.
+  var open = List<Int?>()
+  while reader.next() is some(event) {
+    if event == :close { _ = open.pop() }
+    if event != :open { continue }
+    if open.is_empty() and reader.local_name is not "testsuites" | "testsuite" {
+      fail BadReport.not_a_report
+    }
+
+    var within: Int? = open.last() else none
+    if reader.local_name == "testcase" {
+      within = contents.cases.size
+      contents.cases.push(Case { name: test_name(reader) })
+    } else if reader.local_name == "testsuite" {
+      if reader.attribute("timestamp") is some(stamp) { contents.starts.push(start_of(stamp)) }
+    } else if within is some(at) {
+      contents.cases[at].hold(reader.local_name)
+    }
+
+    open.push(within)
+  }
+
+  contents
+}
+
+fn test_name(reader: xml.Reader) -> Text {
+  (class, name) = (reader.attribute("classname") else "", reader.attribute("name") else "")
+  if class.is_empty() { name } else { "{class}.{name}" }
+}
+
+fn Case.hold(edit self, element: Str) {
+  match element {
+    "failure" | "error" => @has_failed = true
+    "skipped" => @is_skipped = true
+    "flakyFailure" | "flakyError" | "rerunFailure" | "rerunError" => @reruns += 1
+    else => {}
+  }
+}
+
+fn start_of(stamp: Str) -> Start {
+  if time.parse(stamp) is some(at) { return Start { at, has_zone: true } }
+  Start { at: time.parse("{stamp}Z") else fail BadReport.bad_timestamp, has_zone: false }
+}

@@ -1,0 +1,119 @@
+import ./report_helpers { junit_xml, linalg, moment, report_a, suite, suites }
+
+const today = moment("2026-12-30T12:00:00Z")
+const night = "2026-12-06T02:00:00Z"
+
+fn report_of(text: Str) -> Report { read_report("nightly.xml", text, today) }
+
+test "report A has 63 runs of one test and 1 of another, and its skips are no runs" {
+  report = report_of(report_a())
+  expect report.tallies.keys() == ["linalg.test_svd", "linalg.test_lu"]
+  expect report.tallies.values() == [Tally { passes: 63 }, Tally { passes: 1 }]
+  expect report.began == moment("2026-12-06T02:00:00.123456Z") and not report.is_utc_assumed
+}
+
+test "what a testcase holds decides its runs" {
+  (holding, failures, passes) = each(
+    ("", 0, 1),
+    ("<system-out><![CDATA[<failure/>]]></system-out><!-- <error/> -->", 0, 1),
+    ("<failure>boom</failure>", 1, 0),
+    ("<failure/><error/>", 1, 0),
+    ("<skipped/>", 0, 0),
+    ("<skipped/><error/>", 1, 0),
+    ("<flakyFailure><stackTrace/></flakyFailure><flakyError/>", 2, 1),
+    ("<failure/><rerunFailure/><rerunError/>", 3, 0),
+    ("<skipped/><flakyFailure/>", 1, 0),
+  )
+  report = report_of(junit_xml(night, linalg("test_svd", holding)))
+  expect report.tally("linalg.test_svd") == Tally { failures, passes }
+}
+
+test "a test is named by its classname and name, exactly" {
+  cases = `<testcase name="a"/><testcase classname="" name="b"/><testcase classname="A" name="b "/>`
+    + `<testcase name='plan[a&lt;b &amp; "&#233;"]' classname="fft"/>`
+  expect report_of(junit_xml(night, cases)).tallies.keys()
+    == ["a", "b", "A.b ", `fft.plan[a<b & "é"]`]
+}
+
+test "a testcase counts at any depth, and holds only what's inside it" {
+  inner = linalg("outer", linalg("inner", "<skipped/>") + "<error/>") + linalg("last") + "<error/>"
+  report = report_of(suite(night, "<testsuite>".repeat(600) + inner + "</testsuite>".repeat(600)))
+  expect report.tallies.values() == [Tally { failures: 1 }, Tally {}, Tally { passes: 1 }]
+}
+
+test "a report began with its earliest suite, wherever that is" {
+  nested = suite("2026-12-05T10:00:00Z", suite("2026-12-05T11:30:00+02:00", ""))
+  report = report_of(suites(suite("2026-12-05T11:00:00Z", "") + "<testsuite/>" + nested))
+  expect report.began == moment("2026-12-05T09:30:00Z")
+}
+
+test "a time with no zone is UTC, and that's noted even if another suite seems earlier" {
+  zoneless = suite("2026-12-05T10:01:00", "")
+  expect report_of(zoneless).began == moment("2026-12-05T10:01:00Z")
+  expect report_of(zoneless).is_utc_assumed
+  expect report_of(suites(suite("2026-12-05T09:00:00Z", "") + zoneless)).is_utc_assumed
+}
+
+test "each kind of bad file has its own reason" {
+  expect report_of(report_a() + report_a()) fails BadReport.malformed
+  expect report_of(suite(night, "<testcase></failure>")) fails BadReport.malformed
+  expect report_of("") fails BadReport.not_a_report
+  expect report_of(`{"stories": []}`) fails BadReport.not_a_report
+  expect report_of(`<coverage timestamp="1"/>`) fails BadReport.not_a_report
+  expect report_of(
+    "<testsuites timestamp=\"{night}\"><testsuite/></testsuites>"
+  ) fails BadReport.no_timestamp
+}
+
+test "one unreadable timestamp refuses the file, since it may be the earliest" {
+  stamp = each("", "last night", "2026-12-05", "2026-02-30T02:00:00", "2026-12-05T02:00:00 CET")
+  expect report_of(suites(suite(night, "") + suite(stamp, ""))) fails BadReport.bad_timestamp
+}
+
+test "a report may have begun just now, and no later" {
+  expect report_of(suite("2026-12-30T12:00:00Z", "")).began == today
+  expect report_of(suite("2026-12-30T12:00:00.001Z", "")) fails BadReport.from_future
+}
+
+test "a report that's cut off anywhere is refused" {
+  text = junit_xml(night, linalg("test_svd") + linalg("test_svd", "<failure>x</failure>")).trim()
+  for size in 1..text.size { expect report_of(text[..size]) fails BadReport.malformed }
+}
+
+test "a report may fill a batch, but not overfill it" {
+  set_time_limit(2m)
+  reruns = "<flakyError/>".repeat(999_999)
+  expect report_of(suite(night, linalg("a", reruns))).tally("linalg.a").runs() == 1_000_000
+  expect report_of(suite(night, linalg("a", reruns) + linalg("a"))) fails BadReport.too_many_runs
+}
+
+test "the digest goes by the text alone" {
+  expect read_report("other.xml", report_a(), today + 1h).digest == report_of(report_a()).digest
+  expect report_of(report_a() + "\n").digest != report_of(report_a()).digest
+}
+
+type Child = failure | error | skipped | flakyFailure | flakyError | rerunFailure | rerunError | log
+
+test "any mix of testcases is counted as the ticket says" (cases: [(Bool, List<Child>)]) {
+  var text = "", outcomes = List<(Text, Bool)>()
+  for (is_first, children) in cases {
+    name = if is_first { "a" } else { "b" }
+    text.add(linalg(name, children.map(child => "<{child.name}/>").join("\n")))
+    if children.has(:failure) or children.has(:error) {
+      outcomes.push((name, false))
+    } else if not children.has(:skipped) {
+      outcomes.push((name, true))
+    }
+
+    for child in children {
+      if child.name.starts_with("flaky") or child.name.starts_with("rerun") {
+        outcomes.push((name, false))
+      }
+    }
+  }
+
+  name = each("a", "b")
+  tally = report_of(junit_xml(night, text)).tally("linalg.{name}")
+  expect tally.passes == outcomes.count(it => it.0 == name and it.1)
+  expect tally.failures == outcomes.count(it => it.0 == name and not it.1)
+}
