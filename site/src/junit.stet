@@ -25,6 +25,7 @@ pub type Report {
   pub readonly is_utc_assumed: Bool,
   pub readonly tallies: Map<Text, Tally>,
 }
+  claim every _, tally in @tallies { tally.runs() <= max_runs }
 
 pub fn Report.tally(self, name: Str) -> Tally { @tallies.get(name) else Tally {} }
 

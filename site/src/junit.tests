@@ -1,9 +1,7 @@
-import ./report_helpers { junit_xml, linalg, moment, report_a, suite, suites }
+import ./report_helpers { junit_xml, linalg, moment, report_a, report_of, suite, suites }
 
 const today = moment("2026-12-30T12:00:00Z")
 const night = "2026-12-06T02:00:00Z"
-
-fn report_of(text: Str) -> Report { read_report("nightly.xml", text, today) }
 
 test "report A has 63 runs of one test and 1 of another, and its skips are no runs" {
   report = report_of(report_a())

@@ -1,5 +1,6 @@
 // JUnit XML for tests, and the ticket's starting diary.
 import time
+import ./junit { Report }
 import ./story { Batch, Entry, Story }
 
 pub fn moment(text: Str) -> Moment { time.parse(text) else panic("it's a timestamp") }
@@ -25,4 +26,17 @@ pub fn report_a() -> Text {
     "2026-12-06T02:00:00.123456+00:00",
     linalg("test_svd").repeat(63) + linalg("test_svd", "<skipped/>").repeat(5) + linalg("test_lu"),
   )
+}
+
+// 5 failures in 100 runs on Windows, and then a fix, which needs 64 clean runs.
+pub fn svd_story(fixed_at: Str = "2026-12-05T10:00:00Z") -> Story {
+  failing = Batch { platform: "Windows", runs: 100, failures: 5 }
+  var story = Story("svd", "linalg.test_svd")
+  story.add(Entry { id: "svd-1", at: moment("2026-12-01T12:00:00Z"), event: :batch(failing) })
+  story.add(Entry { id: "svd-2", at: moment(fixed_at), event: :fix, note: "Seed it" })
+  story
+}
+
+pub fn report_of(text: Str, file_name: Str = "nightly.xml") -> Report {
+  junit.read_report(file_name, text, moment("2026-12-30T12:00:00Z"))
 }

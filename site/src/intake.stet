@@ -1,0 +1,71 @@
+// Turns CI's reports into ordinary batches, so that each report counts once.
+import codec
+import sha256
+import unicode
+import ./diary { Diary, spelling }
+import ./junit { Report }
+import ./story { Batch, Entry, Name, Runs, Story }
+
+// What a volunteer says about all the reports that they read in one go.
+pub data Source { platform: Name, author: Text }
+
+// `wanted` has a new id for each test that's to be added, by its name.
+pub fn take_in(edit diary: Diary, reports: [Report], source: Source, wanted: Map<Name, Text>) {
+  for name, id in wanted {
+    // Another tab may have added it meanwhile.
+    if not diary.stories.any(story => story.name == name) { diary.begin_story(id, name) }
+  }
+
+  spelled = Source { ..source, platform: spelling(source.platform, diary.platforms()) }
+  for story in copy diary.stories {
+    for batch in new_batches(story, reports, spelled) { diary.log(story.id, batch) }
+  }
+}
+
+fn new_batches(story: Story, reports: [Report], source: Source) -> List<Entry> {
+  var found = List<Entry>()
+  for report in reports {
+    batch = batch_for(report, story.name, source) else continue
+    if held_batch(story.entries, report, source.platform) is none
+        and not found.any(entry => is_from(entry, report)) {
+      found.push(batch)
+    }
+  }
+
+  found
+}
+
+// The batch that keeps a test from getting a report again: one that counts on any platform, or else
+// one that's struck out on this platform.
+pub fn held_batch(entries: [Entry], report: Report, platform: Str) -> Entry? {
+  earlier = entries.filter(entry => is_from(entry, report))
+  earlier.first_where(entry => not entry.is_struck()) else earlier.first_where(entry => {
+    entry.event is :batch(batch) and unicode.name_key(batch.platform) == unicode.name_key(platform)
+  })
+}
+
+// Nothing here may depend on the diary or the clock. A merge is refused if two volunteers' copies
+// of a batch differ in more than their note, their author and the spelling of their platform.
+fn batch_for(report: Report, name: Str, source: Source) -> Entry? {
+  tally = report.tally(name)
+  runs = try Runs.of(tally.runs())
+  Entry {
+    id: id_prefix(report) + id_suffix(name, unicode.name_key(source.platform)),
+    // A fix's time may be known only to the minute, and a tie goes against it.
+    at: if tally.failures == 0 { start_of_minute(report.began) } else { report.began },
+    event: :batch(Batch { platform: source.platform, runs, failures: tally.failures }),
+    note: report.file_name,
+    author: source.author,
+  }
+}
+
+fn is_from(entry: Entry, report: Report) -> Bool { entry.id.starts_with(id_prefix(report)) }
+
+fn id_prefix(report: Report) -> Text { "report-{report.digest}-" }
+
+// This goes by the test's name and not its id, since two volunteers may each have added the test.
+fn id_suffix(name: Str, platform_key: Str) -> Text {
+  codec.hex(sha256.sha256("{name.size} {name}{platform_key}")[..8])
+}
+
+fn start_of_minute(at: Moment) -> Moment { Moment.from_ms(at.ms() - at.ms().floor_mod(60_000)) }

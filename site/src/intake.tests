@@ -1,0 +1,133 @@
+import json
+import ./helpers { story_of }
+import ./odds { Tally }
+import ./report_helpers { junit_xml, linalg, moment, report_a, report_of, svd_story }
+import ./verdict { Verdict, judge }
+
+fn read_as(edit diary: Diary, platform: Name, texts: [Text], wanted: Map<Name, Text> = Map()) {
+  take_in(
+    edit diary,
+    texts.map(text => report_of(text)),
+    Source { platform, author: "Ines" },
+    wanted,
+  )
+}
+
+fn first_verdict(diary: Diary) -> Verdict { judge(diary.stories[0].entries, :usual) }
+
+// The id was worked out with Python's hashlib. If it changed, saved reports would count again.
+test "a report gives one ordinary batch, with an id that never changes" {
+  var diary = Diary([svd_story()])
+  read_as(edit diary, each("Windows", "WINDOWS"), [report_a(), report_a()])
+  expect diary.stories.size == 1
+    and diary.stories[0].entries[2..] == [
+      Entry {
+        id: "report-355ab83f473cf7f23e7d9bc1-1e4d875b8f6a2dc6",
+        at: moment("2026-12-06T02:00:00Z"),
+        event: :batch(Batch { platform: "Windows", runs: 63, failures: 0 }),
+        note: "nightly.xml",
+        author: "Ines",
+      },
+    ]
+}
+
+test "a clean report from a fix's minute is before it, even if it was read first" {
+  fix = svd_story(each("2026-12-05T10:00:00Z", "2026-12-05T10:00:20Z")).entries[1]
+  var diary = Diary([story_of(svd_story().entries[..1], name: "linalg.test_svd")])
+  cases = linalg("test_svd").repeat(500) + linalg("test_lu", "<failure/>")
+  read_as(edit diary, "Windows", [junit_xml("2026-12-05T10:00:59.999999Z", cases)])
+  diary.log("solve", fix)
+  expect (first_verdict(diary).streak(), first_verdict(diary).remaining()) == (0, 388)
+}
+
+test "a failure from later in a fix's minute is a relapse" {
+  var diary = Diary([svd_story("2026-12-05T10:00:20Z")])
+  failing = junit_xml("2026-12-05T10:00:40Z", linalg("test_svd", "<failure/>"))
+  read_as(edit diary, "Windows", [failing])
+  expect first_verdict(diary).stage == :relapsed
+}
+
+test "a test that's renamed still has its report, though the report runs its new name too" {
+  var diary = Diary([svd_story()])
+  read_as(edit diary, "Windows", [report_a()])
+  diary.rename("svd", "linalg.test_lu")
+  read_as(edit diary, "Windows", [report_a()])
+  expect diary.entries().size == 3
+}
+
+test "a test that's added later gets its runs, and one that's only skipped gets nothing" {
+  text = junit_xml(
+    "2026-12-06T02:00:00Z",
+    linalg("test_svd") + linalg("lu") + linalg("qr", "<skipped/>"),
+  )
+  var diary = Diary([svd_story()])
+  read_as(edit diary, "Windows", [text])
+  diary.begin_story("qr", "linalg.qr")
+  diary.begin_story("capitals", "linalg.LU")
+  wanted: List<Name> = ["linalg.lu", "linalg.test_svd"]
+  read_as(edit diary, "Windows", [text], wanted: Map.of(wanted, name => (name, "new-{name}")))
+  expect diary.stories.map(story => story.entries.size) == [3, 0, 0, 1]
+}
+
+test "two volunteers who each add a report's tests keep them apart, and count each once" {
+  var ours = Diary(), theirs = Diary()
+  names: List<Name> = ["linalg.test_svd", "linalg.test_lu"]
+  read_as(edit ours, "Windows", [report_a()], wanted: Map.of(names, it => (it, "our {it}")))
+  read_as(edit theirs, "WINDOWS", [report_a()], wanted: Map.of(names, it => (it, "their {it}")))
+  before = copy ours
+  ours.merge(theirs)
+  expect ours == before
+}
+
+type Few = Int where 0 <= it <= 2
+type Step = open(Few, Few) | correct(Few) | merge_from(Few)
+
+// Night n has 10^n runs, so a batch's size tells which report it's from. The first has a failure.
+fn night(number: Int) -> Text {
+  cases = linalg("a", if number == 0 { "<error/>" } else { "" }).repeat(10.pow(number))
+  junit_xml("2026-12-0{number + 1}T02:00:30.000001Z", cases + linalg("b"))
+}
+
+fn batches_of(diary: Diary) -> List<(Int, Text, Bool)> {
+  diary.stories[0].entries.filter_map(entry => {
+    :batch(batch) = entry.event else return none
+    (Int(batch.runs), batch.platform.lower_ascii(), entry.is_struck())
+  })
+}
+
+test "however three volunteers read, strike out and merge, a report counts once on a platform" (
+  steps: [(Few, Step)],
+) {
+  platforms: List<Name> = ["Windows", "windows", "Linux"]
+  var diaries = List.filled_by(3, i => Diary([
+    story_of([], id: "a{i}", name: "linalg.a"),
+    story_of([], id: "b{i}", name: "linalg.b"),
+  ]))
+
+  for (who, step) in steps {
+    match step {
+      :open(number, platform) => {
+        (runs, key) = (10.pow(number), platforms[platform].lower_ascii())
+        var expected = batches_of(diaries[who])
+        if not expected.any(it => it.0 == runs and (it.1 == key or not it.2)) {
+          expected.push((runs, key, false))
+        }
+
+        read_as(edit diaries[who], platforms[platform], [night(number)])
+        expect batches_of(diaries[who]) == expected
+      }
+      :correct(at) => {
+        entry = copy diaries[who].stories[0].entries.get(at) else continue
+        diaries[who].set_struck("a{who}", entry.id, not entry.is_struck())
+      }
+      :merge_from(other) => {
+        file = json.decode<Diary>(json.encode(diaries[other]))
+        diaries[who].merge(file)
+      }
+    }
+
+    batches = batches_of(diaries[who])
+    expect diaries[who].stories.size == 2
+    expect Set.of(batches.map(it => (it.0, it.1))).size == batches.size
+  }
+}
