@@ -1,6 +1,8 @@
 // All the stories that the volunteers keep.
 import json { Json }
 import unicode
+import ./intake { Source, new_batches }
+import ./junit { Report }
 import ./matching { homes_of, ids_agree }
 import ./merge_spec {
   agree, is_merge, is_respelling, is_same_platform, merges_all, merges_one, one_more_story,
@@ -111,6 +113,12 @@ pub fn Diary.log(edit self, id: Str, entry: Entry) {
   }
 
   @stories[@position(id)].add(entry)
+}
+
+pub fn Diary.log_reports(edit self, reports: [Report], source: Source) {
+  for edit story in @stories {
+    for batch in new_batches(story, reports, source) { story.add(batch) }
+  }
 }
 
 pub fn Diary.set_struck(edit self, id: Str, entry_id: Str, is_struck: Bool) {

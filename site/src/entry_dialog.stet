@@ -88,8 +88,8 @@ pub view EntryDialog(story: Story, kind: Kind, on.close) {
   </dialog.AlertDialog>
 }
 
-view BatchFields(edit input: Input) {
-  live known = saved.diary.platforms().filter(name => text_search.contains(name, @input.platform))
+pub view PlatformField(edit platform: Text) {
+  live known = saved.diary.platforms().filter(name => text_search.contains(name, @platform))
 
   <label>
     "Platform"
@@ -98,14 +98,18 @@ view BatchFields(edit input: Input) {
       aria-label="Platform"
       placeholder="Pick one, or type a new one"
       no_options=""
-      text={@input.platform}
+      text={@platform}
       options={@known}
-      on.input={@input.platform = value}
-      on.pick={@input.platform = value}
+      on.input={@platform = value}
+      on.pick={@platform = value}
     >
       view row(name) { {name} }
     </combobox.Combobox>
   </label>
+}
+
+view BatchFields(edit input: Input) {
+  <PlatformField platform={edit @input.platform}/>
   <div class="pair">
     <label>
       "Runs" <input id="runs" inputmode="numeric" autocomplete="off" value={edit @input.runs}/>

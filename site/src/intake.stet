@@ -12,17 +12,15 @@ pub data Source { platform: Name, author: Text }
 // `wanted` has a new id for each test that's to be added, by its name.
 pub fn take_in(edit diary: Diary, reports: [Report], source: Source, wanted: Map<Name, Text>) {
   for name, id in wanted {
-    // Another tab may have added it meanwhile.
-    if not diary.stories.any(story => story.name == name) { diary.begin_story(id, name) }
+    // If another tab has added it meanwhile, that test gets the runs.
+    diary.begin_story(id, name) catch _ { continue }
   }
 
-  spelled = Source { ..source, platform: spelling(source.platform, diary.platforms()) }
-  for story in copy diary.stories {
-    for batch in new_batches(story, reports, spelled) { diary.log(story.id, batch) }
-  }
+  platform = spelling(source.platform, diary.platforms())
+  diary.log_reports(reports, Source { ..source, platform })
 }
 
-fn new_batches(story: Story, reports: [Report], source: Source) -> List<Entry> {
+pub fn new_batches(story: Story, reports: [Report], source: Source) -> List<Entry> {
   var found = List<Entry>()
   for report in reports {
     batch = batch_for(report, story.name, source) else continue

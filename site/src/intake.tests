@@ -1,6 +1,5 @@
 import json
 import ./helpers { story_of }
-import ./odds { Tally }
 import ./report_helpers { junit_xml, linalg, moment, report_a, report_of, svd_story }
 import ./verdict { Verdict, judge }
 

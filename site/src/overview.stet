@@ -4,6 +4,7 @@ import widgets/dialog
 import ./board { Board }
 import ./examples { is_example }
 import ./heat_map { HeatMap }
+import ./intake_dialog { ReportReader }
 import ./name_dialog { NameDialog }
 import ./saved
 
@@ -46,6 +47,7 @@ pub view Overview() {
       </span>
     </p>
   }
+  <ReportReader/>
   if saved.diary.stories.is_empty() {
     <div class="empty sheet">
       <Icon name={icons.notebook_pen}/>

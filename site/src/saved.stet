@@ -3,6 +3,8 @@ import page
 import storage
 import ./diary { Diary }
 import ./examples
+import ./intake { Source }
+import ./junit { Report }
 import ./odds { Confidence }
 import ./story { Entry, Name }
 
@@ -42,6 +44,12 @@ pub fn remove(ids: [Text]) { @slot.change(it => it.remove(ids)) }
 pub fn log(story_id: Str, entry: Entry) {
   @slot.change(it => it.log(story_id, entry))
   @last_author.set(entry.author)
+}
+
+// It's one change, so either all of the batches are saved or none is.
+pub fn take_in(reports: [Report], source: Source, wanted: Map<Name, Text>) {
+  @slot.change(it => intake.take_in(edit it, reports, source, wanted))
+  @last_author.set(source.author)
 }
 
 // Returns the diary as it was just before, with any change that this tab hadn't yet heard of.
