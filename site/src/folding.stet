@@ -1,0 +1,56 @@
+// Folds long stretches of clean batches, so that a story's fixes and failures stay in sight.
+import ./chapters { Line }
+
+const smallest_fold = 4
+
+// One entry, or a fold of clean batches on one platform, from the oldest to the newest.
+pub data Item { key id: Text, lines: List<Line> } where not lines.is_empty()
+
+pub fn Item.is_fold(self) -> Bool { @lines.size > 1 }
+
+pub fn Item.first(self) -> read Line { @lines[0] }
+
+pub fn Item.last(self) -> read Line { @lines[@lines.size - 1] }
+
+pub fn Item.runs(self) -> Int {
+  @lines.sum(line => if line.entry.event is :batch(batch) { Int(batch.runs) } else { 0 })
+}
+
+// A fold stands where its latest batch would.
+pub fn fold(lines: [Line]) -> List<Item> {
+  var items = List<Item>(), start = 0, after = ""
+  for at, line in lines {
+    if line.role is :fix | :failure {
+      items.append(fold_stretch(lines[start..at], after))
+      items.push(single(line))
+      (start, after) = (at + 1, line.entry.id)
+    }
+  }
+
+  items + fold_stretch(lines[start..], after)
+}
+
+// There's no fix or failure in `lines`, and `after` is the id of the one that they follow. A fold
+// is named by that, so that it stays open when one of its own entries is struck out.
+fn fold_stretch(lines: [Line], after: Str) -> List<Item> {
+  var totals = Map<Text, Int>(), seen = Map<Text, List<Line>>(), items = List<Item>()
+  for line in lines {
+    if line.entry.platform() is some(platform) { totals.get_or_insert(platform, 0) += 1 }
+  }
+
+  for line in lines {
+    if line.entry.platform() is some(platform) and totals[platform] >= smallest_fold {
+      edit folded = seen.get_or_insert(platform, [])
+      folded.push(line)
+      if folded.size == totals[platform] {
+        items.push(Item { id: "{platform} after {after}", lines: folded })
+      }
+    } else {
+      items.push(single(line))
+    }
+  }
+
+  items
+}
+
+fn single(line: Line) -> Item { Item { id: line.entry.id, lines: [line] } }
