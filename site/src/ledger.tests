@@ -1,5 +1,5 @@
 import test_tabs { css }
-import ./helpers { fixed, ran, story_of }
+import ./helpers { fixed, nightly_story, ran, story_of }
 import ./page_helpers { open_story, story_on_trial }
 
 with test_tabs
@@ -45,4 +45,43 @@ test "a mistake that's struck out stays in sight, stops counting, and can be res
 
   tab.click("Restore: 1 of 20 runs failed on Windows")
   expect tab.texts(css(".verdict h2")) == ["52 more clean runs to go"]
+}
+
+test "120 nights on three platforms are 15 rows, which say what counts" {
+  tab = open_story(nightly_story())
+  expect tab.texts(css(".verdict h2")) == ["70 more clean runs to go"]
+  expect tab.texts(css(".verdict .figure"))[1] == "50"
+  expect tab.count(css(".ledger li")) == 15 and tab.count(css(".ledger .fold")) == 12
+  rows = tab.texts(css(".ledger :is(strong, .role)")).chunks(2).map(row => row.join(": "))
+  expect rows.filter(row => not row.contains("Never failed here")) == [
+    "50 clean runs on Windows: In the streak",
+    "Fix at 1692: Fix",
+    "40 clean runs on Windows: Before the latest fix",
+    "1 of 1 run failed on Windows: Failed",
+    "19 clean runs on Windows: Before the latest fix",
+    "1 of 1 run failed on Windows: Failed",
+    "9 clean runs on Windows: Before the latest fix",
+  ]
+  expect tab.texts(css(".fold.role-evidence time")) == ["Mar 13, 1970 to May 1, 1970"]
+}
+
+test "the keyboard alone opens a fold, strikes out one of its entries and restores it" {
+  tab = open_story(nightly_story())
+  for _ in 0..40 {
+    if not tab.is_focused("Entries: 50 clean runs on Windows") { tab.press("tab") }
+  }
+
+  tab.press("enter")
+  expect tab.count(css(".fold li")) == 50
+  tab.press("tab")
+  tab.press("enter")
+  expect tab.texts(css(".verdict .figure"))[1] == "49" and tab.count(css(".fold li")) == 49
+  expect tab.texts(css("article > ol > .role-struck strong")) == ["1 clean run on Windows"]
+  expect tab.is_focused("Restore: 1 clean run on Windows")
+
+  tab.click("Entries: 49 clean runs on Windows")
+  expect tab.count(css(".fold li")) == 0
+  tab.press_in("Restore: 1 clean run on Windows", "enter")
+  expect tab.texts(css(".verdict .figure"))[1] == "50"
+  expect tab.is_focused(css(".fold li:first-child button"))
 }

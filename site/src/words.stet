@@ -1,5 +1,6 @@
 // Puts figures and verdicts into words.
 import ./chapters { Chapter }
+import ./folding { Item }
 import ./odds { Chance, Tally, certain }
 import ./rates
 import ./story { Entry }
@@ -96,6 +97,11 @@ pub fn title(entry: Entry) -> Text {
   }
 
   "{batch.failures.with_commas()} of {count(batch.runs, "run")} failed on {batch.platform}"
+}
+
+pub fn item_title(item: Item) -> Text {
+  if not item.is_fold() { return title(item.last().entry) }
+  "{count(item.runs(), "clean run")} on {item.last().entry.platform() else panic("it's a batch")}"
 }
 
 // What became of a fix. Only the latest one has a `stage`.
