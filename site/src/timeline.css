@@ -48,6 +48,9 @@ i {
 :is(.role-failure, .role-evidence) i { background: var(--role) }
 .role-failure i { border-radius: 15%; rotate: 45deg; scale: .86 }
 
+.fold i { outline: 1px solid var(--role); outline-offset: 1.5px }
+li.fold { min-width: 3.8rem }
+
 .flag { flex: 1; background: linear-gradient(var(--role) 0 0) center / 2px 100% no-repeat }
 .flag b {
   display: inline-block;

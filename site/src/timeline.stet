@@ -2,21 +2,20 @@
 import locale
 import ./chapters { Line }
 import ./evidence
-import ./story { Batch }
+import ./folding { Item, fold }
 import ./words
 
-// Longer stories show only their latest entries here. The record below has them all.
+// Longer stories show only their latest items here. The record below has them all.
 const timeline_length = 80
 const strip_length = 16
 
-fn latest(lines: [Line], count: Int) -> List<Line> {
-  standing = lines.filter(line => line.role != :struck)
-  standing[max(standing.size - count, 0)..]
-}
+fn standing(lines: [Line]) -> List<Line> { lines.filter(line => line.role != :struck) }
+
+fn latest<T: Copy>(all: [T], count: Int) -> List<T> { all[max(all.size - count, 0)..] }
 
 pub view Timeline(lines: [Line]) {
-  live shown = latest(lines, timeline_length)
-  live lanes = evidence.platforms(@shown.map(line => line.entry))
+  live shown = latest(fold(standing(lines)), timeline_length)
+  live lanes = evidence.platforms(@shown.map(item => item.last().entry))
   live fixes = lines.filter(line => line.role == :fix)
 
   <figure class="timeline sheet">
@@ -25,17 +24,23 @@ pub view Timeline(lines: [Line]) {
     </div>
     <div class="scroller" tabindex="0" role="group" aria-label="Timeline">
       <ol>
-        for line in @shown key line.entry.id {
-          <li class="role-{line.role.name}" data-tip={words.title(line.entry)}>
+        for item in @shown {
+          line = item.last()
+          <li class="role-{line.role.name}" class.fold={item.is_fold()} data-tip={tip(item)}>
             match line.entry.event {
               :batch(batch) => for lane in @lanes {
                 <span class="slot">
-                  if lane == batch.platform { <Bubble batch={batch}/> }
+                  if lane == batch.platform {
+                    <Bubble runs={item.runs()} failures={batch.failures}/>
+                  }
                 </span>
               }
               :fix => <span class="flag">
                 if @fixes.find(line) is some(index) { <b>"Fix {index + 1}"</b> }
               </span>
+            }
+            if item.is_fold() {
+              <time>"{locale.moment_date(item.first().entry.at, :month_and_day)} to"</time>
             }
             <time>{locale.moment_date(line.entry.at, :month_and_day)}</time>
           </li>
@@ -46,27 +51,35 @@ pub view Timeline(lines: [Line]) {
       <span class="role-failure"><i></i>"Failures / runs"</span>
       <span class="role-evidence"><i></i>"Clean runs in the streak"</span>
       <span class="role-elsewhere"><i></i>"Clean runs that don't count"</span>
+      if @shown.any(item => item.is_fold()) {
+        <span class="role-elsewhere fold"><i></i>"Several clean batches"</span>
+      }
       if @shown.size == timeline_length {
-        <span>"These are the latest {timeline_length} entries."</span>
+        <span>"These are the latest {timeline_length} items."</span>
       }
     </figcaption>
   </figure>
 }
 
-view Bubble(batch: Batch) {
+fn tip(item: Item) -> Text {
+  if not item.is_fold() { return words.item_title(item) }
+  "{words.item_title(item)}, in {item.lines.size} batches. {item.last().role.label}."
+}
+
+view Bubble(runs: Int, failures: Int) {
   // Batches range over several powers of ten, so their sizes go by the logarithm.
-  pixels = (6.0 + 3.6 * F64(batch.runs).ln()).to_int_clamped(8, 30)
+  pixels = (6.0 + 3.6 * F64(runs).ln()).to_int_clamped(8, 30)
 
   <i style.width="{pixels}px"></i>
   <b>
-    if batch.failures > 0 { "{batch.failures}/{batch.runs}" } else { "{batch.runs}" }
+    if failures > 0 { "{failures}/{runs}" } else { "{runs}" }
   </b>
 }
 
 // The same in miniature, for a card.
 pub view Strip(lines: [Line]) {
   <div class="strip" aria-hidden="true">
-    for line in latest(lines, strip_length) key line.entry.id {
+    for line in latest(standing(lines), strip_length) key line.entry.id {
       <span class="role-{line.role.name}"><i></i></span>
     }
   </div>
