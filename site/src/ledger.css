@@ -41,7 +41,6 @@ strong { font-weight: 500 }
 .fold > ol { grid-column: 1 / -1; margin-inline: -1rem -.5rem; background: var(--background) }
 
 @media (width < 44rem) {
-  .fold br { display: none }
   li { grid-template-columns: minmax(0, 1fr) auto auto; gap: 0 .25rem; padding-top: .4rem }
   .what { grid-area: 2 / 1 / 3 / -1; padding: 0 0 .65rem; border: 0 }
 }
