@@ -11,7 +11,7 @@ The page opens with made-up tests, which you can remove. **Add a test**, **Log r
 
 **Read reports,** on the first screen, takes CI's JUnit XML files in place of the form. You give one platform for them all, and a preview says what they'll change. Only the batches are kept, and never the reports.
 
-The diary stays in your browser, which has room for about 5 MB. **Share** downloads it, or merges in another volunteer's file.
+The diary stays in your browser, which has room for about 5 MB. That's some 250 nights of 30 tests on 3 platforms. **Share** downloads it, or merges in another volunteer's file.
 
 ## Rules that the brief leaves open
 
@@ -73,6 +73,16 @@ See [entry_input.stet](site/src/entry_input.stet). These proofs start from the f
 - A typed time ties with the entries that are already on record in its minute. A failure goes after them, and clean runs before. A fix goes after them, unless one is a failure.
 - Its platform is the one typed, in the diary's spelling if it has one.
 
+### Reports
+
+See [intake_spec.stet](site/src/intake_spec.stet), [intake_promises.stet](site/src/intake_promises.stet) and [junit.stet](site/src/junit.stet). These proofs start from the `testcase` elements and timestamps that were found. Finding them in the XML is only tested. So is that an entry's id tells different reports, tests and platforms apart, which rests on SHA-256.
+
+- **A skipped run is never a pass, and a failed one is never saved as clean.** A test's passes are its cases that neither failed nor were skipped, and its failures are those that failed and their reruns. Its batch has just those figures.
+- **A test gains a report's batch exactly when it has a run there, and has no batch of that report that counts or is on that platform.** It gains nothing else, and its other entries stay as they were. So reading the same reports again on that platform adds nothing, and restores nothing.
+- **Two volunteers who read one text, for one test's name and one platform, make copies of one entry,** whatever their files' names and their clocks. A merge adds no copy to a test that has one. That it pairs the right tests is under Merging.
+- A clean batch that began before a fix, or in its minute, adds nothing to the streak. A batch with a failure has its report's exact time, and no report that's accepted began in the future.
+- The tests that are added are just the ticked ones that the diary lacks.
+
 ### Merging
 
 See [merge_promises.stet](site/src/merge_promises.stet) and [merge_spec.stet](site/src/merge_spec.stet). These proofs start once the file has been read. The first three suppose that no two of your tests share an id or a name. Every method is proved to keep that so, given a new id for a new test, but the saved diary isn't checked for it as it loads.
@@ -86,7 +96,7 @@ See [merge_promises.stet](site/src/merge_promises.stet) and [merge_spec.stet](si
 
 ### The page
 
-[app.stet](site/src/app.stet) has claims about every handler. A test is removed only after a yes, and apart from a merge, only the record's strike-out button can ask for an entry to be struck out. What's logged or merged has first passed the form's checks or a file's, and a file that can be read passes unless two of its tests share an id, or an entry that counts is over an hour ahead. These don't stop new code in `saved.stet` from replacing the whole diary.
+[app.stet](site/src/app.stet) has claims about every handler. A test is removed only after a yes, and apart from a merge, only the record's strike-out button can ask for an entry to be struck out. What's logged or merged has first passed the form's checks or a file's, and a file that can be read passes unless two of its tests share an id, or an entry that counts is over an hour ahead. Reports are saved only from the dialog that previews them. These don't stop new code in `saved.stet` from replacing the whole diary.
 
 ### Only tested
 
@@ -94,7 +104,9 @@ See [merge_promises.stet](site/src/merge_promises.stet) and [merge_spec.stet](si
 - That the bars for luck are 10%, 5% and 1%, and that spellings which differ only in capitals count as one platform.
 - That a button or a form acts on the right test and entry, and which tests and entries are the examples'.
 - That a download reads back the same, and that a file which the page wrote isn't refused for its ids.
-- Saving, the download of an unreadable diary, two tabs at once, and all that the page says and draws, including the form's preview and a merge's report.
+- Saving, the download of an unreadable diary, two tabs at once, and all that the page says and draws, including the previews and a merge's report.
+- Which files are refused as reports, and why.
+- Which batches are folded together, and a fold's totals. That each fix, failure and struck entry has an item to itself is proved, in [folding.stet](site/src/folding.stet). No verdict is worked out from folds.
 
 The arithmetic takes runs to be independent, and entries to be dated truly. Nothing checks that.
 
@@ -111,12 +123,12 @@ The arithmetic takes runs to be independent, and entries to be dated truly. Noth
 - A merge brings back a test that you deleted, if the file has it. A test that has a name of yours but doesn't match arrives as "name (2)". That happens if either is an example, or if the file has renamed yours and reused its name.
 - If a save fails, the change stays in that tab and can still be downloaded. Every screen says so, and the browser asks before you leave. The next save tries again, unless another tab has saved meanwhile.
 - If the saved diary can't be read, every screen says so, and offers to download its text exactly as it's stored, to be mended and merged back. That changes nothing. The next save ends the offer, and keeps the text aside in the browser's storage, where only the developer tools reach it.
-- A form that's half filled in is lost at a reload.
+- A form that's half filled in is lost at a reload, and so is a preview of reports.
 - A merge keeps your bar for luck, so a backup doesn't restore it. If the file's bar differs, the report gives both and says where to change yours.
 - If two tabs save within a few milliseconds of each other, the browser may lose one change.
 
 ## The code
 
-In site/src, the rules are in `odds`, `story`, `evidence`, `verdict`, `diary` and `matching`, and are proved against `odds_spec`, `evidence_spec` and `merge_spec`. The files whose names end in `promises` say what follows for a volunteer. `saved` holds the state, and the views start from `app`.
+In site/src, the rules are in `odds`, `story`, `evidence`, `verdict`, `diary`, `matching`, `junit` and `intake`, and are proved against `odds_spec`, `evidence_spec`, `merge_spec` and `intake_spec`. The files whose names end in `promises` say what follows for a volunteer. `saved` holds the state, and the views start from `app`.
 
-The page uses Stet's look, data_table, uploads, icons, dialog, menus, combobox, toasts and tooltips. It leaves out tabs, since a story reads best as one page, shortcuts, since it has few commands, and extra/undo, since a mistake should stay on record. Stet has no part for charts here, so those are drawn by hand.
+The page uses Stet's look, data_table, uploads, icons, dialog, menus, combobox, toasts and tooltips. It leaves out tree_view, since a fold is one level of the record's own rows, tabs, since a story reads best as one page, shortcuts, since it has few commands, and extra/undo, since a mistake should stay on record. Stet has no part for charts here, so those are drawn by hand.

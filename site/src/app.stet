@@ -7,6 +7,7 @@ import widgets/toasts
 import widgets/tooltips
 import ./diary { Diary }
 import ./entry_input { Input }
+import ./intake_dialog
 import ./ledger
 import ./method { MethodDialog }
 import ./overview { Overview }
@@ -27,6 +28,9 @@ claim never uses Story.set_struck except [ledger.StrikeButton]
 // Nothing gets into the diary without passing the form's checks, or a file's.
 claim before saved.log(_, entry) { Input.entry returned entry }
 claim before saved.merge(theirs) { sharing.read_diary returned theirs }
+
+// A report is taken in only from the dialog that previews it.
+claim never uses saved.take_in except [intake_dialog.IntakeDialog]
 
 view Page() {
   <div class="shell">

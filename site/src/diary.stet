@@ -2,6 +2,7 @@
 import json { Json }
 import unicode
 import ./intake { Source, new_batches }
+import ./intake_spec { is_intake }
 import ./junit { Report }
 import ./matching { homes_of, ids_agree }
 import ./merge_spec {
@@ -116,8 +117,24 @@ pub fn Diary.log(edit self, id: Str, entry: Entry) {
 }
 
 pub fn Diary.log_reports(edit self, reports: [Report], source: Source) {
-  for edit story in @stories {
-    for batch in new_batches(story, reports, source) { story.add(batch) }
+  claim @stories.size == (old @stories).size and @confidence == old @confidence
+  claim every i, was in old @stories {
+    @stories[i].name == was.name
+      and is_intake(was.entries, was.name, reports, source, @stories[i].entries)
+  }
+
+  for edit story in @stories { add_batches(edit story, reports, source) }
+}
+
+fn add_batches(edit story: Story, reports: [Report], source: Source) {
+  claim is_intake(old story.entries, story.name, reports, source, story.entries)
+  claim story.id == old story.id and story.name == old story.name
+
+  batches = new_batches(story, reports, source)
+  for done, batch in batches {
+    invariant story.entries == old story.entries + batches[..done]
+
+    story.add(batch)
   }
 }
 

@@ -18,8 +18,18 @@ pub fn Item.runs(self) -> Int {
 
 // A fold stands where its latest batch would.
 pub fn fold(lines: [Line]) -> List<Item> {
+  // Whatever else is folded, each fix, failure and struck entry has an item to itself.
+  claim every line in lines {
+    if must_show(line) { has_own_item(result, line) }
+  }
+
   var items = List<Item>(), start = 0, after = ""
   for at, line in lines {
+    invariant start <= at and every it in lines[start..at] { it.role is not :fix | :failure }
+    invariant every it in lines[..start] {
+      if must_show(it) { has_own_item(items, it) }
+    }
+
     if line.role is :fix | :failure {
       items.append(fold_stretch(lines[start..at], after))
       items.push(single(line))
@@ -33,6 +43,10 @@ pub fn fold(lines: [Line]) -> List<Item> {
 // There's no fix or failure in `lines`, and `after` is the id of the one that they follow. A fold
 // is named by that, so that it stays open when one of its own entries is struck out.
 fn fold_stretch(lines: [Line], after: Str) -> List<Item> {
+  claim every line in lines {
+    if line.entry.is_struck() { has_own_item(result, line) }
+  }
+
   var totals = Map<Text, Int>(), seen = Map<Text, List<Line>>(), items = List<Item>()
   for line in lines {
     if line.entry.platform() is some(platform) { totals.get_or_insert(platform, 0) += 1 }
@@ -54,3 +68,9 @@ fn fold_stretch(lines: [Line], after: Str) -> List<Item> {
 }
 
 fn single(line: Line) -> Item { Item { id: line.entry.id, lines: [line] } }
+
+spec fn must_show(line: Line) -> Bool { line.role is :fix | :failure or line.entry.is_struck() }
+
+spec fn has_own_item(items: [Item], line: Line) -> Bool {
+  any item in items { item.lines == [line] }
+}

@@ -1,0 +1,36 @@
+// Says slowly and plainly what reading reports does. The code is proved to agree with it.
+import ./intake { Source, batch_for, is_from }
+import ./junit { Report }
+import ./merge_spec { is_same_platform }
+import ./story { Entry, keeps }
+
+// Whether `after` is what the entries of the test called `name` become when the reports are read.
+pub spec fn is_intake(
+  before: [Entry],
+  name: Str,
+  reports: [Report],
+  source: Source,
+  after: [Entry],
+) -> Bool {
+  keeps(before, after)
+    and (every i in before.size..after.size {
+      any report in reports {
+        batch_for(report, name, source) == after[i]
+          and not holds(after[..i], report, source.platform)
+      }
+    })
+    and (every report in reports {
+      if report.tally(name).runs() > 0 { holds(after, report, source.platform) }
+    })
+}
+
+// Whether a test has a report's batch on this platform, or has one that counts on any.
+pub spec fn holds(entries: [Entry], report: Report, platform: Text) -> Bool {
+  any entry in entries {
+    is_from(entry, report) and (not entry.is_struck() or is_on(entry, platform))
+  }
+}
+
+spec fn is_on(entry: Entry, platform: Text) -> Bool {
+  entry.event is :batch(batch) and is_same_platform(batch.platform, platform)
+}
