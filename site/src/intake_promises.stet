@@ -51,10 +51,6 @@ pub proof fn a_tied_clean_report_never_counts(
   claim if batch_for(report, name, source) is some(batch) {
     clean_runs(entries + [batch], platform) == clean_runs(entries, platform)
   }
-
-  if batch_for(report, name, source) is some(batch) {
-    runs_before_a_fix_never_count(entries, batch, platform)
-  }
 }
 
 pub data Reader { file_name: Text, now: Moment, source: Source }
