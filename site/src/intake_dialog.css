@@ -8,6 +8,7 @@
   border: 1px dashed var(--ignored);
   border-radius: var(--radius);
 }
+.chooser.dropping { border-color: var(--primary-text) }
 main > .chooser { margin-bottom: 1.5rem }
 
 .intake { width: 48rem }

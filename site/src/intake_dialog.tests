@@ -203,6 +203,21 @@ test "each bad file is named with its reason, and the others still go in" {
   expect headlines(tab) == ["1 more clean run to go"] and stored(tab).entries().size == 3
 }
 
+test "Cancel forgets the files and the ticks, and the same file can be chosen again" {
+  tab = open_diary([svd_story()])
+  red = junit_xml("2026-12-07T02:00:00Z", linalg("test_lu", "<error/>"))
+  tab.add_file("red.xml", "text/xml", red.bytes)
+  for _ in 0..2 {
+    tab.type(css("input[type=file]"), "red.xml")
+    expect not tab.is_checked("Add linalg.test_lu") and tab.count(css(".repeats")) == 0
+    give_platform(tab, "Linux")
+    tab.click("Add linalg.test_lu")
+    tab.click("Cancel")
+  }
+
+  expect stored(tab) == Diary([svd_story()])
+}
+
 test "two tabs that preview the same reports, and tick the same test, save them once" {
   first = open_diary([svd_story()])
   second = open_tab("/")
