@@ -62,7 +62,7 @@ test "120 nights on three platforms are 15 rows, which say what counts" {
     "1 of 1 run failed on Windows: Failed",
     "9 clean runs on Windows: Before the latest fix",
   ]
-  expect tab.texts(css(".fold.role-evidence time")) == ["Mar 13, 1970 to May 1, 1970"]
+  expect tab.texts(css(".ledger .fold.role-evidence time")) == ["Mar 13, 1970 to May 1, 1970"]
 }
 
 test "the keyboard alone opens a fold, strikes out one of its entries and restores it" {
