@@ -32,7 +32,7 @@ The diary stays in your browser, which has room for about 5 MB. That's some 250 
 - **A report gives one batch to each test of exactly that name,** even an example, with the file's name as its note. A test that failed and isn't in the diary is added only if you tick it. Other unknown tests are ignored, and so is a `testcase` whose whole name is blank.
 - **A report began at the earliest `timestamp` of its `testsuite` elements. One with no zone is UTC,** whatever your browser's zone. A timestamp needs a date and a time with seconds, as in `2026-12-06T02:00:00`.
 - **A clean batch is dated by the start of its minute,** so it counts as before a fix or a failure in that minute. A batch with a failure keeps its exact time.
-- **A file is refused whole** if it's malformed or isn't UTF-8, if its outermost element isn't `testsuites` or `testsuite`, if it has no timestamp or an unreadable one, if it began in the future, or if it runs one test more often than a batch can hold. The other files still go in.
+- **A file is refused whole** if it's malformed or isn't UTF-8, if its outermost element isn't `testsuites` or `testsuite`, if it has no timestamp or an unreadable one, if it began in the future, or if it runs one test more often than a batch can hold. The other files still go in. An entity that a `DOCTYPE` declares is never expanded, so a file that uses one counts as malformed.
 - **Files with the same text are the same report,** whatever they're called. So **an edited report is a new one,** even if only its line endings changed, and its runs count again.
 - **Reading a report again adds nothing to a test that has it,** even after a rename, and restores nothing. While its batch counts on one platform, the test can't get it on another. To correct the platform, strike the batch out and read the report again. If you then restore the first batch, both count.
 - **If two volunteers read one report, a merge counts it once. If they named different platforms, both batches stay,** since the page can't know who's right. Strike out the wrong one.
@@ -131,4 +131,4 @@ The arithmetic takes runs to be independent, and entries to be dated truly. Noth
 
 In site/src, the rules are in `odds`, `story`, `evidence`, `verdict`, `diary`, `matching`, `junit` and `intake`, and are proved against `odds_spec`, `evidence_spec`, `merge_spec` and `intake_spec`. The files whose names end in `promises` say what follows for a volunteer. `saved` holds the state, and the views start from `app`.
 
-The page uses Stet's look, data_table, uploads, icons, dialog, menus, combobox, toasts and tooltips. It leaves out tree_view, since a fold is one level of the record's own rows, tabs, since a story reads best as one page, shortcuts, since it has few commands, and extra/undo, since a mistake should stay on record. Stet has no part for charts here, so those are drawn by hand.
+The page uses Stet's look, data_table, uploads, icons, dialog, menus, combobox, toasts and tooltips. It leaves out tree_view, since a fold is one level of the record's own rows, tabs, since a story reads best as one page, shortcuts, since it has few commands, and extra/undo, since a mistake should stay on record. Stet has no part for charts here, so those are drawn by hand, and no XML reader, so `xml_tags` is one.

@@ -2,9 +2,9 @@
 import codec
 import sha256
 import time
-import xml
 import ./odds { Count, Tally }
 import ./story { max_runs }
+import ./xml_tags { Malformed, Scanner, Tag }
 
 // Each message is the end of a sentence about the file.
 pub table BadReport | message: Str {
@@ -32,7 +32,7 @@ pub fn Report.tally(self, name: Str) -> Tally { @tallies.get(name) else Tally {}
 pub fn read_report(file_name: Str, text: Str, now: Moment) -> Report {
   claim if succeeds { result.began <= now and result.digest == digest_of(text) }
 
-  contents = contents_of(text) catch xml.ParseError(_) { fail BadReport.malformed }
+  contents = contents_of(text) catch Malformed(_) { fail BadReport.malformed }
   began = contents.starts.map(start => start.at).min() else fail BadReport.no_timestamp
   if began > now { fail BadReport.from_future }
   tallies = add_up(contents.cases)
@@ -87,27 +87,23 @@ data Contents { starts: List<Start> = [], cases: List<Case> = [] }
 fn contents_of(text: Str) -> Contents {
   if not text.trim().starts_with("<") { fail BadReport.not_a_report }
 
-  // Nothing can be nested more deeply than the text is long.
-  var reader = xml.new_reader(text, xml.Limits { max_depth: text.size })
-  var contents = Contents {}
+  var scanner = Scanner(text), contents = Contents {}
 
   // For each element that's open, the position of the innermost case that it is or is in.
   var open = List<Int?>()
-  while reader.next() is some(event) {
-    if event == :close { _ = open.pop() }
-    if event != :open { continue }
-    if open.is_empty() and reader.local_name is not "testsuites" | "testsuite" {
-      fail BadReport.not_a_report
-    }
+  while scanner.next() is some(tag) {
+    element = tag.name.cut(':').1 else tag.name[..]  // A namespace's prefix makes no difference.
+    if tag.depth == 0 and element is not "testsuites" | "testsuite" { fail BadReport.not_a_report }
 
+    open.truncate(tag.depth)
     var within: Int? = open.last() else none
-    if reader.local_name == "testcase" {
+    if element == "testcase" {
       within = contents.cases.size
-      contents.cases.push(Case { name: test_name(reader) })
-    } else if reader.local_name == "testsuite" {
-      if reader.attribute("timestamp") is some(stamp) { contents.starts.push(start_of(stamp)) }
+      contents.cases.push(Case { name: test_name(tag) })
+    } else if element == "testsuite" {
+      if tag.attributes.get("timestamp") is some(stamp) { contents.starts.push(start_of(stamp)) }
     } else if within is some(at) {
-      contents.cases[at].hold(reader.local_name)
+      contents.cases[at].hold(element)
     }
 
     open.push(within)
@@ -116,8 +112,8 @@ fn contents_of(text: Str) -> Contents {
   contents
 }
 
-fn test_name(reader: xml.Reader) -> Text {
-  (class, name) = (reader.attribute("classname") else "", reader.attribute("name") else "")
+fn test_name(tag: Tag) -> Text {
+  (class, name) = (tag.attributes.get("classname") else "", tag.attributes.get("name") else "")
   if class.is_empty() { name } else { "{class}.{name}" }
 }
 

@@ -16,6 +16,7 @@ test "what a testcase holds decides its runs" {
     ("<system-out><![CDATA[<failure/>]]></system-out><!-- <error/> -->", 0, 1),
     ("<failure>boom</failure>", 1, 0),
     ("<failure/><error/>", 1, 0),
+    (`<j:failure xmlns:j="urn:junit"/>`, 1, 0),
     ("<skipped/>", 0, 0),
     ("<skipped/><error/>", 1, 0),
     ("<flakyFailure><stackTrace/></flakyFailure><flakyError/>", 2, 1),
