@@ -80,7 +80,7 @@ See [intake_spec.stet](site/src/intake_spec.stet), [intake_promises.stet](site/s
 - **A skipped run is never a pass, and a failed one is never saved as clean.** A test's passes are its cases that neither failed nor were skipped, and its failures are those that failed and their reruns. Its batch has just those figures.
 - **A test gains a report's batch exactly when it has a run there, and has no batch of that report that counts or is on that platform.** It gains nothing else, and its other entries stay as they were. So reading the same reports again on that platform adds nothing, and restores nothing.
 - **Two volunteers who read one text, for one test's name and one platform, make copies of one entry,** whatever their files' names and their clocks. A merge adds no copy to a test that has one. That it pairs the right tests is under Merging.
-- A clean batch that began before a fix, or in its minute, adds nothing to the streak. A batch with a failure has its report's exact time, and no report that's accepted began in the future.
+- A report began at its earliest timestamp. A clean batch that began before a fix, or in its minute, adds nothing to the streak. A batch with a failure has its report's exact time, and no report that's accepted began in the future.
 - The tests that are added are just the ticked ones that the diary lacks.
 
 ### Merging

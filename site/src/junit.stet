@@ -32,6 +32,10 @@ pub fn Report.tally(self, name: Str) -> Tally { @tallies.get(name) else Tally {}
 pub fn read_report(file_name: Str, text: Str, now: Moment) -> Report {
   claim if succeeds { result.began <= now and result.digest == digest_of(text) }
 
+  spec found = contents_of(text) catch _ { Contents {} }
+  claim if succeeds { result.tallies == add_up(found.cases) }
+  claim if succeeds { result.began == found.starts.map(start => start.at).min() }
+
   contents = contents_of(text) catch Malformed(_) { fail BadReport.malformed }
   began = contents.starts.map(start => start.at).min() else fail BadReport.no_timestamp
   if began > now { fail BadReport.from_future }
