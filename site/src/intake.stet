@@ -5,7 +5,7 @@ import unicode
 import ./diary { Diary, spelling }
 import ./intake_spec { holds, is_intake }
 import ./junit { Report }
-import ./merge_spec { entries_at, is_same_platform }
+import ./merge_spec { entries_at }
 import ./story { Batch, Entry, Name, Runs, Story }
 
 // What a volunteer says about all the reports that they read in one go.

@@ -4,7 +4,6 @@ import ./intake { Source, batch_for }
 import ./intake_spec { is_intake }
 import ./junit { Report, read_report }
 import ./merge_spec { is_copy, is_merge, is_same_platform }
-import ./promises { runs_before_a_fix_never_count }
 import ./story { Entry }
 
 pub proof fn reading_again_adds_nothing(
