@@ -11,6 +11,8 @@ The page opens with made-up tests, which you can remove. **Add a test**, **Log r
 
 **Read reports,** on the first screen, takes CI's JUnit XML files in place of the form. You give one platform for them all, and a preview says what they'll change. Only the batches are kept, and never the reports.
 
+**Rename a platform,** beside "Where failures concentrate", renames it in every test at once, or makes two platforms one. A preview says which tests that changes.
+
 The diary stays in your browser, which has room for about 5 MB. That's some 250 nights of 30 tests on 3 platforms. **Share** downloads it, or merges in another volunteer's file.
 
 ## Rules that the brief leaves open
@@ -34,9 +36,18 @@ The diary stays in your browser, which has room for about 5 MB. That's some 250 
 - **A clean batch is dated by the start of its minute,** so it counts as before a fix or a failure in that minute. A batch with a failure keeps its exact time.
 - **A file is refused whole** if it's malformed or isn't UTF-8, if its outermost element isn't `testsuites` or `testsuite`, if it has no timestamp or an unreadable one, if it began in the future, or if it runs one test more often than a batch can hold. The other files still go in. An entity that a `DOCTYPE` declares is never expanded, so a file that uses one counts as malformed.
 - **Files with the same text are the same report,** whatever they're called. So **an edited report is a new one,** even if only its line endings changed, and its runs count again.
-- **Reading a report again adds nothing to a test that has it,** even after a rename, and restores nothing. While its batch counts on one platform, the test can't get it on another. To correct the platform, strike the batch out and read the report again. If you then restore the first batch, both count.
+- **Reading a report again adds nothing to a test that has it,** even after a rename, and restores nothing. While its batch counts on one platform, the test can't get it on another. To correct the platform, strike the batch out and read the report again. If you then restore the first batch, both count, each on its own platform.
 - **If two volunteers read one report, a merge counts it once. If they named different platforms, both batches stay,** since the page can't know who's right. Strike out the wrong one.
 - **A batch is known by its report, its platform and the name that its test had when it was read.** So if two volunteers call one test by two names that a report both runs, a merge keeps the runs of each name. And if you rename a test, add another under its old name and read the same report for both, the two share an entry, so a merge may take them for one test.
+
+## Renaming a platform
+
+- **Every batch on record is renamed,** even one that's struck out or is an example's. Afterwards all is as if its runs had been logged under the new name. Runs that arrive later under the old name are a platform of their own.
+- **Spaces around the name are dropped, and a blank one is refused.** Changing only its capitals respells it. If another platform has that name, capitals aside, the two become one, spelled as that other is. That can't be undone, so Enter doesn't save it, and only moves to Save.
+- **The preview lists a test if its stage changes, or the clean runs that it needs,** in all or still to go.
+- **A rename is in your download, and a merge passes it on** to the batches that both diaries have. The report says which it moved. Batches that only the other diary had stay under the old name.
+- **A merge never undoes a rename of yours.** A file moves a batch only if its copy has had each platform that yours has, in the same order, and then another. So if two volunteers rename one platform differently, each keeps their own name for the batches that they share, and later renames of those aren't passed on. A merge keeps your spelling too.
+- **A report still counts once for a test on a platform.** If it was read under two names that are now one, both batches stay on record, and one is marked "Counted already". That one counts if you strike out the other, so strike out both to be rid of the runs. Two such batches are known by having the same report, time and figures, so that goes for two names of one test as well, if they were read on different platforms.
 
 ## The rules, and what's proved
 
@@ -118,7 +129,7 @@ The arithmetic takes runs to be independent, and entries to be dated truly. Noth
 - After a relapse, a streak has to beat both the platform's overall rate and its rate since the fix that failed there.
 - A chance is shown cut to a tenth of a percent, so that it reads as below the bar exactly when it is.
 - An entry can't be edited. Strike it out and log it again. It stays in sight, counts for nothing and can be restored.
-- The timeline and the record fold four or more clean batches on one platform into one item, if no fix or failure of that test comes between them. The item stands where its latest batch would, and opens in the record. An entry that's struck out is never folded, and doesn't split a fold.
+- The timeline, a card's row of dots and the record fold four or more clean batches on one platform into one item, if no fix or failure of that test comes between them. The item stands where its latest batch would, and opens in the record. An entry that's struck out is never folded, and doesn't split a fold. A card shows the latest 16 items.
 - A batch has 1 to 1,000,000 runs. A time in the future is refused, and so is a file with an entry more than an hour ahead, until that's struck out.
 - A merge brings back a test that you deleted, if the file has it. A test that has a name of yours but doesn't match arrives as "name (2)". That happens if either is an example, or if the file has renamed yours and reused its name.
 - If a save fails, the change stays in that tab and can still be downloaded. Every screen says so, and the browser asks before you leave. The next save tries again, unless another tab has saved meanwhile.
