@@ -19,14 +19,14 @@ pub fn story_of(entries: [Entry], id: Str = "solve", name: Name = "test_solve") 
   story
 }
 
-// A run a night on each of three platforms. It failed on Windows on nights 10 and 30, and a fix
+// A run a night on each of three platforms. It failed on Windows on two nights, and a fix
 // landed between nights 70 and 71.
-pub fn nightly_story() -> Story {
+pub fn nightly_story(failed_on: [Int] = [10, 30]) -> Story {
   platforms: List<Name> = ["Windows", "Linux", "macOS"]
   var story = story_of([fixed(70 * 24 + 12)])
   for night in 1..=120 {
     for platform in platforms {
-      has_failed = platform == "Windows" and night is 10 | 30
+      has_failed = platform == "Windows" and failed_on.has(night)
       story.add(ran(night * 24 + 2, platform, 1, if has_failed { 1 } else { 0 }))
     }
   }

@@ -74,4 +74,5 @@ figcaption {
 figcaption span { display: flex; align-items: center; gap: .4rem }
 
 .strip { display: flex; flex-wrap: wrap; align-items: center; gap: 4px; margin: 0 }
+.strip .fold i { width: 7px; margin: 2.5px }
 .strip .role-fix i { width: 3px; height: 18px; border-radius: 2px; background: var(--role) }

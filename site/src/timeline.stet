@@ -79,8 +79,8 @@ view Bubble(runs: Int, failures: Int) {
 // The same in miniature, for a card.
 pub view Strip(lines: [Line]) {
   <div class="strip" aria-hidden="true">
-    for line in latest(standing(lines), strip_length) key line.entry.id {
-      <span class="role-{line.role.name}"><i></i></span>
+    for item in latest(fold(standing(lines)), strip_length) {
+      <span class="role-{item.last().role.name}" class.fold={item.is_fold()}><i></i></span>
     }
   </div>
 }

@@ -26,6 +26,14 @@ test "a card's strip leaves out what's struck out" {
   expect tab.count(css(".strip span")) == 6 and tab.count(css(".strip .role-evidence")) == 1
 }
 
+test "a card's strip is folded, so that a relapse 20 nights ago still shows" {
+  tab = open_diary([nightly_story(failed_on: [30, 100])])
+  expect tab.count(css(".strip span")) == 15 and tab.count(css(".strip .fold")) == 12
+  for (place, role) in [(4, "role-failure"), (8, "role-fix"), (12, "role-failure")] {
+    expect tab.attribute(css(".strip span:nth-child({place})"), "class") == role
+  }
+}
+
 test "120 nights on three platforms show both failures and the fix without scrolling" {
   tab = open_story(nightly_story())
   tab.resize(1280, 800)
