@@ -14,7 +14,9 @@ import ./story { Batch, Entry, Name, Story, keeps, keeps_words, strikes_only }
 pub type Diary { pub readonly stories: List<Story>, pub confidence: Confidence = :usual }
   // These cover any method that's added later, too.
   claim every method except [remove] { keeps_all_words(old @stories, @stories) }
-  claim every pub method except [remove, set_struck, merge] { keeps_all(old @stories, @stories) }
+  claim every pub method except [remove, set_struck, rename_platform, merge] {
+    keeps_all(old @stories, @stories)
+  }
 
   // begin_story is left out because it relies on its caller for an id that's new.
   claim every method except [begin_story] {
@@ -45,9 +47,10 @@ pub spec fn has_story(stories: [Story], id: Str) -> Bool {
   any story in stories { story.id == id }
 }
 
-pub table Refusal | message: Str {
-  name_taken      | "The diary already has a test by that name."
-  no_such_story   | "That test is no longer in the diary."
+pub table Refusal  | message: Str {
+  name_taken       | "The diary already has a test by that name."
+  no_such_story    | "That test is no longer in the diary."
+  no_such_platform | "That platform is no longer in the diary."
 }
 
 pub fn Diary.new(take stories: List<Story> = []) -> Diary { Diary { stories } }
@@ -185,6 +188,40 @@ pub fn spelling(platform: Name, known: [Name]) -> Name {
 
   key = unicode.name_key(platform)
   known.first_where(name => unicode.name_key(name) == key) else platform
+}
+
+// The other platform that `from` would become one with, if it were renamed to `wanted`.
+pub fn Diary.namesake(self, from: Str, wanted: Name) -> Name? {
+  claim match result {
+    some(other) => @platforms().has(other) and other != from and is_same_platform(other, wanted)
+    none => every other in @platforms() { other == from or not is_same_platform(other, wanted) }
+  }
+
+  key = unicode.name_key(wanted)
+  @platforms().first_where(name => name != from and unicode.name_key(name) == key)
+}
+
+pub fn Diary.rename_platform(edit self, from: Str, wanted: Name) {
+  spec name = (old self).namesake(from, wanted) else wanted
+  claim succeeds == (old self).platforms().any(it => it == from)
+  claim if fails { @stories == old @stories }
+  claim @stories.size == (old @stories).size and @confidence == old @confidence
+  claim if succeeds {
+    every i, was in old @stories {
+      @stories[i].name == was.name
+        and @stories[i].entries == was.entries.map(entry => entry.renamed(from, name))
+    }
+  }
+
+  // A test with no batch on that platform is left just as it was.
+  claim every i, was in old @stories {
+    @stories[i] == was
+      or any entry in was.entries { entry.event is :batch(batch) and batch.platform == from }
+  }
+
+  if not @platforms().any(it => it == from) { fail Refusal.no_such_platform }
+  to = @namesake(from, wanted) else wanted
+  for edit story in @stories { story.rename_platform(from, to) }
 }
 
 pub fn Diary.entries(self) -> List<Entry> {

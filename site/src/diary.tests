@@ -1,5 +1,6 @@
 import ./examples
-import ./helpers { fixed, hour, ran, story_of }
+import ./helpers { fixed, hour, ran, story_of, struck }
+import ./report_helpers { split_story }
 
 test "no two tests get the same name" {
   var diary = Diary()
@@ -23,6 +24,41 @@ test "a platform keeps its first spelling" {
   diary = Diary([story_of([ran(1, "macOS ARM", 5)])])
   expect spelling("MACOS arm", diary.platforms()) == "macOS ARM"
   expect spelling("macos", diary.platforms()) == "macos"
+}
+
+test "a platform is renamed in every test, even where it's struck out, and nothing else is" {
+  elsewhere = story_of([ran(1, "Linux", 9, 1), fixed(2)], id: "qr", name: "test_qr")
+  var diary = Diary([split_story(), elsewhere, story_of([struck(ran(3, "win64", 9))])])
+  diary.rename_platform("win64", "WINDOWS")
+  expect diary.platforms() == ["Windows", "Linux"] and diary.stories[1] == elsewhere
+  expect diary.stories[0].entries.map(it => it.passes_on("Windows")) == [95, 0, 40, 30]
+  expect diary.stories[2].entries[0].is_struck()
+  expect diary.rename_platform("win64", "Linux") fails Refusal.no_such_platform
+}
+
+test "a change of capitals respells a platform" {
+  var diary = Diary([story_of([ran(1, "macos", 9)])])
+  diary.rename_platform("macos", "macOS")
+  expect diary.platforms() == ["macOS"]
+}
+
+test "a copy from before a rename is merged, and doesn't undo it" {
+  var diary = Diary([split_story()]), copies = List<Diary>()
+  renames: List<(Text, Name)> = [
+    ("win64", "Win"), ("Win", "WIN"), ("WIN", "win64"), ("win64", "Windows"), ("Windows", "W"),
+  ]
+  for (from, to) in renames {
+    copies.push(diary)
+    diary.rename_platform(from, to)
+    renamed = copy diary
+    for file in copies { diary.merge(file) }
+    expect diary == renamed and json.try_decode<Diary>(json.encode(diary)) == diary
+  }
+}
+
+test "a batch that was never renamed takes no more room than it used to" {
+  expect json.encode(Batch { platform: "Linux", runs: 2, failures: 1 })
+    == `{"platform":"Linux","runs":2,"failures":1}`
 }
 
 test "a diary reads back from its JSON" {

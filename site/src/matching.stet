@@ -105,5 +105,5 @@ fn fits(entry: Entry, by_id: Map<Text, Entry>) -> Bool {
   if entry.event == other.event { return true }
   (:batch(a), :batch(b)) = (entry.event, other.event) else return false
   (a.runs, a.failures) == (b.runs, b.failures)
-    and unicode.name_key(a.platform) == unicode.name_key(b.platform)
+    and unicode.name_key(a.first_platform()) == unicode.name_key(b.first_platform())
 }

@@ -133,7 +133,7 @@ pub spec fn is_respelling(a: Entry, b: Entry) -> Bool {
     and is_same_event(a.event, b.event)
 }
 
-// Whether two entries tell of the same runs or the same fix.
+// Whether two entries tell of the same runs or the same fix, whatever has been renamed since.
 pub spec fn is_copy(a: Entry, b: Entry) -> Bool {
   a.id == b.id
     and is_same_event(a.event, b.event)
@@ -151,7 +151,7 @@ pub spec fn agree(ours: [Entry], theirs: [Entry]) -> Bool {
 spec fn is_same_event(first: Event, second: Event) -> Bool {
   match (first, second) {
     (:batch(a), :batch(b)) =>
-      a.runs == b.runs and a.failures == b.failures and is_same_platform(a.platform, b.platform)
+      a.runs == b.runs and a.failures == b.failures and is_same_platform(a.first_platform(), b.first_platform())
     else => first == second
   }
 }

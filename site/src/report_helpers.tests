@@ -1,7 +1,7 @@
 // JUnit XML for tests, and the ticket's starting diary.
 import time
 import ./junit { Report }
-import ./story { Batch, Entry, Story }
+import ./story { Batch, Entry, Name, Runs, Story }
 
 pub fn moment(text: Str) -> Moment { time.parse(text) else panic("it's a timestamp") }
 
@@ -39,4 +39,17 @@ pub fn svd_story(fixed_at: Str = "2026-12-05T10:00:00Z") -> Story {
 
 pub fn report_of(text: Str, file_name: Str = "nightly.xml") -> Report {
   junit.read_report(file_name, text, moment("2026-12-30T12:00:00Z"))
+}
+
+pub fn december(day: Int, platform: Name, runs: Runs, failures: Int = 0) -> Entry {
+  at = moment("2026-12-{day.zero_pad(2)}T12:00:00Z")
+  Entry { id: "{platform}-{day}", at, event: :batch(Batch { platform, runs, failures }) }
+}
+
+// The same, with 40 clean runs on "win64" and 30 on Windows, so that there are 34 to go.
+pub fn split_story() -> Story {
+  var story = svd_story()
+  story.add(december(6, "win64", 40))
+  story.add(december(7, "Windows", 30))
+  story
 }

@@ -1,5 +1,8 @@
-// The record of one flaky test. Entries are added and struck out, but never changed or removed.
+// The record of one flaky test. Entries are added and struck out, and their platforms are renamed.
+// They're never otherwise changed, or removed.
 import json { Json }
+import unicode
+import ./merge_spec { is_same_platform }
 
 // The limit catches a slip of the finger, and keeps every sum far from overflowing.
 pub const max_runs = 1_000_000
@@ -7,8 +10,31 @@ pub const max_runs = 1_000_000
 pub type Name = Text where not it.is_blank(), "can't be blank"
 pub type Runs = Int where 1 <= it <= max_runs, "must be from 1 to 1,000,000"
 
-pub data Batch { platform: Name, runs: Runs, failures: Int } where 0 <= failures <= runs
+pub data Batch {
+  platform: Name,
+  runs: Runs,
+  failures: Int,
+  // The platforms that it's been renamed from, oldest first. A none takes no room when it's saved.
+  former: List<Name>? = none,
+} where 0 <= failures <= runs
+
 Batch is Json
+
+// Every platform that it has had, from the one that it was logged under to the one that it's on.
+pub fn Batch.history(self) -> List<Name> { (@former else []) + [@platform] }
+
+// No rename changes this, so it's what two copies of a batch have to agree on.
+pub fn Batch.first_platform(self) -> Name {
+  claim result == @history()[0]
+
+  if @former is some([first, ..]) { first } else { @platform }
+}
+
+// A new spelling is the same platform, so it adds nothing to the history.
+fn Batch.moved_to(self, platform: Name) -> Batch {
+  is_respelled = unicode.name_key(platform) == unicode.name_key(@platform)
+  Batch { ..self, platform, former: if is_respelled { @former } else { @history() } }
+}
 
 pub type Event = batch(Batch) | fix
 pub Event is Json { tag = :member("type") }
@@ -46,6 +72,18 @@ pub fn Entry.passes_on(self, platform: Str) -> Int {
   if @event is :batch(batch) and @platform() == platform { batch.runs - batch.failures } else { 0 }
 }
 
+pub fn Entry.renamed(self, from: Str, to: Name) -> Entry {
+  claim is_moved(self, result) and result.corrections == @corrections
+  claim if @event is :batch(was) and was.platform == from {
+    result.event is :batch(batch) and batch.platform == to
+  } else {
+    result == self
+  }
+
+  :batch(batch) = @event else return self
+  if batch.platform == from { Entry { ..self, event: :batch(batch.moved_to(to)) } } else { self }
+}
+
 // The code and its claims both read entries through the methods above, so these three pin those
 // down.
 pub proof fn a_batch_counts_as_it_was_logged(entry: Entry, batch: Batch, other: Text) {
@@ -72,7 +110,7 @@ pub proof fn a_struck_entry_counts_for_nothing(entry: Entry, platform: Text) {
 pub type Story { pub readonly id: Text, pub name: Name, pub readonly entries: List<Entry> }
   // These cover any method that's added later, too.
   claim every method { @id == old @id and keeps_words(old @entries, @entries) }
-  claim every method except [set_struck, merge] { keeps(old @entries, @entries) }
+  claim every method except [set_struck, rename_platform, merge] { keeps(old @entries, @entries) }
 
 pub Story is Json
 
@@ -96,6 +134,13 @@ pub fn Story.set_struck(edit self, id: Str, is_struck: Bool) {
   for edit entry in @entries {
     if entry.id == id and entry.is_struck() != is_struck { entry.corrections +%= 1 }
   }
+}
+
+// A batch that's struck out is renamed too, since it may be restored.
+pub fn Story.rename_platform(edit self, from: Str, to: Name) {
+  claim @entries == (old @entries).map(entry => entry.renamed(from, to)) and @name == old @name
+
+  @entries = @entries.map(entry => entry.renamed(from, to))
 }
 
 // Takes in an entry from another volunteer's copy of this story.
@@ -132,9 +177,9 @@ pub spec fn keeps(before: [Entry], after: [Entry]) -> Bool {
   before.size <= after.size and every i, entry in before { after[i] == entry }
 }
 
-// Every entry still says what it did, though it may have been struck out or restored.
+// Every entry still says what it did, though it may have been struck out, restored or renamed.
 pub spec fn keeps_words(before: [Entry], after: [Entry]) -> Bool {
-  before.size <= after.size and every i, entry in before { says_the_same(entry, after[i]) }
+  before.size <= after.size and every i, entry in before { is_moved(entry, after[i]) }
 }
 
 // Asking for the state that an entry is in isn't a correction, or it would outrank a real one.
@@ -152,6 +197,21 @@ pub spec fn strikes_only(before: [Entry], after: [Entry], id: Str, is_struck: Bo
 
 spec fn says_the_same(a: Entry, b: Entry) -> Bool {
   a.id == b.id and a.at == b.at and a.event == b.event and a.note == b.note and a.author == b.author
+}
+
+// Whether `after` says what `before` did, apart from any later renames of its platform.
+pub spec fn is_moved(before: Entry, after: Entry) -> Bool {
+  (before.id, before.at, before.note, before.author) == (after.id, after.at, after.note, after.author)
+    and match (before.event, after.event) {
+      (:batch(a), :batch(b)) => a.runs == b.runs and a.failures == b.failures and leads_to(a, b)
+      else => before.event == after.event
+    }
+}
+
+// Whether `later` has had each platform that `earlier` has, in the same order, before any others.
+pub spec fn leads_to(earlier: Batch, later: Batch) -> Bool {
+  earlier.history().size <= later.history().size
+    and every i, name in earlier.history() { is_same_platform(name, later.history()[i]) }
 }
 
 // The entries from the oldest to the newest. A tie goes against the fix, so clean runs come before
