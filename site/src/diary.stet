@@ -6,7 +6,8 @@ import ./intake_spec { is_intake }
 import ./junit { Report }
 import ./matching { homes_of, ids_agree }
 import ./merge_spec {
-  agree, is_merge, is_respelling, is_same_platform, merges_all, merges_one, one_more_story,
+  agree, has_same_history, is_merge, is_respelling, is_same_platform, merges_all, merges_one,
+  one_more_story,
 }
 import ./odds { Confidence }
 import ./story { Batch, Entry, Name, Story, keeps, keeps_words, strikes_only }
@@ -302,6 +303,7 @@ fn merge_entries(edit ours: Story, entries: [Entry], known: [Name]) {
 
 fn respelled(entry: Entry, known: [Name]) -> Entry {
   claim is_respelling(result, entry) and result.corrections == entry.corrections
+  claim has_same_history(result, entry)
 
   :batch(batch) = entry.event else return entry
   Entry { ..entry, event: :batch(Batch { ..batch, platform: spelling(batch.platform, known) }) }

@@ -56,6 +56,25 @@ test "a copy from before a rename is merged, and doesn't undo it" {
   }
 }
 
+test "two volunteers who rename a platform differently each keep their own name" {
+  var ours = Diary([split_story()]), theirs = Diary([split_story()])
+  ours.rename_platform("win64", "Windows")
+  theirs.rename_platform("win64", "Wni")
+  theirs.rename_platform("Wni", "Win")
+  ours.merge(theirs)
+  theirs.merge(ours)
+  expect ours.platforms() == ["Windows"] and theirs.platforms() == ["Windows", "Win"]
+}
+
+test "one volunteer's rename and another's strike both last" {
+  var ours = Diary([split_story()]), theirs = Diary([split_story()])
+  ours.rename_platform("win64", "Windows")
+  theirs.set_struck("svd", "win64-6", true)
+  ours.merge(theirs)
+  theirs.merge(ours)
+  expect ours == theirs and ours.platforms() == ["Windows"] and ours.entries()[2].is_struck()
+}
+
 test "a batch that was never renamed takes no more room than it used to" {
   expect json.encode(Batch { platform: "Linux", runs: 2, failures: 1 })
     == `{"platform":"Linux","runs":2,"failures":1}`
@@ -174,7 +193,7 @@ test "however two diaries overlap, a merge has each run once" (batches: [(OfThre
   expect ours.stories.map(story => story.entries.sum(it => it.passes_on("Linux"))) == expected
 }
 
-type Act = begin | rename | remove | log | strike | share
+type Act = begin | rename | rename_platform | remove | log | strike | share
 type Acts = List<(OfThree, Act, OfThree)> where it.size <= 40
 
 // The claims say when a merge is refused, but not that honest use never comes to that.
@@ -196,6 +215,11 @@ test "three volunteers can always merge each other's files, whatever they've don
     match (act, story) {
       (:share, _) => diary.merge(json.decode<Diary>(file))
       (:begin, _) => diary.begin_story("story-{step}", "test_{choice}") catch :name_taken {}
+      (:rename_platform, _) => {
+        names: List<Name> = ["Darwin", "MacOS", "LINUX"]
+        from = copy diary.platforms().get(step % 2) else continue
+        diary.rename_platform(from, names[choice])
+      }
       (_, none) => {}
       (:rename, some(it)) => diary.rename(it.id, "test_{choice}") catch :name_taken {}
       (:remove, some(it)) => diary.remove([it.id])
@@ -210,5 +234,6 @@ test "three volunteers can always merge each other's files, whatever they've don
   for diary in diaries { pooled.merge(diary) }
   ids = Set.of(pooled.entries().map(entry => entry.id))
   expect diaries.all(diary => diary.entries().all(entry => ids.has(entry.id)))
-  expect pooled.platforms().count(name => name != "Linux") <= 1
+  expect pooled.platforms().all(name => name.lower_ascii() is "linux" | "macos" | "darwin")
+  expect Set.of(pooled.platforms().map(name => name.lower_ascii())).size == pooled.platforms().size
 }

@@ -41,7 +41,9 @@ spec fn is_sound(file: Diary, now: Moment) -> Bool {
 fn merge_text(text: Str?) -> Text {
   theirs = read_diary(text, Clock.now()) catch bad { return bad.message }
   before = saved.merge(theirs) catch Conflict(_) { return BadFile.conflicting.message }
-  what_changed(before, saved.diary) + what_is_in_doubt(before, theirs)
+  what_changed(before, saved.diary)
+    + what_moved(before, saved.diary)
+    + what_is_in_doubt(before, theirs)
 }
 
 fn what_changed(before: Diary, after: Diary) -> Text {
@@ -59,6 +61,22 @@ fn what_changed(before: Diary, after: Diary) -> Text {
   }
 
   said
+}
+
+fn what_moved(before: Diary, after: Diary) -> Text {
+  var moves = Map<(Text, Text), Int>()
+  for i, story in before.stories {
+    for j, entry in story.entries {
+      (:batch(was), :batch(now)) = (entry.event, after.stories[i].entries[j].event) else continue
+      if was.platform != now.platform { moves.get_or_insert((was.platform, now.platform), 0) += 1 }
+    }
+  }
+
+  moves
+    .map((names, moved) => {
+      " It renamed “{names.0}” to “{names.1}” in {moved.with_noun("batch", "batches")} of yours."
+    })
+    .join("")
 }
 
 // `ours` is the diary from before the merge.

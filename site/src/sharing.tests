@@ -2,6 +2,7 @@ import test_tabs { BrowserTab, css, open_tab }
 import ./helpers { fixed, hour, ran, story_of, struck }
 import ./odds { Confidence }
 import ./page_helpers { open_diary, open_story, story_on_trial }
+import ./report_helpers { december, split_story }
 import ./story { Entry, Name, Story }
 
 with test_tabs
@@ -49,6 +50,20 @@ test "a file that strikes out a failure of ours is said to" {
   expect tab.texts(css(".verdict .stamp")) == ["Probably fixed"]
   expect tab.texts(css(".reports p")) == [
     "ines.json was merged, and had 0 new tests and 0 new entries. It struck out “1 of 20 runs failed on Windows” in test_solve.",
+  ]
+}
+
+test "a file's rename moves the batches that it had, and the report says so" {
+  var ours = split_story(), theirs = Diary([split_story()])
+  ours.add(december(8, "win64", 10))
+  theirs.rename_platform("win64", "Windows")
+  tab = open_story(ours)
+  tab.click("Share")
+  drop_file(tab, "ines.json", json.encode(theirs))
+  expect tab.texts(css(".verdict .figure"))[1] == "70"
+  expect tab.texts(css(".platforms tbody strong:only-child")) == ["Windows", "win64"]
+  expect tab.texts(css(".reports p")) == [
+    "ines.json was merged, and had 0 new tests and 0 new entries. It renamed “win64” to “Windows” in 1 batch of yours.",
   ]
 }
 

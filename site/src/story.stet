@@ -2,7 +2,7 @@
 // They're never otherwise changed, or removed.
 import json { Json }
 import unicode
-import ./merge_spec { is_same_platform }
+import ./merge_spec { has_same_history, is_same_platform, lags }
 
 // The limit catches a slip of the finger, and keeps every sum far from overflowing.
 pub const max_runs = 1_000_000
@@ -28,6 +28,15 @@ pub fn Batch.first_platform(self) -> Name {
   claim result == @history()[0]
 
   if @former is some([first, ..]) { first } else { @platform }
+}
+
+// Whether another copy has had all of this one's renames, and more.
+pub fn Batch.is_behind(self, other: Batch) -> Bool {
+  claim result == (leads_to(self, other) and @history().size < other.history().size)
+
+  ours = @history().map(name => unicode.name_key(name))
+  theirs = other.history().map(name => unicode.name_key(name))
+  ours.size < theirs.size and theirs[..ours.size] == ours
 }
 
 // A new spelling is the same platform, so it adds nothing to the history.
@@ -147,15 +156,21 @@ pub fn Story.rename_platform(edit self, from: Str, to: Name) {
 pub fn Story.merge(edit self, theirs: Entry) {
   claim @name == old @name
   claim any entry in @entries {
-    entry.id == theirs.id and entry.corrections >= theirs.corrections
+    entry.id == theirs.id and entry.corrections >= theirs.corrections and not lags(entry, theirs)
   }
 
   // Only a newer copy of an entry can strike it out or restore it.
   claim every i, was in old @entries {
-    @entries[i] == was
+    @entries[i].corrections == was.corrections
       or (was.id == theirs.id
         and was.corrections < theirs.corrections
         and @entries[i].corrections == theirs.corrections)
+  }
+
+  // Only a copy that has had all of a batch's renames, and more, can move it.
+  claim every i, was in old @entries {
+    @entries[i].event == was.event
+      or (was.id == theirs.id and lags(was, theirs) and has_same_history(@entries[i], theirs))
   }
 
   // An entry that's here already isn't added again, or its runs would count twice.
@@ -167,6 +182,9 @@ pub fn Story.merge(edit self, theirs: Entry) {
 
   if @entries.find_where(entry => entry.id == theirs.id) is some(at) {
     @entries[at].corrections = max(@entries[at].corrections, theirs.corrections)
+    if (@entries[at].event, theirs.event) is (:batch(ours), :batch(sent)) and ours.is_behind(sent) {
+      @entries[at].event = :batch(Batch { ..ours, platform: sent.platform, former: sent.former })
+    }
   } else {
     @entries.push(theirs)
   }
