@@ -6,6 +6,7 @@ import widgets/dialog
 import widgets/toasts
 import widgets/tooltips
 import ./diary { Diary }
+import ./effect
 import ./entry_input { Input }
 import ./intake_dialog
 import ./ledger
@@ -15,6 +16,7 @@ import ./saved
 import ./sharing { ShareDialog }
 import ./story { Story }
 import ./story_screen { MissingStory, StoryScreen }
+import ./verdict
 
 const config = site.Config { base: "./" }
 
@@ -28,6 +30,9 @@ claim never uses Story.set_struck except [ledger.StrikeButton]
 // Nothing gets into the diary without passing the form's checks, or a file's.
 claim before saved.log(_, entry) { Input.entry returned entry }
 claim before saved.merge(theirs) { sharing.read_diary returned theirs }
+
+// No screen judges a test by its whole record, in which a report may be twice.
+claim never uses verdict.judge except [verdict.verdict_on, effect.of]
 
 // A report is taken in only from the dialog that previews it.
 claim never uses saved.take_in except [intake_dialog.IntakeDialog]

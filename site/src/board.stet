@@ -5,7 +5,7 @@ import ./rates
 import ./saved
 import ./story { Story }
 import ./timeline { Strip }
-import ./verdict { Stage, Verdict, judge }
+import ./verdict { Stage, Verdict, verdict_on }
 import ./words
 
 table when_empty(stage: Stage) -> Str {
@@ -16,8 +16,7 @@ table when_empty(stage: Stage) -> Str {
 }
 
 pub view Board() {
-  live judged =
-    saved.diary.stories.map(story => (story, judge(story.entries, saved.diary.confidence)))
+  live judged = saved.diary.stories.map(story => (story, verdict_on(story, saved.diary.confidence)))
 
   <div class="board">
     for stage in Stage.all {

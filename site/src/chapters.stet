@@ -1,4 +1,5 @@
 // Tells a story as chapters, one for each attempt at a fix, and says what each entry is worth.
+import ./counting { is_repeat, repeats_in }
 import ./evidence { is_after, last_break }
 import ./story { Entry, Story }
 import ./verdict { Verdict }
@@ -11,6 +12,7 @@ pub table Role   | label: Str {
   elsewhere      | "Never failed here"
   fix            | "Fix"
   struck         | "Struck out"
+  repeat         | "Counted already"
 }
 
 pub data Line { entry: Entry, role: Role }
@@ -20,12 +22,17 @@ pub fn lines(story: Story, verdict: Verdict) -> List<Line> {
   claim is_permutation(result.map(line => line.entry), story.entries)
   claim every i in 1..result.size { result[i - 1].entry.at <= result[i].entry.at }
   claim every line in result {
-    (line.role == :failure) == line.entry.is_failure()
+    (line.role == :repeat) == is_repeat(line.entry, story.entries)
+      and (line.role == :failure) == (line.entry.is_failure() and line.role != :repeat)
       and (line.role == :fix) == line.entry.is_fix()
   }
 
   streak_start = last_break(story.entries)
-  story.in_order().map(entry => Line { entry, role: role_of(entry, verdict, streak_start) })
+  repeats = repeats_in(story.entries)
+  story.in_order().map(entry => Line {
+    entry,
+    role: if repeats.has(entry) { :repeat } else { role_of(entry, verdict, streak_start) },
+  })
 }
 
 pub fn role_of(entry: Entry, verdict: Verdict, streak_start: Moment?) -> Role {

@@ -1,14 +1,15 @@
 // Says what one more entry would do to a story, by judging the story with that entry in it.
 import ./chapters { role_of }
+import ./counting { counted }
 import ./evidence { last_break }
 import ./odds { Confidence }
 import ./story { Entry, Story }
-import ./verdict { Verdict, judge }
+import ./verdict { Verdict, judge, verdict_on }
 import ./words { count }
 
 pub fn of(story: Story, entry: Entry, confidence: Confidence) -> Text {
-  entries = story.entries + [entry]
-  (before, after) = (judge(story.entries, confidence), judge(entries, confidence))
+  entries = counted(story.entries) + [entry]
+  (before, after) = (verdict_on(story, confidence), judge(entries, confidence))
   match role_of(entry, after, last_break(entries)) {
     :failure => of_failure(before, after)
     :evidence => of_evidence(after)
@@ -18,7 +19,7 @@ pub fn of(story: Story, entry: Entry, confidence: Confidence) -> Text {
     :before_failure => "These runs came before the latest failure, so they aren't in the streak."
     :elsewhere =>
       "The test has never failed on this platform, so these passes are no evidence of a cure."
-    :struck => "This counts for nothing."
+    :struck | :repeat => "This counts for nothing."
   }
 }
 

@@ -1,5 +1,6 @@
 // What the figures that a volunteer reads first mean, in terms of the entries that were logged.
 import ./chapters { lines }
+import ./counting { counted }
 import ./evidence { Standing }
 import ./evidence_spec {
   all_failures, clean_runs, describes, earlier_passes, has_failed_on, has_standing_fix,
@@ -8,7 +9,7 @@ import ./evidence_spec {
 }
 import ./odds { Confidence }
 import ./story { Entry, Story }
-import ./verdict { judge }
+import ./verdict { judge, verdict_on }
 
 pub proof fn the_streak_counts_only_evidence(entries: [Entry], confidence: Confidence) {
   spec verdict = judge(entries, confidence)
@@ -25,8 +26,9 @@ pub proof fn the_streak_counts_only_evidence(entries: [Entry], confidence: Confi
 
 // The record marks as "In the streak" just the batches that the streak adds up.
 pub proof fn the_record_agrees_with_the_streak(story: Story, confidence: Confidence) {
-  claim every line in lines(story, judge(story.entries, confidence)) {
-    (line.role == :evidence) == is_evidence(story.entries, line.entry)
+  spec entries = counted(story.entries)
+  claim every line in lines(story, verdict_on(story, confidence)) {
+    (line.role == :evidence) == (entries.has(line.entry) and is_evidence(entries, line.entry))
   }
 }
 

@@ -49,15 +49,15 @@ fn fold_stretch(lines: [Line], after: Str) -> List<Item> {
 
   var totals = Map<Text, Int>(), seen = Map<Text, List<Line>>(), items = List<Item>()
   for line in lines {
-    if line.entry.platform() is some(platform) { totals.get_or_insert(platform, 0) += 1 }
+    if kind_of(line) is some(kind) { totals.get_or_insert(kind, 0) += 1 }
   }
 
   for line in lines {
-    if line.entry.platform() is some(platform) and totals[platform] >= smallest_fold {
-      edit folded = seen.get_or_insert(platform, [])
+    if kind_of(line) is some(kind) and totals[kind] >= smallest_fold {
+      edit folded = seen.get_or_insert(kind, [])
       folded.push(line)
-      if folded.size == totals[platform] {
-        items.push(Item { id: "{platform} after {after}", lines: folded })
+      if folded.size == totals[kind] {
+        items.push(Item { id: "{kind} after {after}", lines: folded })
       }
     } else {
       items.push(single(line))
@@ -65,6 +65,13 @@ fn fold_stretch(lines: [Line], after: Str) -> List<Item> {
   }
 
   items
+}
+
+// Lines of one kind fold together. Batches that are counted already stay out of the others' total.
+fn kind_of(line: Line) -> Text? {
+  if line.entry.is_failure() { return none }
+  platform = try line.entry.platform()
+  if line.role == :repeat { "repeats on {platform}" } else { "runs on {platform}" }
 }
 
 fn single(line: Line) -> Item { Item { id: line.entry.id, lines: [line] } }

@@ -7,7 +7,7 @@ import ./parts { TestName, smallest_page }
 import ./rates
 import ./saved
 import ./story { Story }
-import ./verdict { judge }
+import ./verdict { verdict_on }
 import ./words
 
 data Row { id: Text, name: Text }
@@ -20,7 +20,7 @@ fn field_for(platform: Str) -> Text { "on {platform}" }
 fn tallies(stories: [Story]) -> Map<(Text, Text), Tally> {
   var found = Map<(Text, Text), Tally>()
   for story in stories {
-    verdict = judge(story.entries, saved.diary.confidence)
+    verdict = verdict_on(story, saved.diary.confidence)
     for standing in verdict.platforms() {
       found[(story.id, field_for(standing.platform))] = rates.observed(verdict, standing)
     }

@@ -1,18 +1,9 @@
 import json
 import ./helpers { story_of }
-import ./report_helpers { junit_xml, linalg, moment, report_a, report_of, svd_story }
-import ./verdict { Verdict, judge }
+import ./report_helpers { junit_xml, linalg, moment, read_as, report_a, svd_story }
+import ./verdict { Verdict, verdict_on }
 
-fn read_as(edit diary: Diary, platform: Name, texts: [Text], wanted: Map<Name, Text> = Map()) {
-  take_in(
-    edit diary,
-    texts.map(text => report_of(text)),
-    Source { platform, author: "Ines" },
-    wanted,
-  )
-}
-
-fn first_verdict(diary: Diary) -> Verdict { judge(diary.stories[0].entries, :usual) }
+fn first_verdict(diary: Diary) -> Verdict { verdict_on(diary.stories[0], :usual) }
 
 // The id was worked out with Python's hashlib. If it changed, saved reports would count again.
 test "a report gives one ordinary batch, with an id that never changes" {

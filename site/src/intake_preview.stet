@@ -5,7 +5,7 @@ import ./intake { Source, held_batch, take_in }
 import ./junit { Report }
 import ./odds { Tally }
 import ./story { Name, Story }
-import ./verdict { Stage, judge }
+import ./verdict { Stage, verdict_on }
 import ./words
 
 pub data Gain {
@@ -38,8 +38,8 @@ pub fn gains(
       name: story.name,
       runs: added.sum(batch => Int(batch.runs)),
       failures: added.sum(batch => batch.failures),
-      before: was.map(it => judge(it.entries, diary.confidence).stage),
-      after: platform.map(_ => judge(story.entries, diary.confidence).stage),
+      before: was.map(it => verdict_on(it, diary.confidence).stage),
+      after: platform.map(_ => verdict_on(story, diary.confidence).stage),
     })
   }
 

@@ -1,6 +1,8 @@
 import test_tabs { css }
+import ./diary { Diary }
 import ./helpers { fixed, nightly_story, ran, story_of }
 import ./page_helpers { open_story, story_on_trial }
+import ./report_helpers { junit_xml, linalg, read_as, svd_story }
 
 with test_tabs
 
@@ -84,4 +86,32 @@ test "the keyboard alone opens a fold, strikes out one of its entries and restor
   tab.press_in("Restore: 1 clean run on Windows", "enter")
   expect tab.texts(css(".verdict .figure"))[1] == "50"
   expect tab.is_focused(css(".fold li:first-child button"))
+}
+
+test "reports that were read under two names are drawn once, and the record has both readings" {
+  nights = List.filled_by(5, night => {
+    junit_xml(
+      "2026-12-1{night}T02:00:00Z",
+      linalg("test_svd", if night == 0 { "<error/>" } else { "" }),
+    )
+  })
+
+  var ours = Diary([svd_story()]), theirs = Diary([svd_story()])
+  read_as(edit ours, "win64", nights)
+  read_as(edit theirs, "Windows", nights)
+  ours.merge(theirs)
+  ours.rename_platform("win64", "Windows")
+  tab = open_story(ours.stories[0])
+  expect tab.texts(css(".verdict .figure"))[1] == "4"
+  expect tab.texts(css(".timeline b")) == ["5/100", "Fix 1", "1/1", "4"]
+  expect tab.texts(css(".ledger .role-evidence strong")) == ["4 clean runs on Windows"]
+  expect tab.texts(css(".ledger .role-repeat :is(strong, .role)")) == [
+    "4 clean runs on Windows",
+    "Counted already",
+    "1 of 1 run failed on Windows",
+    "Counted already",
+  ]
+
+  tab.click("All tests")
+  expect tab.count(css(".strip span")) == 4 and tab.texts(css(".heat small")) == ["6 of 105"]
 }

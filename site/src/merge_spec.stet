@@ -37,7 +37,8 @@ spec fn corrects_only(before: [Entry], theirs: [Entry], after: [Entry]) -> Bool 
     }
 
     if i < before.size {
-      entry.corrections == before[i].corrections or (is_as_sent and entry.corrections > before[i].corrections)
+      entry.corrections == before[i].corrections
+        or (is_as_sent and entry.corrections > before[i].corrections)
     } else {
       is_as_sent
     }
@@ -175,8 +176,9 @@ pub spec fn agree(ours: [Entry], theirs: [Entry]) -> Bool {
 
 spec fn is_same_event(first: Event, second: Event) -> Bool {
   match (first, second) {
-    (:batch(a), :batch(b)) =>
-      a.runs == b.runs and a.failures == b.failures and is_same_platform(a.first_platform(), b.first_platform())
+    (:batch(a), :batch(b)) => a.runs == b.runs
+      and a.failures == b.failures
+      and is_same_platform(a.first_platform(), b.first_platform())
     else => first == second
   }
 }

@@ -1,5 +1,7 @@
 // JUnit XML for tests, and the ticket's starting diary.
 import time
+import ./diary { Diary }
+import ./intake { Source, take_in }
 import ./junit { Report }
 import ./story { Batch, Entry, Name, Runs, Story }
 
@@ -39,6 +41,15 @@ pub fn svd_story(fixed_at: Str = "2026-12-05T10:00:00Z") -> Story {
 
 pub fn report_of(text: Str, file_name: Str = "nightly.xml") -> Report {
   junit.read_report(file_name, text, moment("2026-12-30T12:00:00Z"))
+}
+
+pub fn read_as(edit diary: Diary, platform: Name, texts: [Text], wanted: Map<Name, Text> = Map()) {
+  take_in(
+    edit diary,
+    texts.map(text => report_of(text)),
+    Source { platform, author: "Ines" },
+    wanted,
+  )
 }
 
 pub fn december(day: Int, platform: Name, runs: Runs, failures: Int = 0) -> Entry {

@@ -219,7 +219,8 @@ spec fn says_the_same(a: Entry, b: Entry) -> Bool {
 
 // Whether `after` says what `before` did, apart from any later renames of its platform.
 pub spec fn is_moved(before: Entry, after: Entry) -> Bool {
-  (before.id, before.at, before.note, before.author) == (after.id, after.at, after.note, after.author)
+  (before.id, before.at, before.note, before.author)
+      == (after.id, after.at, after.note, after.author)
     and match (before.event, after.event) {
       (:batch(a), :batch(b)) => a.runs == b.runs and a.failures == b.failures and leads_to(a, b)
       else => before.event == after.event

@@ -8,12 +8,12 @@ import ./name_dialog { NameDialog }
 import ./report { report }
 import ./saved
 import ./story { Story }
-import ./verdict { judge }
+import ./verdict { verdict_on }
 
 action copy_summary(story: Story) {
   skip if running
 
-  if await Clipboard.write(report(story, judge(story.entries, saved.diary.confidence))) {
+  if await Clipboard.write(report(story, verdict_on(story, saved.diary.confidence))) {
     toasts.show("Copied, ready to paste into an issue.", kind: :success)
   } else {
     toasts.show("This browser wouldn't copy it.", kind: :error)

@@ -11,12 +11,12 @@ import ./saved
 import ./story { Story }
 import ./story_menu { StoryMenu }
 import ./timeline { Timeline }
-import ./verdict { Verdict, judge }
+import ./verdict { Verdict, verdict_on }
 import ./verdict_panel { VerdictPanel }
 import ./words
 
 pub view StoryScreen(story: Story) {
-  live verdict = judge(story.entries, saved.diary.confidence)
+  live verdict = verdict_on(story, saved.diary.confidence)
   live lines = chapters.lines(story, @verdict)
 
   <title>"{story.name} · Flaky Test Diary"</title>

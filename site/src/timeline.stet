@@ -9,7 +9,9 @@ import ./words
 const timeline_length = 80
 const strip_length = 16
 
-fn standing(lines: [Line]) -> List<Line> { lines.filter(line => line.role != :struck) }
+fn standing(lines: [Line]) -> List<Line> {
+  lines.filter(line => line.role is not :struck | :repeat)
+}
 
 fn latest<T: Copy>(all: [T], count: Int) -> List<T> { all[max(all.size - count, 0)..] }
 

@@ -1,11 +1,12 @@
 // Decides how far a test has come, from suspect to probably fixed.
+import ./counting { counted }
 import ./evidence { Standing, latest }
 import ./evidence_spec {
   describes, fewest_runs, has_failed_on, has_relapsed, has_standing_fix, is_believable, is_enough,
   runs_owed,
 }
 import ./odds { Confidence, Count, Tally }
-import ./story { Entry }
+import ./story { Entry, Story }
 
 pub table Stage  | label: Str {
   suspect        | "Suspect"
@@ -19,6 +20,10 @@ pub data Verdict {
   confidence: Confidence,
   affected: List<Standing>,    // The platforms where the test has failed.
   unaffected: List<Standing>,  // Those where it never has, whose passes are no evidence.
+}
+
+pub fn verdict_on(story: Story, confidence: Confidence) -> Verdict {
+  judge(counted(story.entries), confidence)
 }
 
 pub fn judge(entries: [Entry], confidence: Confidence) -> Verdict {

@@ -1,0 +1,64 @@
+import ./diary { Diary }
+import ./helpers { ran }
+import ./report_helpers { junit_xml, linalg, read_as, report_a, svd_story }
+import ./verdict { verdict_on }
+
+fn streak(diary: Diary) -> Int { verdict_on(diary.stories[0], :usual).streak() }
+
+test "a report that two volunteers read under two names counts once, whenever those become one" {
+  var ours = Diary([svd_story()]), theirs = Diary([svd_story()])
+  read_as(edit ours, "win64", [report_a()])
+  read_as(edit theirs, "Windows", [report_a()])
+  if each(false, true) { ours.merge(theirs) }
+  ours.rename_platform("win64", "Windows")
+  ours.merge(theirs)
+  theirs.merge(ours)
+  expect (streak(ours), streak(theirs)) == (63, 63)
+}
+
+test "a report that was struck out and read again counts once, though it's then restored" {
+  var diary = Diary([svd_story()])
+  read_as(edit diary, "win64", [report_a()])
+  first = copy diary.entries()[2].id
+  diary.set_struck("svd", first, true)
+  read_as(edit diary, "Windows", [report_a()])
+  diary.rename_platform("win64", "Windows")
+  expect streak(diary) == 63
+
+  diary.set_struck("svd", first, false)
+  expect streak(diary) == 63
+}
+
+test "a failure that was read twice counts once, until both of its batches are struck out" {
+  failing = junit_xml("2026-12-06T02:00:07Z", linalg("test_svd", "<failure/>"))
+  var ours = Diary([svd_story()]), theirs = Diary([svd_story()])
+  read_as(edit ours, "win64", [failing])
+  read_as(edit theirs, "Windows", [failing])
+  ours.merge(theirs)
+  ours.rename_platform("win64", "Windows")
+
+  var failures = List<Int>()
+  for at in each([2, 3], [3, 2]) {
+    failures.push(counted(ours.entries()).sum(it => it.failures_on("Windows")))
+    ours.set_struck("svd", ours.entries()[at].id, true)
+  }
+
+  expect failures == [6, 6] and verdict_on(ours.stories[0], :usual).stage == :on_trial
+}
+
+test "batches that only look alike all count" {
+  clean = linalg("test_svd") + linalg("other")
+  text = junit_xml("2026-12-06T02:00:00Z", clean)
+  var ours = Diary([svd_story()]), theirs = Diary([svd_story()])
+  read_as(edit ours, "Windows", [text])
+  read_as(edit ours, "win64", [junit_xml("2026-12-06T02:00:01Z", clean)])
+  ours.log("svd", ran(500_000, "win64", 1))
+  ours.log("svd", ran(500_000, "Windows", 1))
+
+  // The report's runs of a test that another volunteer has under its other name.
+  theirs.rename("svd", "linalg.other")
+  read_as(edit theirs, "Windows", [text])
+  ours.merge(theirs)
+  ours.rename_platform("win64", "Windows")
+  expect streak(ours) == 5
+}
