@@ -28,12 +28,14 @@ pub spec fn is_repeat(entry: Entry, entries: [Entry]) -> Bool {
 // Going by id, every volunteer's diary counts the same one.
 fn gives_way(entry: Entry, other: Entry) -> Bool { other.id < entry.id and are_twins(entry, other) }
 
-// Two batches that were read on one platform differ in their test's name, so they're different
-// runs.
+// Two batches that were read on one platform are the runs of two names for the test, unless one's
+// id is just the other's, lengthened by `intake.free_id`.
 pub fn are_twins(first: Entry, second: Entry) -> Bool {
   (:batch(a), :batch(b)) = (first.event, second.event) else return false
   tell_of_the_same_runs(first, second)
-    and unicode.name_key(a.first_platform()) != unicode.name_key(b.first_platform())
+    and (unicode.name_key(a.first_platform()) != unicode.name_key(b.first_platform())
+      or first.id.starts_with(second.id)
+      or second.id.starts_with(first.id))
 }
 
 // Whether both count, and have the same report, platform, time and figures.

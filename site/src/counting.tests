@@ -1,6 +1,8 @@
+import json
 import ./diary { Diary }
-import ./helpers { ran }
+import ./helpers { ran, story_of }
 import ./report_helpers { junit_xml, linalg, read_as, report_a, svd_story }
+import ./story { Name }
 import ./verdict { verdict_on }
 
 fn streak(diary: Diary) -> Int { verdict_on(diary.stories[0], :usual).streak() }
@@ -61,4 +63,47 @@ test "batches that only look alike all count" {
   ours.merge(theirs)
   ours.rename_platform("win64", "Windows")
   expect streak(ours) == 5
+}
+
+type Few = Int where 0 <= it <= 2
+type Step = open(Bool, Few) | correct(Few) | rename(Few, Few) | merge_from(Few)
+
+// A batch's size tells which report it's from.
+fn runs_counting(entries: [Entry]) -> List<(Int, Text)> {
+  entries.filter_map(entry => {
+    platform = try entry.platform()
+    (entry.passes_on(platform) + entry.failures_on(platform), platform.lower_ascii())
+  })
+}
+
+test "however three volunteers read, strike out, rename and merge, a report counts once" (
+  steps: [(Few, Step)],
+) {
+  platforms: List<Name> = ["Windows", "win64", "WIN64"]
+  var diaries = List.filled_by(3, i => Diary([story_of([], id: "{i}", name: "linalg.a")]))
+  for (who, step) in steps {
+    match step {
+      :open(is_clean, platform) => {
+        cases = if is_clean { linalg("a").repeat(2) } else { linalg("a", "<error/>") }
+        read_as(edit diaries[who], platforms[platform], [junit_xml("2026-12-06T02:00:00Z", cases)])
+      }
+      :correct(at) => {
+        entry = copy diaries[who].entries().get(at) else continue
+        diaries[who].set_struck("{who}", entry.id, not entry.is_struck())
+      }
+      :rename(from, to) => {
+        name = copy diaries[who].platforms().get(from % 2) else continue
+        diaries[who].rename_platform(name, platforms[to])
+      }
+      :merge_from(other) => {
+        file = json.decode<Diary>(json.encode(diaries[other]))
+        diaries[who].merge(file)
+      }
+    }
+
+    entries = diaries[who].entries()
+    expect Set.of(entries.map(entry => entry.id)).size == entries.size
+    expect runs_counting(counted(entries)).sorted()
+      == Set.of(runs_counting(entries)).keys().sorted()
+  }
 }

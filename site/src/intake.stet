@@ -3,7 +3,7 @@ import codec
 import sha256
 import unicode
 import ./diary { Diary, spelling }
-import ./intake_spec { holds, is_intake }
+import ./intake_spec { holds, is_id_for, is_intake }
 import ./junit { Report }
 import ./merge_spec { entries_at }
 import ./story { Batch, Entry, Name, Runs, Story }
@@ -47,11 +47,21 @@ pub fn new_batches(story: Story, reports: [Report], source: Source) -> List<Entr
     batch = batch_for(report, story.name, source) else continue
     if held_batch(story.entries, report, source.platform) is none
         and not found.any(entry => is_from(entry, report)) {
-      found.push(batch)
+      found.push(Entry { ..batch, id: free_id(batch.id, story.entries) })
     }
   }
 
   found
+}
+
+// A batch keeps its id when its platform is renamed. If it's then struck out, its report can be
+// read under the old name again, and that batch needs an id of its own.
+fn free_id(wanted: Str, entries: [Entry]) -> Text {
+  claim is_id_for(result, wanted, entries)
+
+  var id: Text = wanted
+  while entries.any(entry => entry.id == id) { id += "+" }
+  id
 }
 
 // The batch that keeps a test from getting a report again: one that counts on any platform, or else

@@ -45,6 +45,30 @@ test "a test that's renamed still has its report, though the report runs its new
   expect diary.entries().size == 3
 }
 
+test "after a rename, a report is held under the new name, until it's struck out" {
+  var diary = Diary([svd_story()])
+  read_as(edit diary, "win64", [report_a()])
+  before = copy diary
+  diary.rename_platform("win64", "Windows")
+  read_as(edit diary, "win64", [report_a()])
+  read_as(edit diary, "Windows", [report_a()])
+  expect diary.entries().size == 3
+
+  first = copy diary.entries()[2].id
+  diary.set_struck("svd", first, true)
+  read_as(edit diary, "Windows", [report_a()])
+  expect diary.entries().size == 3
+
+  read_as(edit diary, "win64", [report_a()])
+  diary.merge(before)
+  expect diary.entries()[2..].map(it => (it.id, it.passes_on("win64")))
+    == [(first, 0), ("{first}+", 63)]
+
+  diary.set_struck("svd", first, false)
+  diary.rename_platform("win64", "Windows")
+  expect first_verdict(diary).streak() == 63
+}
+
 test "a test that's added later gets its runs, and one that's only skipped gets nothing" {
   text = junit_xml(
     "2026-12-06T02:00:00Z",

@@ -15,13 +15,22 @@ pub spec fn is_intake(
   keeps(before, after)
     and (every i in before.size..after.size {
       any report in reports {
-        batch_for(report, name, source) == after[i]
+        batch_for(report, name, source) is some(batch)
+          and after[i] == Entry { ..batch, id: after[i].id }
+          and is_id_for(after[i].id, batch.id, before)
           and not holds(after[..i], report, source.platform)
       }
     })
     and (every report in reports {
       if report.tally(name).runs() > 0 { holds(after, report, source.platform) }
     })
+}
+
+// A batch gets its usual id, or a longer one if the test has that already.
+pub spec fn is_id_for(id: Str, usual: Str, entries: [Entry]) -> Bool {
+  (every entry in entries { entry.id != id })
+    and id.starts_with(usual)
+    and (id == usual or any entry in entries { entry.id == usual })
 }
 
 // Whether a test has a report's batch on this platform, or has one that counts on any.
