@@ -12,6 +12,7 @@ import ./intake_dialog
 import ./ledger
 import ./method { MethodDialog }
 import ./overview { Overview }
+import ./platform_dialog
 import ./saved
 import ./sharing { ShareDialog }
 import ./story { Story }
@@ -36,6 +37,9 @@ claim never uses verdict.judge except [verdict.verdict_on, effect.of]
 
 // A report is taken in only from the dialog that previews it.
 claim never uses saved.take_in except [intake_dialog.IntakeDialog]
+
+// Nor is a platform renamed from anywhere else, apart from a merge.
+claim never uses saved.rename_platform except [platform_dialog.PlatformDialog]
 
 view Page() {
   <div class="shell">

@@ -1,5 +1,6 @@
 // Every test's failure rate on every platform, shaded so that the trouble stands out.
 import fields
+import icons { Icon }
 import extra/data_table { column }
 import ./evidence
 import ./odds { Tally }
@@ -29,7 +30,7 @@ fn tallies(stories: [Story]) -> Map<(Text, Text), Tally> {
   found
 }
 
-pub view HeatMap(stories: [Story]) {
+pub view HeatMap(stories: [Story], on.rename) {
   live platforms = evidence.platforms(stories.flat_map(story => story.entries))
     .sorted_by(name => name.lower_ascii())
   live cells = tallies(stories)
@@ -44,12 +45,15 @@ pub view HeatMap(stories: [Story]) {
 
   if @platforms.is_empty() { return }
   <section>
-    <hgroup>
-      <h2>"Where failures concentrate"</h2>
-      <p>
-        "How often each test has failed on each platform. Runs that count toward a fix are left out."
-      </p>
-    </hgroup>
+    <header>
+      <hgroup>
+        <h2>"Where failures concentrate"</h2>
+        <p>
+          "How often each test has failed on each platform. Runs that count toward a fix are left out."
+        </p>
+      </hgroup>
+      <button on.click={on.rename()}><Icon name={icons.pencil}/>"Rename a platform"</button>
+    </header>
     <data_table.Table table={@table} label="Failure rates" class="heat-map">
       view cell(row, field) {
         if field == "name" {

@@ -6,6 +6,7 @@ import ./examples { is_example }
 import ./heat_map { HeatMap }
 import ./intake_dialog { ReportReader }
 import ./name_dialog { NameDialog }
+import ./platform_dialog { PlatformDialog }
 import ./saved
 
 action remove_examples() {
@@ -24,6 +25,7 @@ action remove_examples() {
 
 pub view Overview() {
   var is_adding = false
+  var is_renaming = false
 
   <title>"Flaky Test Diary"</title>
   <header>
@@ -58,7 +60,8 @@ pub view Overview() {
     </div>
   } else {
     <Board/>
-    <HeatMap stories={saved.diary.stories}/>
+    <HeatMap stories={saved.diary.stories} on.rename={@is_renaming = true}/>
   }
   if @is_adding { <NameDialog on.close={@is_adding = false}/> }
+  if @is_renaming { <PlatformDialog on.close={@is_renaming = false}/> }
 }

@@ -39,6 +39,10 @@ pub fn begin_story(name: Name) -> Text {
 
 pub fn rename(id: Str, name: Name) { @slot.change(it => it.rename(id, name)) }
 
+pub fn rename_platform(from: Str, wanted: Name) {
+  @slot.change(it => it.rename_platform(from, wanted))
+}
+
 pub fn remove(ids: [Text]) { @slot.change(it => it.remove(ids)) }
 
 pub fn log(story_id: Str, entry: Entry) {

@@ -51,6 +51,12 @@ pub fn headline(verdict: Verdict) -> Text {
   }
 }
 
+// Unlike the headline, this has the figures even for a fix that's believed.
+pub fn runs_needed(verdict: Verdict) -> Text {
+  if not verdict.has_standing_fix() { return headline(verdict) }
+  "{verdict.remaining().with_commas()} to go, of {count(verdict.needed(), "clean run")}"
+}
+
 pub fn explanation(verdict: Verdict) -> Text {
   weakest = verdict.weakest()
     else return "Log a batch in which it failed, and the diary can work out what a fix has to prove."
