@@ -17,11 +17,20 @@ pub fn repeats_in(entries: [Entry]) -> Set<Entry> {
 
   // Twins have the same time, so no entry has to search the whole story.
   var by_time = Map<Moment, List<Int>>()
-  for i, entry in entries { by_time.get_or_insert(entry.at, []).push(i) }
+  for done, entry in entries {
+    invariant every at: Moment, i: Int {
+      (by_time.get(at) else []).has(i) == (0 <= i < done and entries[i].at == at)
+    }
+
+    by_time.get_or_insert(entry.at, []).push(done)
+  }
+
   Set.of(entries.filter(entry => by_time[entry.at].any(i => gives_way(entry, entries[i]))))
 }
 
 pub spec fn is_repeat(entry: Entry, entries: [Entry]) -> Bool {
+  opaque
+
   any other in entries { gives_way(entry, other) }
 }
 

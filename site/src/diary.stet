@@ -6,11 +6,11 @@ import ./intake_spec { is_intake }
 import ./junit { Report }
 import ./matching { homes_of, ids_agree }
 import ./merge_spec {
-  agree, has_same_history, is_merge, is_respelling, is_same_platform, merges_all, merges_one,
-  one_more_story,
+  agree, has_same_history, is_merge, is_respelling, is_same_platform, merges_add_up, merges_all,
+  merges_one, merging_nothing, one_more_story,
 }
 import ./odds { Confidence }
-import ./story { Batch, Entry, Name, Story, keeps, keeps_words, strikes_only }
+import ./story { Batch, Entry, Name, Story, keeps, keeps_words, renames_only, strikes_only }
 
 pub type Diary { pub readonly stories: List<Story>, pub confidence: Confidence = :usual }
   // These cover any method that's added later, too.
@@ -209,8 +209,7 @@ pub fn Diary.rename_platform(edit self, from: Str, wanted: Name) {
   claim @stories.size == (old @stories).size and @confidence == old @confidence
   claim if succeeds {
     every i, was in old @stories {
-      @stories[i].name == was.name
-        and @stories[i].entries == was.entries.map(entry => entry.renamed(from, name))
+      @stories[i].name == was.name and renames_only(was.entries, @stories[i].entries, from, name)
     }
   }
 
@@ -298,7 +297,22 @@ fn merge_entries(edit ours: Story, entries: [Entry], known: [Name]) {
   claim is_merge(old ours.entries, entries, ours.entries)
   claim ours.id == old ours.id and ours.name == old ours.name
 
-  for entry in entries { ours.merge(respelled(entry, known)) }
+  proof merging_nothing(ours.entries)
+  for done, entry in entries {
+    invariant is_merge(old ours.entries, entries[..done], ours.entries)
+
+    spec midway = ours.entries
+    merge_entry(edit ours, entry, known)
+    proof merges_add_up(old ours.entries, entries[..done], midway, [entry], ours.entries)
+    prove entries[..done] + [entry] == entries[..done + 1]
+  }
+}
+
+fn merge_entry(edit ours: Story, entry: Entry, known: [Name]) {
+  claim is_merge(old ours.entries, [entry], ours.entries)
+  claim ours.id == old ours.id and ours.name == old ours.name
+
+  ours.merge(respelled(entry, known))
 }
 
 fn respelled(entry: Entry, known: [Name]) -> Entry {

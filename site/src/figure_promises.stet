@@ -1,6 +1,7 @@
 // What the figures that a volunteer reads first mean, in terms of the entries that were logged.
 import ./chapters { lines }
 import ./counting { counted }
+import ./counting_promises { repeats_never_move_the_streak }
 import ./evidence { Standing }
 import ./evidence_spec {
   all_failures, clean_runs, describes, earlier_passes, has_failed_on, has_standing_fix,
@@ -29,6 +30,12 @@ pub proof fn the_record_agrees_with_the_streak(story: Story, confidence: Confide
   spec entries = counted(story.entries)
   claim every line in lines(story, verdict_on(story, confidence)) {
     (line.role == :evidence) == (entries.has(line.entry) and is_evidence(entries, line.entry))
+  }
+
+  prove every at: Moment {
+    is_since_last_break(entries, at) == is_since_last_break(story.entries, at)
+  } by {
+    repeats_never_move_the_streak(story.entries, at)
   }
 }
 

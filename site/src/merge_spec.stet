@@ -6,6 +6,8 @@ import ./story { Entry, Event, Story, keeps_words, leads_to }
 
 // Whether `after` is what a story's entries become when `theirs` are merged into them.
 pub spec fn is_merge(before: [Entry], theirs: [Entry], after: [Entry]) -> Bool {
+  opaque
+
   keeps_words(before, after)
     and brings_all(theirs, after)
     and adds_only(before, theirs, after)
@@ -59,7 +61,9 @@ spec fn moves_only(before: [Entry], theirs: [Entry], after: [Entry]) -> Bool {
 }
 
 pub spec fn lags(ours: Entry, theirs: Entry) -> Bool {
-  (ours.event, theirs.event) is (:batch(a), :batch(b)) and a.is_behind(b)
+  (ours.event, theirs.event) is (:batch(a), :batch(b))
+    and a.renames() < b.renames()
+    and leads_to(a, b)
 }
 
 pub spec fn has_same_history(first: Entry, second: Entry) -> Bool {
@@ -212,6 +216,7 @@ pub proof fn one_more_story(
       is_merge(entries_at(before, i), bound_for(story.id, file, homes), story.entries)
     } by {
       earlier = bound_for(story.id, file[..last], homes)
+      merging_nothing([])
       if story.id == homes[last] and i < midway.size {
         merges_add_up(
           entries_at(before, i),
@@ -225,7 +230,7 @@ pub proof fn one_more_story(
   }
 }
 
-proof fn merges_add_up(
+pub proof fn merges_add_up(
   before: [Entry],
   first: [Entry],
   midway: [Entry],
@@ -235,3 +240,5 @@ proof fn merges_add_up(
   require is_merge(before, first, midway) and is_merge(midway, second, after)
   claim is_merge(before, first + second, after)
 }
+
+pub proof fn merging_nothing(entries: [Entry]) { claim is_merge(entries, [], entries) }

@@ -20,29 +20,33 @@ pub data Batch {
 
 Batch is Json
 
-// Every platform that it has had, from the one that it was logged under to the one that it's on.
-pub fn Batch.history(self) -> List<Name> { (@former else []) + [@platform] }
+pub fn Batch.renames(self) -> Int { @former?.size else 0 }
+
+pub fn Batch.platform_after(self, renames: Int) -> Name {
+  if @former is some(names) and 0 <= renames < names.size { names[renames] } else { @platform }
+}
 
 // No rename changes this, so it's what two copies of a batch have to agree on.
-pub fn Batch.first_platform(self) -> Name {
-  claim result == @history()[0]
-
-  if @former is some([first, ..]) { first } else { @platform }
-}
+pub fn Batch.first_platform(self) -> Name { @platform_after(0) }
 
 // Whether another copy has had all of this one's renames, and more.
 pub fn Batch.is_behind(self, other: Batch) -> Bool {
-  claim result == (leads_to(self, other) and @history().size < other.history().size)
+  claim result == (leads_to(self, other) and @renames() < other.renames())
 
-  ours = @history().map(name => unicode.name_key(name))
-  theirs = other.history().map(name => unicode.name_key(name))
-  ours.size < theirs.size and theirs[..ours.size] == ours
+  if @renames() >= other.renames() { return false }
+  for i in 0..=@renames() {
+    if unicode.name_key(@platform_after(i)) != unicode.name_key(other.platform_after(i)) {
+      return false
+    }
+  }
+
+  true
 }
 
-// A new spelling is the same platform, so it adds nothing to the history.
+// A new spelling is the same platform, so it doesn't count as a rename.
 fn Batch.moved_to(self, platform: Name) -> Batch {
-  is_respelled = unicode.name_key(platform) == unicode.name_key(@platform)
-  Batch { ..self, platform, former: if is_respelled { @former } else { @history() } }
+  if unicode.name_key(platform) == unicode.name_key(@platform) { return Batch { ..self, platform } }
+  Batch { ..self, platform, former: (@former else []) + [@platform] }
 }
 
 pub type Event = batch(Batch) | fix
@@ -81,13 +85,8 @@ pub fn Entry.passes_on(self, platform: Str) -> Int {
   if @event is :batch(batch) and @platform() == platform { batch.runs - batch.failures } else { 0 }
 }
 
-pub fn Entry.renamed(self, from: Str, to: Name) -> Entry {
-  claim is_moved(self, result) and result.corrections == @corrections
-  claim if @event is :batch(was) and was.platform == from {
-    result.event is :batch(batch) and batch.platform == to
-  } else {
-    result == self
-  }
+fn Entry.renamed(self, from: Str, to: Name) -> Entry {
+  claim is_renamed(self, result, from, to)
 
   :batch(batch) = @event else return self
   if batch.platform == from { Entry { ..self, event: :batch(batch.moved_to(to)) } } else { self }
@@ -147,7 +146,7 @@ pub fn Story.set_struck(edit self, id: Str, is_struck: Bool) {
 
 // A batch that's struck out is renamed too, since it may be restored.
 pub fn Story.rename_platform(edit self, from: Str, to: Name) {
-  claim @entries == (old @entries).map(entry => entry.renamed(from, to)) and @name == old @name
+  claim renames_only(old @entries, @entries, from, to) and @name == old @name
 
   @entries = @entries.map(entry => entry.renamed(from, to))
 }
@@ -213,6 +212,21 @@ pub spec fn strikes_only(before: [Entry], after: [Entry], id: Str, is_struck: Bo
   }
 }
 
+pub spec fn renames_only(before: [Entry], after: [Entry], from: Str, to: Str) -> Bool {
+  before.size == after.size and every i, was in before { is_renamed(was, after[i], from, to) }
+}
+
+pub spec fn is_renamed(was: Entry, now: Entry, from: Str, to: Str) -> Bool {
+  if was.event is :batch(batch) and batch.platform == from {
+    is_moved(was, now)
+      and now.corrections == was.corrections
+      and now.event is :batch(moved)
+      and moved.platform == to
+  } else {
+    now == was
+  }
+}
+
 spec fn says_the_same(a: Entry, b: Entry) -> Bool {
   a.id == b.id and a.at == b.at and a.event == b.event and a.note == b.note and a.author == b.author
 }
@@ -229,8 +243,9 @@ pub spec fn is_moved(before: Entry, after: Entry) -> Bool {
 
 // Whether `later` has had each platform that `earlier` has, in the same order, before any others.
 pub spec fn leads_to(earlier: Batch, later: Batch) -> Bool {
-  earlier.history().size <= later.history().size
-    and every i, name in earlier.history() { is_same_platform(name, later.history()[i]) }
+  earlier.renames() <= later.renames() and every i in 0..=earlier.renames() {
+    is_same_platform(earlier.platform_after(i), later.platform_after(i))
+  }
 }
 
 // The entries from the oldest to the newest. A tie goes against the fix, so clean runs come before

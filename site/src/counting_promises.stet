@@ -1,0 +1,32 @@
+// What making two platforms one must never do: count a report twice, or lose its runs.
+import ./counting { are_twins, counted, is_repeat, tell_of_the_same_runs }
+import ./evidence_spec { has_failed_on, is_since_last_break }
+import ./story { Entry }
+
+pub proof fn twins_never_both_count(entries: [Entry], first: Entry, second: Entry) {
+  require counted(entries).has(first) and counted(entries).has(second)
+  claim if are_twins(first, second) { first.id == second.id }
+}
+
+// So no failure is ever lost as a repeat.
+pub proof fn a_repeat_is_counted_already(entries: [Entry], entry: Entry) {
+  require entries.has(entry) and is_repeat(entry, entries)
+  claim any kept in entries {
+    tell_of_the_same_runs(entry, kept) and not is_repeat(kept, entries)
+  }
+
+  // Of all the batches that tell of these runs, the one with the first id gives way to none.
+  if entries.filter(it => tell_of_the_same_runs(entry, it)).min_by(it => it.id) is some(kept) {
+    prove tell_of_the_same_runs(entry, kept) and not is_repeat(kept, entries)
+  }
+}
+
+pub proof fn repeats_never_move_the_streak(entries: [Entry], at: Moment) {
+  claim is_since_last_break(counted(entries), at) == is_since_last_break(entries, at)
+
+  prove every entry in entries {
+    any kept in counted(entries) { kept == entry or tell_of_the_same_runs(entry, kept) }
+  } by {
+    if is_repeat(entry, entries) { a_repeat_is_counted_already(entries, entry) }
+  }
+}

@@ -1,0 +1,194 @@
+// What renaming a platform must never do to a volunteer: change a verdict by the name alone, or be
+// refused or undone in a merge.
+import ./counting { are_twins, counted, is_repeat }
+import ./evidence { Standing }
+import ./evidence_spec {
+  all_failures, clean_runs, describes, earlier_passes, has_failed_on, has_relapsed,
+  has_standing_fix, is_believable, is_recent, is_since_last_break, luck_on, recent_failures,
+  recent_passes,
+}
+import ./merge_spec { is_copy, is_merge, lags }
+import ./odds { Confidence }
+import ./story { Entry, Name, Story, is_moved, is_renamed }
+import ./verdict { verdict_on }
+
+// Every figure is worked out from the stage and the platforms' standings.
+pub proof fn a_new_name_changes_no_verdict(
+  before: Story,
+  after: Story,
+  from: Text,
+  to: Name,
+  confidence: Confidence,
+) {
+  require is_plain_rename(before.entries, after.entries, from, to)
+
+  spec was = verdict_on(before, confidence)
+  spec now = verdict_on(after, confidence)
+  claim now.stage == was.stage
+  claim every standing in was.affected {
+    now.affected.has(Standing { ..standing, platform: new_name(standing.platform, from, to) })
+  }
+
+  the_same_entries_count(before.entries, after.entries, from, to)
+  the_same_fix_is_believed(counted(before.entries), counted(after.entries), from, to, confidence)
+  prove every platform: Text {
+    if platform == from or platform != to {
+      have_same_runs(
+        counted(before.entries),
+        platform,
+        counted(after.entries),
+        new_name(platform, from, to),
+      )
+    }
+  } by {
+    if platform == from or platform != to {
+      runs_follow_the_name(counted(before.entries), counted(after.entries), from, to, platform)
+    }
+  }
+}
+
+// `earlier` is our own entry as it was any number of renames ago.
+pub proof fn an_older_copy_is_no_conflict(earlier: Entry, ours: Entry) {
+  require is_moved(earlier, ours)
+  claim is_copy(ours, earlier) and not lags(ours, earlier)
+}
+
+pub proof fn an_older_copy_undoes_nothing(
+  before: [Entry],
+  file: [Entry],
+  after: [Entry],
+  at: Size,
+) {
+  require is_merge(before, file, after) and at < before.size
+  require every sent in file {
+    if sent.id == before[at].id { is_moved(sent, before[at]) }
+  }
+
+  claim after[at].event == before[at].event
+}
+
+// No other batch was on `to`, even one that's struck out.
+spec fn is_plain_rename(before: [Entry], after: [Entry], from: Text, to: Text) -> Bool {
+  before.size == after.size and every i, was in before {
+    is_renamed(was, after[i], from, to)
+      and if was.event is :batch(batch) { batch.platform == from or batch.platform != to }
+  }
+}
+
+spec fn new_name(platform: Text, from: Text, to: Text) -> Text {
+  if platform == from { to } else { platform }
+}
+
+spec fn have_same_runs(before: [Entry], was: Text, after: [Entry], now: Text) -> Bool {
+  all_failures(before, was) == all_failures(after, now)
+    and clean_runs(before, was) == clean_runs(after, now)
+    and earlier_passes(before, was) == earlier_passes(after, now)
+    and recent_failures(before, was) == recent_failures(after, now)
+    and recent_passes(before, was) == recent_passes(after, now)
+}
+
+proof fn the_same_entries_count(before: [Entry], after: [Entry], from: Text, to: Text) {
+  require is_plain_rename(before, after, from, to)
+  claim is_plain_rename(counted(before), counted(after), from, to)
+
+  prove every i, was in before {
+    every j, other in before { are_twins(was, other) == are_twins(after[i], after[j]) }
+  }
+
+  prove every i, was in before { is_repeat(was, before) == is_repeat(after[i], after) }
+
+  filters_keep_step(before, after, from, to, before, after)
+}
+
+proof fn filters_keep_step(
+  before: [Entry],
+  after: [Entry],
+  from: Text,
+  to: Text,
+  all_before: [Entry],
+  all_after: [Entry],
+) {
+  require is_plain_rename(before, after, from, to)
+  require every i, was in before { is_repeat(was, all_before) == is_repeat(after[i], all_after) }
+  claim is_plain_rename(
+    before.filter(it => not is_repeat(it, all_before)),
+    after.filter(it => not is_repeat(it, all_after)),
+    from,
+    to,
+  )
+
+  if before.size > 0 {
+    last = before.size - 1
+    filters_keep_step(before[..last], after[..last], from, to, all_before, all_after)
+  }
+}
+
+proof fn runs_follow_the_name(
+  before: [Entry],
+  after: [Entry],
+  from: Text,
+  to: Text,
+  platform: Text,
+) {
+  require is_plain_rename(before, after, from, to) and (platform == from or platform != to)
+
+  spec name = new_name(platform, from, to)
+  claim have_same_runs(before, platform, after, name)
+
+  prove every i, was in before {
+    was.failures_on(platform) == after[i].failures_on(name)
+      and was.passes_on(platform) == after[i].passes_on(name)
+      and was.at == after[i].at
+      and was.is_fix() == after[i].is_fix()
+      and was.is_failure() == after[i].is_failure()
+  }
+
+  prove every at: Moment {
+    is_since_last_break(before, at) == is_since_last_break(after, at)
+  }
+
+  prove every at: Moment {
+    is_recent(before, platform, at) == is_recent(after, name, at)
+  }
+}
+
+proof fn the_same_fix_is_believed(
+  before: [Entry],
+  after: [Entry],
+  from: Text,
+  to: Text,
+  confidence: Confidence,
+) {
+  require is_plain_rename(before, after, from, to)
+  claim has_standing_fix(before) == has_standing_fix(after)
+  claim has_relapsed(before) == has_relapsed(after)
+  claim is_believable(before, confidence) == is_believable(after, confidence)
+
+  prove every i, was in before {
+    was.at == after[i].at
+      and was.is_fix() == after[i].is_fix()
+      and was.is_failure() == after[i].is_failure()
+  }
+
+  prove every platform: Text {
+    if has_failed_on(before, platform) {
+      has_failed_on(after, new_name(platform, from, to))
+        and luck_on(before, platform) == luck_on(after, new_name(platform, from, to))
+    }
+  } by {
+    if platform == from or platform != to {
+      runs_follow_the_name(before, after, from, to, platform)
+    }
+  }
+
+  prove every platform: Text {
+    if has_failed_on(after, platform) {
+      has_failed_on(before, new_name(platform, to, from))
+        and luck_on(after, platform) == luck_on(before, new_name(platform, to, from))
+    }
+  } by {
+    if platform == to or platform != from {
+      runs_follow_the_name(before, after, from, to, new_name(platform, to, from))
+    }
+  }
+}
