@@ -1,11 +1,26 @@
 // What making two platforms one must never do: count a report twice, or lose its runs.
 import ./counting { are_twins, counted, is_repeat, tell_of_the_same_runs }
-import ./evidence_spec { has_failed_on, is_since_last_break }
-import ./story { Entry }
+import ./evidence_spec { is_since_last_break }
+import ./intake { Source, batch_for }
+import ./junit { Report }
+import ./story { Entry, is_renamed }
 
 pub proof fn twins_never_both_count(entries: [Entry], first: Entry, second: Entry) {
   require counted(entries).has(first) and counted(entries).has(second)
   claim if are_twins(first, second) { first.id == second.id }
+}
+
+// Two volunteers who read one report for one test make twins, once their platforms are one.
+pub proof fn two_readings_become_twins(
+  report: Report,
+  name: Text,
+  ours: Source,
+  theirs: Source,
+  renamed: Entry,
+) {
+  require batch_for(report, name, ours) is some(logged)
+    and is_renamed(logged, renamed, ours.platform, theirs.platform)
+  claim if batch_for(report, name, theirs) is some(other) { are_twins(renamed, other) }
 }
 
 // So no failure is ever lost as a repeat.

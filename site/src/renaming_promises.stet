@@ -1,26 +1,28 @@
 // What renaming a platform must never do to a volunteer: change a verdict by the name alone, or be
 // refused or undone in a merge.
 import ./counting { are_twins, counted, is_repeat }
+import ./diary { Diary }
 import ./evidence { Standing }
 import ./evidence_spec {
   all_failures, clean_runs, describes, earlier_passes, has_failed_on, has_relapsed,
-  has_standing_fix, is_believable, is_recent, is_since_last_break, luck_on, recent_failures,
-  recent_passes,
+  has_standing_fix, is_believable, is_recent, is_since_last_break, recent_failures, recent_passes,
 }
 import ./merge_spec { is_copy, is_merge, lags }
 import ./odds { Confidence }
-import ./story { Entry, Name, Story, is_moved, is_renamed }
+import ./story { Entry, Name, Story, is_moved, is_renamed, renames_only }
 import ./verdict { verdict_on }
 
 // Every figure is worked out from the stage and the platforms' standings.
 pub proof fn a_new_name_changes_no_verdict(
+  diary: Diary,
   before: Story,
   after: Story,
   from: Text,
   to: Name,
   confidence: Confidence,
 ) {
-  require is_plain_rename(before.entries, after.entries, from, to)
+  require diary.stories.has(before) and diary.namesake(from, to) is none
+  require renames_only(before.entries, after.entries, from, to)
 
   spec was = verdict_on(before, confidence)
   spec now = verdict_on(after, confidence)
@@ -29,22 +31,12 @@ pub proof fn a_new_name_changes_no_verdict(
     now.affected.has(Standing { ..standing, platform: new_name(standing.platform, from, to) })
   }
 
-  the_same_entries_count(before.entries, after.entries, from, to)
-  the_same_fix_is_believed(counted(before.entries), counted(after.entries), from, to, confidence)
-  prove every platform: Text {
-    if platform == from or platform != to {
-      have_same_runs(
-        counted(before.entries),
-        platform,
-        counted(after.entries),
-        new_name(platform, from, to),
-      )
-    }
-  } by {
-    if platform == from or platform != to {
-      runs_follow_the_name(counted(before.entries), counted(after.entries), from, to, platform)
-    }
+  claim every standing in now.affected {
+    was.affected.has(Standing { ..standing, platform: new_name(standing.platform, to, from) })
   }
+
+  the_same_entries_count(before.entries, after.entries, from, to)
+  the_evidence_is_the_same(counted(before.entries), counted(after.entries), from, to, confidence)
 }
 
 // `earlier` is our own entry as it was any number of renames ago.
@@ -85,6 +77,14 @@ spec fn have_same_runs(before: [Entry], was: Text, after: [Entry], now: Text) ->
     and earlier_passes(before, was) == earlier_passes(after, now)
     and recent_failures(before, was) == recent_failures(after, now)
     and recent_passes(before, was) == recent_passes(after, now)
+}
+
+spec fn failures_carry_over(before: [Entry], after: [Entry], from: Text, to: Text) -> Bool {
+  every platform: Text {
+    if has_failed_on(before, platform) {
+      have_same_runs(before, platform, after, new_name(platform, from, to))
+    }
+  }
 }
 
 proof fn the_same_entries_count(before: [Entry], after: [Entry], from: Text, to: Text) {
@@ -152,7 +152,7 @@ proof fn runs_follow_the_name(
   }
 }
 
-proof fn the_same_fix_is_believed(
+proof fn the_evidence_is_the_same(
   before: [Entry],
   after: [Entry],
   from: Text,
@@ -163,6 +163,8 @@ proof fn the_same_fix_is_believed(
   claim has_standing_fix(before) == has_standing_fix(after)
   claim has_relapsed(before) == has_relapsed(after)
   claim is_believable(before, confidence) == is_believable(after, confidence)
+  claim failures_carry_over(before, after, from, to)
+    and failures_carry_over(after, before, to, from)
 
   prove every i, was in before {
     was.at == after[i].at
@@ -172,8 +174,7 @@ proof fn the_same_fix_is_believed(
 
   prove every platform: Text {
     if has_failed_on(before, platform) {
-      has_failed_on(after, new_name(platform, from, to))
-        and luck_on(before, platform) == luck_on(after, new_name(platform, from, to))
+      have_same_runs(before, platform, after, new_name(platform, from, to))
     }
   } by {
     if platform == from or platform != to {
@@ -183,8 +184,7 @@ proof fn the_same_fix_is_believed(
 
   prove every platform: Text {
     if has_failed_on(after, platform) {
-      has_failed_on(before, new_name(platform, to, from))
-        and luck_on(after, platform) == luck_on(before, new_name(platform, to, from))
+      have_same_runs(after, platform, before, new_name(platform, to, from))
     }
   } by {
     if platform == to or platform != from {
