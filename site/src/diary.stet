@@ -7,7 +7,7 @@ import ./junit { Report }
 import ./matching { homes_of, ids_agree }
 import ./merge_spec {
   agree, has_same_history, is_merge, is_respelling, is_same_platform, merges_add_up, merges_all,
-  merges_one, merging_nothing, one_more_story,
+  merges_one, one_more_story,
 }
 import ./odds { Confidence }
 import ./story { Batch, Entry, Name, Story, keeps, keeps_words, renames_only, strikes_only }
@@ -297,14 +297,13 @@ fn merge_entries(edit ours: Story, entries: [Entry], known: [Name]) {
   claim is_merge(old ours.entries, entries, ours.entries)
   claim ours.id == old ours.id and ours.name == old ours.name
 
-  proof merging_nothing(ours.entries)
   for done, entry in entries {
+    // Merging the entries one at a time adds up to merging them all.
     invariant is_merge(old ours.entries, entries[..done], ours.entries)
 
     spec midway = ours.entries
     merge_entry(edit ours, entry, known)
     proof merges_add_up(old ours.entries, entries[..done], midway, [entry], ours.entries)
-    prove entries[..done] + [entry] == entries[..done + 1]
   }
 }
 

@@ -216,7 +216,6 @@ pub proof fn one_more_story(
       is_merge(entries_at(before, i), bound_for(story.id, file, homes), story.entries)
     } by {
       earlier = bound_for(story.id, file[..last], homes)
-      merging_nothing([])
       if story.id == homes[last] and i < midway.size {
         merges_add_up(
           entries_at(before, i),
@@ -240,5 +239,3 @@ pub proof fn merges_add_up(
   require is_merge(before, first, midway) and is_merge(midway, second, after)
   claim is_merge(before, first + second, after)
 }
-
-pub proof fn merging_nothing(entries: [Entry]) { claim is_merge(entries, [], entries) }

@@ -166,12 +166,6 @@ proof fn the_evidence_is_the_same(
   claim failures_carry_over(before, after, from, to)
     and failures_carry_over(after, before, to, from)
 
-  prove every i, was in before {
-    was.at == after[i].at
-      and was.is_fix() == after[i].is_fix()
-      and was.is_failure() == after[i].is_failure()
-  }
-
   prove every platform: Text {
     if has_failed_on(before, platform) {
       have_same_runs(before, platform, after, new_name(platform, from, to))
@@ -187,6 +181,7 @@ proof fn the_evidence_is_the_same(
       have_same_runs(after, platform, before, new_name(platform, to, from))
     }
   } by {
+    // This is the step above, from the new name back to the old.
     if platform == to or platform != from {
       runs_follow_the_name(before, after, from, to, new_name(platform, to, from))
     }
