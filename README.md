@@ -13,7 +13,7 @@ The page opens with made-up tests, which you can remove. **Add a test**, **Log r
 
 **Rename a platform,** beside "Where failures concentrate", renames it in every test at once, or makes two platforms one. A preview says which tests that changes.
 
-The diary stays in your browser, which has room for about 5 MB. That's some 250 nights of 30 tests on 3 platforms. **Share** downloads it, or merges in another volunteer's file.
+The diary stays in your browser, which has room for about 5 MB. That's some 250 nights of 30 tests on 3 platforms, and renaming one of the three takes about 3% more. **Share** downloads it, or merges in another volunteer's file.
 
 ## Rules that the brief leaves open
 
@@ -55,13 +55,13 @@ A proof says what a call returns, and not that it can't panic. Overflow and inde
 
 ### The brief's rules
 
-These are proved for every story. The first four are in [promises.stet](site/src/promises.stet).
+These are proved for every story, of the entries that it's judged by, which leave out a batch that's counted already. The first four are in [promises.stet](site/src/promises.stet).
 
 - **Runs made before a fix never count toward proving it.** They add nothing to its streak, and adding clean ones never makes a test probably fixed. The form never dates clean runs ahead of the clock.
 - **Passes on a platform where the test never failed are no evidence.** Adding them never changes whether it's probably fixed.
 - **One new failure resets the streak to zero** on every platform, and is a relapse if there's been a fix. A failure or a fix that's logged as just now is never dated before the entries that count.
 - A test that's probably fixed has passed, since every fix and every failure, on each platform where it ever failed.
-- **Earlier attempts stay on record.** Apart from deleting a test, no method of the diary removes an entry or changes what it says, and only striking out and merging change whether one counts. That covers methods that are added later.
+- **Earlier attempts stay on record.** Apart from deleting a test, no method of the diary removes an entry or changes what it says, except that renaming and merging can move a batch to another platform, and then keep the ones that it's had. That covers methods that are added later. Renaming strikes nothing out and restores nothing, so only striking out and merging do.
 - Adding, renaming or deleting a test, or logging in it, leaves the other tests just as they were. Striking out changes only the entry that was named.
 - A test is probably fixed exactly when it has failed, a fix is later than every failure, and the chance by luck is below the bar on each platform where it failed.
 
@@ -89,25 +89,34 @@ See [entry_input.stet](site/src/entry_input.stet). These proofs start from the f
 See [intake_spec.stet](site/src/intake_spec.stet), [intake_promises.stet](site/src/intake_promises.stet) and [junit.stet](site/src/junit.stet). These proofs start from the `testcase` elements and timestamps that were found. Finding them in the XML is only tested. So is that an entry's id tells different reports, tests and platforms apart, which rests on SHA-256.
 
 - **A skipped run is never a pass, and a failed one is never saved as clean.** A test's passes are its cases that neither failed nor were skipped, and its failures are those that failed and their reruns. Its batch has just those figures.
-- **A test gains a report's batch exactly when it has a run there, and has no batch of that report that counts or is on that platform.** It gains nothing else, and its other entries stay as they were. So reading the same reports again on that platform adds nothing, and restores nothing.
+- **A test gains a report's batch exactly when it has a run there, and has no batch of that report that counts or is on that platform.** It gains nothing else, the batch's id is new to it, and its other entries stay as they were. So reading the same reports again on that platform adds nothing, and restores nothing.
 - **Two volunteers who read one text, for one test's name and one platform, make copies of one entry,** whatever their files' names and their clocks. A merge adds no copy to a test that has one. That it pairs the right tests is under Merging.
 - A report began at its earliest timestamp. A clean batch that began before a fix, or in its minute, adds nothing to the streak. A batch with a failure has its report's exact time, and no report that's accepted began in the future.
 - The tests that are added are just the ticked ones that the diary lacks.
+
+### Renaming
+
+See [diary.stet](site/src/diary.stet), [renaming_promises.stet](site/src/renaming_promises.stet) and [counting_promises.stet](site/src/counting_promises.stet).
+
+- **A test with no batch on the renamed platform is left just as it was.** In the others, each batch on it gets the new name, or the other platform's spelling of that, even if it's struck out. Their entries are otherwise the same, and none is added.
+- **A name that no other platform has changes no test's stage,** nor its tallies and streak on any platform where it failed. That the totals, the other platforms' figures and the wording follow is only tested.
+- **An older copy of a batch is no conflict in a merge, and doesn't move it,** however many renames ago it was made.
+- **If two volunteers read one report for one test's name, and one's platform is renamed to the other's, only one of the two batches counts.** A batch is left out only while another counts that has the same report, platform, time and figures, so no failure is lost that way. Longer chains of reading, renaming and merging are only tested.
 
 ### Merging
 
 See [merge_promises.stet](site/src/merge_promises.stet) and [merge_spec.stet](site/src/merge_spec.stet). These proofs start once the file has been read. The first three suppose that no two of your tests share an id or a name. Every method is proved to keep that so, given a new id for a new test, but the saved diary isn't checked for it as it loads.
 
-- **A failure in the file counts in your diary,** unless either of you has struck it out. If the story has fixes and none is later, that's a relapse. The examples' made-up entries keep your own dates, so their relapses aren't covered.
-- **A failure of yours still counts,** unless the file has struck it out.
-- Each story gains the entries of the file's matching stories, each once, and no others. An entry is struck out or restored only to match a copy that's been corrected more often.
+- **A failure in the file counts in your diary,** or is counted already, unless either of you has struck it out. If the story has fixes and none is later, that's a relapse. The examples' made-up entries keep your own dates, so their relapses aren't covered.
+- **A failure of yours still counts,** or is counted already, unless the file has struck it out.
+- Each story gains the entries of the file's matching stories, each once, and no others. An entry is struck out or restored only to match a copy that's been corrected more often. A batch moves only to match a copy that has had all of its renames and more, and is never left behind such a copy.
 - A story is matched by its id, or else by a shared entry, or else by its name. Your names and your bar for luck stay. An example is matched only by its id, so it's never paired with a real test.
 - The other tests that may have missed a file's entries are all found, and no more: they're your real tests that share a name or an entry with the file's, and aren't the one that it's matched with. That the report names them is only tested.
-- A merge is refused, and changes nothing, exactly when the file uses an id for two different entries, or for one that differs from yours. Notes, authors and the examples' dates aren't compared.
+- A merge is refused, and changes nothing, exactly when the file uses an id for two different entries, or for one that differs from yours. Notes, authors and the examples' dates aren't compared, and platforms are compared as they were first logged.
 
 ### The page
 
-[app.stet](site/src/app.stet) has claims about every handler. A test is removed only after a yes, and apart from a merge, only the record's strike-out button can ask for an entry to be struck out. What's logged or merged has first passed the form's checks or a file's, and a file that can be read passes unless two of its tests share an id, or an entry that counts is over an hour ahead. Reports are saved only from the dialog that previews them. These don't stop new code in `saved.stet` from replacing the whole diary.
+[app.stet](site/src/app.stet) has claims about every handler. A test is removed only after a yes, and apart from a merge, only the record's strike-out button can ask for an entry to be struck out. What's logged or merged has first passed the form's checks or a file's, and a file that can be read passes unless two of its tests share an id, or an entry that counts is over an hour ahead. Reports are saved only from the dialog that previews them, and so is a platform's new name. Every verdict comes from `verdict_on`, which leaves out what's counted already, or from the form's preview. These don't stop new code in `saved.stet` from replacing the whole diary.
 
 ### Only tested
 
@@ -117,7 +126,7 @@ See [merge_promises.stet](site/src/merge_promises.stet) and [merge_spec.stet](si
 - That a download reads back the same, and that a file which the page wrote isn't refused for its ids.
 - Saving, the download of an unreadable diary, two tabs at once, and all that the page says and draws, including the previews and a merge's report.
 - Which files are refused as reports, and why.
-- Which batches are folded together, and a fold's totals. That each fix, failure and struck entry has an item to itself is proved, in [folding.stet](site/src/folding.stet). No verdict is worked out from folds.
+- Which batches are folded together, and a fold's totals. That each fix, each failure that counts and each struck entry has an item to itself is proved, in [folding.stet](site/src/folding.stet). No verdict is worked out from folds.
 
 The arithmetic takes runs to be independent, and entries to be dated truly. Nothing checks that.
 
@@ -129,7 +138,7 @@ The arithmetic takes runs to be independent, and entries to be dated truly. Noth
 - After a relapse, a streak has to beat both the platform's overall rate and its rate since the fix that failed there.
 - A chance is shown cut to a tenth of a percent, so that it reads as below the bar exactly when it is.
 - An entry can't be edited. Strike it out and log it again. It stays in sight, counts for nothing and can be restored.
-- The timeline, a card's row of dots and the record fold four or more clean batches on one platform into one item, if no fix or failure of that test comes between them. The item stands where its latest batch would, and opens in the record. An entry that's struck out is never folded, and doesn't split a fold. A card shows the latest 16 items.
+- The timeline, a card's row of dots and the record fold four or more clean batches on one platform into one item, if no fix or failure of that test comes between them. The item stands where its latest batch would, and opens in the record. An entry that's struck out is never folded, and doesn't split a fold. Batches that are counted already show only in the record, and fold apart from the others. A card shows the latest 16 items.
 - A batch has 1 to 1,000,000 runs. A time in the future is refused, and so is a file with an entry more than an hour ahead, until that's struck out.
 - A merge brings back a test that you deleted, if the file has it. A test that has a name of yours but doesn't match arrives as "name (2)". That happens if either is an example, or if the file has renamed yours and reused its name.
 - If a save fails, the change stays in that tab and can still be downloaded. Every screen says so, and the browser asks before you leave. The next save tries again, unless another tab has saved meanwhile.
@@ -140,6 +149,6 @@ The arithmetic takes runs to be independent, and entries to be dated truly. Noth
 
 ## The code
 
-In site/src, the rules are in `odds`, `story`, `evidence`, `verdict`, `diary`, `matching`, `junit` and `intake`, and are proved against `odds_spec`, `evidence_spec`, `merge_spec` and `intake_spec`. The files whose names end in `promises` say what follows for a volunteer. `saved` holds the state, and the views start from `app`.
+In site/src, the rules are in `odds`, `story`, `evidence`, `counting`, `verdict`, `diary`, `matching`, `junit` and `intake`, and are proved against `odds_spec`, `evidence_spec`, `merge_spec` and `intake_spec`. The files whose names end in `promises` say what follows for a volunteer. `saved` holds the state, and the views start from `app`.
 
-The page uses Stet's look, data_table, uploads, icons, dialog, menus, combobox, toasts and tooltips. It leaves out tree_view, since a fold is one level of the record's own rows, tabs, since a story reads best as one page, shortcuts, since it has few commands, and extra/undo, since a mistake should stay on record. Stet has no part for charts here, so those are drawn by hand, and no XML reader, so `xml_tags` is one.
+The page uses Stet's look, data_table, uploads, icons, dialog, menus, combobox, toasts and tooltips. A platform to rename is picked from a plain select, since it has to be one that exists. The page leaves out tree_view, since a fold is one level of the record's own rows, tabs, since a story reads best as one page, shortcuts, since it has few commands, and extra/undo, since a mistake should stay on record. Stet has no part for charts here, so those are drawn by hand, and no XML reader, so `xml_tags` is one.
