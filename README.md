@@ -55,13 +55,13 @@ A proof says what a call returns, and not that it can't panic. Overflow and inde
 
 ### The brief's rules
 
-These are proved for every story, of the entries that it's judged by, which leave out a batch that's counted already. The first four are in [promises.stet](site/src/promises.stet).
+These are proved for every test. "Before" and "new" go by an entry's date, and a batch that's marked "Counted already" is left out. The first four are in [promises.stet](site/src/promises.stet).
 
 - **Runs made before a fix never count toward proving it.** They add nothing to its streak, and adding clean ones never makes a test probably fixed. The form never dates clean runs ahead of the clock.
 - **Passes on a platform where the test never failed are no evidence.** Adding them never changes whether it's probably fixed.
 - **One new failure resets the streak to zero** on every platform, and is a relapse if there's been a fix. A failure or a fix that's logged as just now is never dated before the entries that count.
 - A test that's probably fixed has passed, since every fix and every failure, on each platform where it ever failed.
-- **Earlier attempts stay on record.** Apart from deleting a test, no method of the diary removes an entry or changes what it says, except that renaming and merging can move a batch to another platform, and then keep the ones that it's had. That covers methods that are added later. Renaming strikes nothing out and restores nothing, so only striking out and merging do.
+- **Earlier attempts stay on record.** Only deleting a test removes an entry. Nothing changes what an entry says, except that a rename or a merge can move a batch to another platform. Only your own correction or a merge strikes one out or restores it.
 - Adding, renaming or deleting a test, or logging in it, leaves the other tests just as they were. Striking out changes only the entry that was named.
 - A test is probably fixed exactly when it has failed, a fix is later than every failure, and the chance by luck is below the bar on each platform where it failed.
 
@@ -86,21 +86,23 @@ See [entry_input.stet](site/src/entry_input.stet). These proofs start from the f
 
 ### Reports
 
-See [intake_spec.stet](site/src/intake_spec.stet), [intake_promises.stet](site/src/intake_promises.stet) and [junit.stet](site/src/junit.stet). These proofs start from the `testcase` elements and timestamps that were found. Finding them in the XML is only tested. So is that an entry's id tells different reports, tests and platforms apart, which rests on SHA-256.
+See [intake_spec.stet](site/src/intake_spec.stet), [intake_promises.stet](site/src/intake_promises.stet) and [junit.stet](site/src/junit.stet). These proofs start once the XML has been read. Finding each `testcase` and timestamp, and telling whether a case failed or was skipped, is only tested. So is that an entry's id tells different reports, tests and platforms apart, which rests on SHA-256.
 
-- **A skipped run is never a pass, and a failed one is never saved as clean.** A test's passes are its cases that neither failed nor were skipped, and its failures are those that failed and their reruns. Its batch has just those figures.
+- **A skipped run is never a pass, and a failed one is never saved as clean.** A test's passes are its cases that neither failed nor were skipped, and its failures are those that failed and their reruns. Its batch has just those figures. A case counts as skipped only if it holds `skipped`, so one that's only marked `status="disabled"` is a pass.
 - **A test gains a report's batch exactly when it has a run there, and has no batch of that report that counts or is on that platform.** It gains nothing else, the batch's id is new to it, and its other entries stay as they were. So reading the same reports again on that platform adds nothing, and restores nothing.
 - **Two volunteers who read one text, for one test's name and one platform, make copies of one entry,** whatever their files' names and their clocks. A merge adds no copy to a test that has one. That it pairs the right tests is under Merging.
-- A report began at its earliest timestamp. A clean batch that began before a fix, or in its minute, adds nothing to the streak. A batch with a failure has its report's exact time, and no report that's accepted began in the future.
+- A report began at its earliest timestamp. A clean batch that began before a fix, or in its minute, adds nothing to the streak. A batch with a failure is dated exactly when its report began, even if the failure was in a later suite. No report that's accepted began in the future.
 - The tests that are added are just the ticked ones that the diary lacks.
 
 ### Renaming
 
 See [diary.stet](site/src/diary.stet), [renaming_promises.stet](site/src/renaming_promises.stet) and [counting_promises.stet](site/src/counting_promises.stet).
 
+The first two are proved only of a rename that you make in your own diary. A merge passes a rename on one batch at a time, and nothing proves that a platform's batches stay together. **Today a merge can split a platform, even two that you made one, and so change a verdict.** [REVIEWS.md](REVIEWS.md) has the cases.
+
 - **A test with no batch on the renamed platform is left just as it was.** In the others, each batch on it gets the new name, or the other platform's spelling of that, even if it's struck out. Their entries are otherwise the same, and none is added.
 - **A name that no other platform has changes no test's stage,** nor its tallies and streak on any platform where it failed. That the totals, the other platforms' figures and the wording follow is only tested.
-- **An older copy of a batch is no conflict in a merge, and doesn't move it,** however many renames ago it was made.
+- **An older copy of a batch is no conflict in a merge, and doesn't move it,** however many renames ago it was made. That doesn't cover a copy that someone has since renamed in another way.
 - **If two volunteers read one report for one test's name, and one's platform is renamed to the other's, only one of the two batches counts.** A batch is left out only while another counts that has the same report, platform, time and figures, so no failure is lost that way. Longer chains of reading, renaming and merging are only tested.
 
 ### Merging
@@ -109,14 +111,19 @@ See [merge_promises.stet](site/src/merge_promises.stet) and [merge_spec.stet](si
 
 - **A failure in the file counts in your diary,** or is counted already, unless either of you has struck it out. If the story has fixes and none is later, that's a relapse. The examples' made-up entries keep your own dates, so their relapses aren't covered.
 - **A failure of yours still counts,** or is counted already, unless the file has struck it out.
-- Each story gains the entries of the file's matching stories, each once, and no others. An entry is struck out or restored only to match a copy that's been corrected more often. A batch moves only to match a copy that has had all of its renames and more, and is never left behind such a copy.
-- A story is matched by its id, or else by a shared entry, or else by its name. Your names and your bar for luck stay. An example is matched only by its id, so it's never paired with a real test.
+- Each story gains the entries of the file's matching stories, each once, and no others. An entry is struck out or restored only to match a copy that's been corrected more often. A batch moves to another platform exactly when the file's copy has had all of its renames, and more.
+- A story is matched by its id, or else by a shared entry, or else by its name. Your tests' names and your bar for luck stay. An example is matched only by its id, so it's never paired with a real test.
 - The other tests that may have missed a file's entries are all found, and no more: they're your real tests that share a name or an entry with the file's, and aren't the one that it's matched with. That the report names them is only tested.
 - A merge is refused, and changes nothing, exactly when the file uses an id for two different entries, or for one that differs from yours. Notes, authors and the examples' dates aren't compared, and platforms are compared as they were first logged.
 
 ### The page
 
-[app.stet](site/src/app.stet) has claims about every handler. A test is removed only after a yes, and apart from a merge, only the record's strike-out button can ask for an entry to be struck out. What's logged or merged has first passed the form's checks or a file's, and a file that can be read passes unless two of its tests share an id, or an entry that counts is over an hour ahead. Reports are saved only from the dialog that previews them, and so is a platform's new name. Every verdict comes from `verdict_on`, which leaves out what's counted already, or from the form's preview. These don't stop new code in `saved.stet` from replacing the whole diary.
+See [app.stet](site/src/app.stet) and [sharing.stet](site/src/sharing.stet). These hold of every button and form, but don't stop new code in `saved.stet` from replacing the whole diary.
+
+- A test is removed only after a yes.
+- Apart from a merge, only the record's button strikes an entry out, and only the dialog with the preview renames a platform. Reports are saved only from their preview too.
+- What's logged has passed the form's checks, and what's merged has passed a file's. A diary file that can be read passes, unless two of its tests share an id or an entry that counts is over an hour ahead.
+- Every verdict on a saved test leaves out the batches that are counted already. That the form's preview does too is only tested.
 
 ### Only tested
 
