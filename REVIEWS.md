@@ -52,3 +52,42 @@ A report whose line endings changed also counts again, and made a test probably 
 - Reports with a byte-order mark, `<failure/>` inside CDATA or a comment, odd timestamps, and the same file twice.
 - A rename while storage is full, a failed save followed by another tab's save, and a download that's cut short.
 - 250 nights of 30 tests on 3 platforms (4.7 MB), downloaded, renamed, merged with the older download and reloaded, in 13 s all told.
+
+## 8 January 2027, a second review, at 70cd9b5
+
+One more bug. Bugs 1 and 2 are still open, since the code hasn't changed. This review left platform renames alone, and looked at renamed tests, corrections, time zones, real keys and clicks, and crashes. Everything here was seen in Chromium, in the released site.
+
+Unless it says otherwise, each case starts from the same test as above, with 64 clean runs to go.
+
+### Bug 3. A merge files a failure under "name (2)" with no warning, and the test stays "Probably fixed"
+
+**Input**
+
+1. Ann's test is called `test_svd`. She logs 70 clean runs on Windows on 6 December, so it's probably fixed. Bob merges her download.
+2. Bob reads a report for Windows from 8 December, in which `linalg.test_svd` failed. He ticks it, which adds it as a second test.
+3. Ann renames her test to `linalg.test_svd`, as she must for reports to match it. Then she merges Bob's download.
+
+**Right answer:** her `linalg.test_svd` relapses, or else the merge's report warns that it may have missed a failure. README.md says that the report warns when a file's test has the name of a real test of yours that didn't get its entries. It gives two reasons for a test to arrive as "name (2)", and neither holds: there's no example, and Bob renamed nothing.
+
+**What it did:** `linalg.test_svd` is **still probably fixed**, and the failure is in a new suspect, `linalg.test_svd (2)`. The report says only "was merged, and had 1 new test and 1 new entry." The warning comes only if she merges the same file a second time.
+
+### For the owner to decide
+
+Each of these follows README.md, and each showed a test as probably fixed when it shouldn't be believed. They're numbered on from the first review's.
+
+6. **A test that's marked `xfail` never fails.** pytest writes an expected failure as `<skipped type="pytest.xfail"/>`, and an unexpected pass as a plain pass. A report from 8 December with 64 passes and 6 of those was read as 64 clean runs. Do you mark flaky tests that way? If so, should those count as failures?
+7. **A merge can prove a fix with another test's runs.** Ann names her test `linalg.test_svd[float64]` by mistake, and reads a report. She renames it to `[float32]` and strikes that batch out. Bob has read the same report for his real `[float64]`, and logs 70 clean runs of it on 7 December. When Ann merges his download, her `[float32]` gets those 70, with no warning. The limit on renamed tests that you accepted has both tests in one diary, and this needs only one in each. Should an entry that's struck out still pair two tests with different names?
+8. **A test whose name was corrected can't get a failure from a report that it read before.** Take a probably fixed test that's misnamed in the same way, and a report in which `[float64]` passed and `[float32]` failed. After the rename, the report is "already counted". With the wrong batch struck out, it's "still struck out". Neither preview shows the failure. Should it?
+9. **Two volunteers who correct one mistake double its runs.** Both diaries have 40 clean runs from 6 December, logged on Linux by mistake. Each strikes them out and logs them again on Windows, as README.md says to, and has 24 to go. After a merge the streak is 80. Should a merge point out batches with the same time, platform and figures?
+10. **A test that's ticked in a report is believed after 5 runs.** In an empty diary, read 29 clean nights, and then a night that failed, and tick the test. It has failed 1 of 1, so a fix and 5 clean nights are enough. Reading the 29 again puts it back on trial, with 101 to go. Should the page suggest reading the earlier reports again?
+11. **In the hour that repeats when clocks go back, a typed time is always the first.** In New York, with the failures on 20 October, a fix lands at the second 1:30 on 1 November 2026. A report of 64 passes that began at the first 1:45, before the fix, counts toward it. Should that tie go against the fix too?
+
+### Tried, and found sound
+
+- Save by a double click, a double Enter or a held Enter, also with 22,500 entries and a slowed processor. Each logged one batch.
+- Dates typed key by key, a two-digit year, and numbers such as "1.000", "1e2" and "0,1", in New York and with some of them in a German browser. Neither Tab nor Enter swaps a half-typed platform for a suggestion.
+- Timestamps with microseconds, a leap second or the year 1, read in two time zones and then merged. Each report counted once.
+- A report inside another's CDATA, nested suites, two reports in one file, UTF-16 and Latin-1, and a diary and a report given in each other's place.
+- A browser killed just after a failure was saved, a failure or a deletion in another tab while a form was open, and an unreadable diary of 4 MB, which a save didn't overwrite.
+- Removing tests while on the table's second page, ticking among 300 long names, and a screen 360 pixels wide.
+- A report of 60,000 cases, and 2,000 reports at once, each read in about 2 s or less. With 4,000 batches on record already, typing the platform for those 2,000 took about a second a key.
