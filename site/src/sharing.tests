@@ -2,7 +2,7 @@ import test_tabs { BrowserTab, css, open_tab }
 import ./helpers { fixed, hour, ran, story_of, struck }
 import ./odds { Confidence }
 import ./page_helpers { open_diary, open_story, story_on_trial }
-import ./report_helpers { december, split_story }
+import ./report_helpers { december, split_story, svd_story }
 import ./story { Entry, Name, Story }
 
 with test_tabs
@@ -65,6 +65,81 @@ test "a file's rename moves the batches that it had, and the report says so" {
   expect tab.texts(css(".reports p")) == [
     "ines.json was merged, and had 0 new tests and 0 new entries. It renamed “win64” to “Windows” in 1 batch of yours.",
   ]
+}
+
+fn svd_with(batches: [Entry]) -> Diary {
+  var diary = Diary([svd_story()])
+  for batch in batches { diary.log("svd", batch) }
+  diary
+}
+
+// Opens our first test, and merges their download.
+fn open_merged(ours: Diary, theirs: Diary) -> BrowserTab {
+  tab = open_diary(ours.stories, "/?test={ours.stories[0].id}")
+  tab.click("Share")
+  drop_file(tab, "bob.json", json.encode(theirs))
+  tab
+}
+
+fn stored(tab: BrowserTab) -> Diary { json.decode<Diary>(tab.stored(:unsent, "diary") else "") }
+
+fn headline(tab: BrowserTab) -> Text { tab.texts(css(".verdict h2")).join("") }
+
+fn merge_report(tab: BrowserTab) -> Text { tab.texts(css(".reports p")).join("") }
+
+const nothing_new = "bob.json was merged, and had 0 new tests and 0 new entries."
+
+fn names_differ(pairs: Str) -> Text {
+  " The file has batches of yours on another platform: {pairs}. Verdicts may be wrong until the names agree. You can change yours with “Rename a platform”, on the first screen."
+}
+
+test "another volunteer's rename splits no platform of ours, and is warned of until we agree" {
+  var theirs = svd_with([december(6, "Windows", 70)])
+  var ours = svd_with([december(6, "Windows", 70), december(3, "Windows", 500)])
+  theirs.rename_platform("Windows", "Windows 11")
+  tab = open_merged(ours, theirs)
+  expect headline(tab) == "318 more clean runs to go" and stored(tab) == ours
+  expect tab.texts(css(".verdict .figure"))[2] == "51.4%"
+  expect merge_report(tab) == nothing_new + names_differ("your “Windows” is its “Windows 11”")
+
+  ours.rename_platform("Windows", "Windows 11")
+  agreed = open_merged(ours, theirs)
+  expect headline(agreed) == "318 more clean runs to go" and merge_report(agreed) == nothing_new
+}
+
+test "a new batch arrives on the file's platform, though we've renamed that" {
+  theirs = svd_with([december(6, "Windows", 70), december(3, "Windows", 500)])
+  var ours = svd_with([december(6, "Windows", 70)])
+  ours.rename_platform("Windows", "Windows 11")
+  tab = open_merged(ours, theirs)
+  var merged = stored(tab)
+  expect merged.entries() == ours.entries() + [december(3, "Windows", 500)]
+  expect merge_report(tab)
+    == "bob.json was merged, and had 0 new tests and 1 new entry."
+      + names_differ("your “Windows 11” is its “Windows”")
+
+  merged.rename_platform("Windows", "Windows 11")
+  expect headline(open_story(merged.stories[0])) == "318 more clean runs to go"
+}
+
+test "two volunteers who made two platforms one each keep their own name for it" {
+  (our_name, their_name): (Name, Name) = each(("Windows", "win64"), ("win64", "Windows"))
+  var ours = Diary([split_story()]), theirs = Diary([split_story()])
+  ours.rename_platform(their_name, our_name)
+  theirs.rename_platform(our_name, their_name)
+  tab = open_merged(ours, theirs)
+  expect stored(tab).platforms() == [our_name]
+  expect tab.texts(css(".verdict :is(.stamp, .figure)"))[..3] == ["Probably fixed", "5%", "70"]
+  expect merge_report(tab) == nothing_new + names_differ("your “{our_name}” is its “{their_name}”")
+}
+
+test "another volunteer's rename joins no two platforms of ours" {
+  ours = svd_with([december(6, "Linux", 70)])
+  var theirs = copy ours
+  theirs.rename_platform("Linux", "Windows")
+  tab = open_merged(ours, theirs)
+  expect headline(tab) == "64 more clean runs to go" and stored(tab) == ours
+  expect merge_report(tab) == nothing_new + names_differ("your “Linux” is its “Windows”")
 }
 
 test "a download opens in another browser with the same verdict" {
