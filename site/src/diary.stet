@@ -10,13 +10,20 @@ import ./merge_spec {
   merges_one, one_more_story,
 }
 import ./odds { Confidence }
-import ./story { Batch, Entry, Name, Story, keeps, keeps_words, renames_only, strikes_only }
+import ./story {
+  Batch, Entry, Name, Story, keeps, keeps_platforms, keeps_words, renames_only, strikes_only,
+}
 
 pub type Diary { pub readonly stories: List<Story>, pub confidence: Confidence = :usual }
   // These cover any method that's added later, too.
   claim every method except [remove] { keeps_all_words(old @stories, @stories) }
   claim every pub method except [remove, set_struck, rename_platform, merge] {
     keeps_all(old @stories, @stories)
+  }
+
+  // Only our own rename moves a batch.
+  claim every method except [remove, rename_platform] {
+    keeps_all_platforms(old @stories, @stories)
   }
 
   // begin_story is left out because it relies on its caller for an id that's new.
@@ -28,6 +35,11 @@ pub Diary is Json
 
 spec fn keeps_all(before: [Story], after: [Story]) -> Bool {
   before.size <= after.size and every i, was in before { keeps(was.entries, after[i].entries) }
+}
+
+spec fn keeps_all_platforms(before: [Story], after: [Story]) -> Bool {
+  before.size <= after.size
+    and every i, was in before { keeps_platforms(was.entries, after[i].entries) }
 }
 
 pub spec fn keeps_all_words(before: [Story], after: [Story]) -> Bool {

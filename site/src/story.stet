@@ -119,6 +119,7 @@ pub type Story { pub readonly id: Text, pub name: Name, pub readonly entries: Li
   // These cover any method that's added later, too.
   claim every method { @id == old @id and keeps_words(old @entries, @entries) }
   claim every method except [set_struck, rename_platform, merge] { keeps(old @entries, @entries) }
+  claim every method except [rename_platform] { keeps_platforms(old @entries, @entries) }
 
 pub Story is Json
 
@@ -192,6 +193,11 @@ pub fn Story.merge(edit self, theirs: Entry) {
 // Every entry is just as it was, so whatever counted still does.
 pub spec fn keeps(before: [Entry], after: [Entry]) -> Bool {
   before.size <= after.size and every i, entry in before { after[i] == entry }
+}
+
+// Every batch is on the platform that it was, so no platform has been split or joined to another.
+pub spec fn keeps_platforms(before: [Entry], after: [Entry]) -> Bool {
+  before.size <= after.size and every i, entry in before { after[i].event == entry.event }
 }
 
 // Every entry still says what it did, though it may have been struck out, restored or renamed.
