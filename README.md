@@ -45,8 +45,8 @@ The diary stays in your browser, which has room for about 5 MB. That's some 250 
 - **Every batch on record is renamed,** even one that's struck out or is an example's. Afterwards all is as if its runs had been logged under the new name. Runs that arrive later under the old name are a platform of their own.
 - **Spaces around the name are dropped, and a blank one is refused.** Changing only its capitals respells it. If another platform has that name, capitals aside, the two become one, spelled as that other is. That can't be undone, so Enter doesn't save it, and only moves to Save.
 - **The preview lists a test if its stage changes, or the clean runs that it needs,** in all or still to go.
-- **A rename is in your download, and a merge passes it on** to the batches that both diaries have. The report says which it moved. Batches that only the other diary had stay under the old name.
-- **A merge never undoes a rename of yours.** A file moves a batch only if its copy has had each platform that yours has, in the same order, and then another. So if two volunteers rename one platform differently, each keeps their own name for the batches that they share, and later renames of those aren't passed on. A merge keeps your spelling too.
+- **A rename is in your download, but a merge never moves a batch of yours,** since the page can't know whose name is right. New batches arrive on the platform that the file gives them, in your spelling if you have one.
+- **If the file has a batch of yours on another platform, capitals aside, the merge's report warns** that verdicts may be wrong until the names agree. It names each such pair of platforms once, whichever way round, even for a batch that's struck out or is an example's.
 - **A report still counts once for a test on a platform.** If it was read under two names that are now one, both batches stay on record, and one is marked "Counted already". That one counts if you strike out the other, so strike out both to be rid of the runs. Two such batches are known by having the same report, time and figures, so that goes for two names of one test as well, if they were read on different platforms.
 
 ## The rules, and what's proved
@@ -61,7 +61,7 @@ These are proved for every test. "Before" and "new" go by an entry's date, and a
 - **Passes on a platform where the test never failed are no evidence.** Adding them never changes whether it's probably fixed.
 - **One new failure resets the streak to zero** on every platform, and is a relapse if there's been a fix. A failure or a fix that's logged as just now is never dated before the entries that count.
 - A test that's probably fixed has passed, since every fix and every failure, on each platform where it ever failed.
-- **Earlier attempts stay on record.** Only deleting a test removes an entry. Nothing changes what an entry says, except that a rename or a merge can move a batch to another platform. Only your own correction or a merge strikes one out or restores it.
+- **Earlier attempts stay on record.** Only deleting a test removes an entry. Nothing changes what an entry says, except that your own rename can move a batch to another platform. Only your own correction or a merge strikes one out or restores it.
 - Adding, renaming or deleting a test, or logging in it, leaves the other tests just as they were. Striking out changes only the entry that was named.
 - A test is probably fixed exactly when it has failed, a fix is later than every failure, and the chance by luck is below the bar on each platform where it failed.
 
@@ -98,11 +98,9 @@ See [intake_spec.stet](site/src/intake_spec.stet), [intake_promises.stet](site/s
 
 See [diary.stet](site/src/diary.stet), [renaming_promises.stet](site/src/renaming_promises.stet) and [counting_promises.stet](site/src/counting_promises.stet).
 
-The first two are proved only of a rename that you make in your own diary. A merge passes a rename on one batch at a time, and nothing proves that a platform's batches stay together. **Today a merge can split a platform, even two that you made one, and so change a verdict.** [REVIEWS.md](REVIEWS.md) has the cases.
-
 - **A test with no batch on the renamed platform is left just as it was.** In the others, each batch on it gets the new name, or the other platform's spelling of that, even if it's struck out. Their entries are otherwise the same, and none is added.
 - **A name that no other platform has changes no test's stage,** nor its tallies and streak on any platform where it failed. That the totals, the other platforms' figures and the wording follow is only tested.
-- **An older copy of a batch is no conflict in a merge, and doesn't move it,** however many renames ago it was made. That doesn't cover a copy that someone has since renamed in another way.
+- **An older copy of a batch is no conflict in a merge,** however many renames ago it was made.
 - **If two volunteers read one report for one test's name, and one's platform is renamed to the other's, only one of the two batches counts.** A batch is left out only while another counts that has the same report, platform, time and figures, so no failure is lost that way. Longer chains of reading, renaming and merging are only tested.
 
 ### Merging
@@ -111,7 +109,8 @@ See [merge_promises.stet](site/src/merge_promises.stet) and [merge_spec.stet](si
 
 - **A failure in the file counts in your diary,** or is counted already, unless either of you has struck it out. If the story has fixes and none is later, that's a relapse. The examples' made-up entries keep your own dates, so their relapses aren't covered.
 - **A failure of yours still counts,** or is counted already, unless the file has struck it out.
-- Each story gains the entries of the file's matching stories, each once, and no others. An entry is struck out or restored only to match a copy that's been corrected more often. A batch moves to another platform exactly when the file's copy has had all of its renames, and more.
+- **A merge never moves a batch of yours to another platform,** and a new batch is on one that the file gives it, capitals aside. The warning about platforms whose names differ is only tested.
+- Each story gains the entries of the file's matching stories, each once, and no others. An entry is struck out or restored only to match a copy that's been corrected more often.
 - A story is matched by its id, or else by a shared entry, or else by its name. Your tests' names and your bar for luck stay. An example is matched only by its id, so it's never paired with a real test.
 - The other tests that may have missed a file's entries are all found, and no more: they're your real tests that share a name or an entry with the file's, and aren't the one that it's matched with. That the report names them is only tested.
 - A merge is refused, and changes nothing, exactly when the file uses an id for two different entries, or for one that differs from yours. Notes, authors and the examples' dates aren't compared, and platforms are compared as they were first logged.

@@ -38,7 +38,7 @@ claim never uses verdict.judge except [verdict.verdict_on, effect.of]
 // A report is taken in only from the dialog that previews it.
 claim never uses saved.take_in except [intake_dialog.IntakeDialog]
 
-// Nor is a platform renamed from anywhere else, apart from a merge.
+// Nor is a platform renamed from anywhere else.
 claim never uses saved.rename_platform except [platform_dialog.PlatformDialog]
 
 view Page() {

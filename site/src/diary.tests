@@ -66,13 +66,17 @@ test "two volunteers who rename a platform differently each keep their own name"
   expect ours.platforms() == ["Windows"] and theirs.platforms() == ["Windows", "Win"]
 }
 
-test "one volunteer's rename and another's strike both last" {
+test "a strike is passed on from a copy on another platform, and a rename isn't" {
   var ours = Diary([split_story()]), theirs = Diary([split_story()])
   ours.rename_platform("win64", "Windows")
   theirs.set_struck("svd", "win64-6", true)
   ours.merge(theirs)
   theirs.merge(ours)
-  expect ours == theirs and ours.platforms() == ["Windows"] and ours.entries()[2].is_struck()
+  expect ours.platforms() == ["Windows"] and theirs.platforms() == ["Windows", "win64"]
+  expect ours.entries()[2].is_struck()
+
+  theirs.rename_platform("win64", "Windows")
+  expect ours == theirs
 }
 
 test "a batch that was never renamed takes no more room than it used to" {

@@ -2,7 +2,7 @@
 import unicode
 import ./examples { is_example }
 import ./merge_spec { agree, is_home, may_have_missed }
-import ./story { Entry, Story }
+import ./story { Entry, Name, Story }
 
 // The id under which each of a file's stories belongs in our diary. A new story keeps its own.
 pub fn homes_of(file: [Story], ours: [Story]) -> List<Text> {
@@ -88,6 +88,28 @@ fn holders_of(stories: [Story]) -> Map<Text, List<Int>> {
 
 spec fn holds(stories: [Story], at: Int, id: Text) -> Bool {
   0 <= at < stories.size and stories[at].entries.any(entry => entry.id == id)
+}
+
+// The platforms of each batch that a file has on another than we do, with ours first. A pair is
+// listed once, whichever way round it comes.
+pub fn disputed_platforms(ours: [Entry], theirs: [Entry]) -> List<(Name, Name)> {
+  // Two tests may hold one batch, so an id can have several platforms.
+  var sent = Map<Text, List<Name>>()
+  for entry in theirs {
+    if entry.event is :batch(batch) { sent.get_or_insert(entry.id, []).push(batch.platform) }
+  }
+
+  var pairs = Map<(Text, Text), (Name, Name)>()
+  for entry in ours {
+    :batch(batch) = entry.event else continue
+    for other in sent.get(entry.id) else [] {
+      if other == batch.platform { continue }
+      (a, b) = (unicode.name_key(batch.platform), unicode.name_key(other))
+      if a != b and not pairs.has((b, a)) { pairs[(a, b)] = (batch.platform, other) }
+    }
+  }
+
+  pairs.values()
 }
 
 // A merge knows an entry by its id. If a file gave one id to two different entries, or one of our

@@ -2,7 +2,7 @@
 import unicode
 import ./diary { has_story, keeps_all_words }
 import ./examples { is_example }
-import ./story { Entry, Event, Story, keeps_words, leads_to }
+import ./story { Entry, Event, Story, keeps_platforms, keeps_words }
 
 // Whether `after` is what a story's entries become when `theirs` are merged into them.
 pub spec fn is_merge(before: [Entry], theirs: [Entry], after: [Entry]) -> Bool {
@@ -12,14 +12,15 @@ pub spec fn is_merge(before: [Entry], theirs: [Entry], after: [Entry]) -> Bool {
     and brings_all(theirs, after)
     and adds_only(before, theirs, after)
     and corrects_only(before, theirs, after)
-    and moves_only(before, theirs, after)
+    and keeps_platforms(before, after)
+    and arrives_as_sent(before, theirs, after)
     and doubles_nothing(before, after)
 }
 
 spec fn brings_all(theirs: [Entry], after: [Entry]) -> Bool {
   every sent in theirs {
     any entry in after {
-      entry.id == sent.id and entry.corrections >= sent.corrections and not lags(entry, sent)
+      entry.id == sent.id and entry.corrections >= sent.corrections
     }
   }
 }
@@ -47,23 +48,11 @@ spec fn corrects_only(before: [Entry], theirs: [Entry], after: [Entry]) -> Bool 
   }
 }
 
-// A batch changes its platform only to match a copy of theirs that has had all its renames, and
-// more.
-spec fn moves_only(before: [Entry], theirs: [Entry], after: [Entry]) -> Bool {
-  every i, entry in after {
-    is_as_sent = any sent in theirs { sent.id == entry.id and has_same_history(entry, sent) }
-    if i < before.size {
-      entry.event == before[i].event or (is_as_sent and lags(before[i], entry))
-    } else {
-      is_as_sent
-    }
+// A new batch is on the platform that the file gives it.
+spec fn arrives_as_sent(before: [Entry], theirs: [Entry], after: [Entry]) -> Bool {
+  every i in before.size..after.size {
+    any sent in theirs { sent.id == after[i].id and has_same_history(after[i], sent) }
   }
-}
-
-pub spec fn lags(ours: Entry, theirs: Entry) -> Bool {
-  (ours.event, theirs.event) is (:batch(a), :batch(b))
-    and a.renames() < b.renames()
-    and leads_to(a, b)
 }
 
 pub spec fn has_same_history(first: Entry, second: Entry) -> Bool {

@@ -140,7 +140,9 @@ test "an older download doesn't undo a rename, and a newer one has it" {
   tab = open_diary([split_story()])
   older = download(tab)
   rename(tab, "win64", "Windows")
-  expect merge(tab, older) == ["diary.json was merged, and had 0 new tests and 0 new entries."]
+  expect merge(tab, older) == [
+    "diary.json was merged, and had 0 new tests and 0 new entries. The file has batches of yours on another platform: your “Windows” is its “win64”. Verdicts may be wrong until the names agree. You can change yours with “Rename a platform”, on the first screen.",
+  ]
   expect figures(tab) == believed
 
   empty = open_tab("/", browser: "laptop")

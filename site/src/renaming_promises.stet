@@ -1,5 +1,5 @@
 // What renaming a platform must never do to a volunteer: change a verdict by the name alone, or be
-// refused or undone in a merge.
+// refused in a merge.
 import ./counting { are_twins, counted, is_repeat }
 import ./diary { Diary }
 import ./evidence { Standing }
@@ -7,7 +7,7 @@ import ./evidence_spec {
   all_failures, clean_runs, describes, earlier_passes, has_failed_on, has_relapsed,
   has_standing_fix, is_believable, is_recent, is_since_last_break, recent_failures, recent_passes,
 }
-import ./merge_spec { is_copy, is_merge, lags }
+import ./merge_spec { is_copy }
 import ./odds { Confidence }
 import ./story { Entry, Name, Story, is_moved, is_renamed, renames_only }
 import ./verdict { verdict_on }
@@ -42,21 +42,7 @@ pub proof fn a_new_name_changes_no_verdict(
 // `earlier` is our own entry as it was any number of renames ago.
 pub proof fn an_older_copy_is_no_conflict(earlier: Entry, ours: Entry) {
   require is_moved(earlier, ours)
-  claim is_copy(ours, earlier) and not lags(ours, earlier)
-}
-
-pub proof fn an_older_copy_undoes_nothing(
-  before: [Entry],
-  file: [Entry],
-  after: [Entry],
-  at: Size,
-) {
-  require is_merge(before, file, after) and at < before.size
-  require every sent in file {
-    if sent.id == before[at].id { is_moved(sent, before[at]) }
-  }
-
-  claim after[at].event == before[at].event
+  claim is_copy(ours, earlier)
 }
 
 // No other batch was on `to`, even one that's struck out.

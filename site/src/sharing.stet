@@ -5,7 +5,7 @@ import json
 import uploads
 import widgets/dialog
 import ./diary { Conflict, Diary }
-import ./matching { homes_of, passed_over }
+import ./matching { disputed_platforms, homes_of, passed_over }
 import ./saved
 import ./words { count }
 
@@ -42,7 +42,7 @@ fn merge_text(text: Str?) -> Text {
   theirs = read_diary(text, Clock.now()) catch bad { return bad.message }
   before = saved.merge(theirs) catch Conflict(_) { return BadFile.conflicting.message }
   what_changed(before, saved.diary)
-    + what_moved(before, saved.diary)
+    + what_is_disputed(before, theirs)
     + what_is_in_doubt(before, theirs)
 }
 
@@ -63,20 +63,11 @@ fn what_changed(before: Diary, after: Diary) -> Text {
   said
 }
 
-fn what_moved(before: Diary, after: Diary) -> Text {
-  var moves = Map<(Text, Text), Int>()
-  for i, story in before.stories {
-    for j, entry in story.entries {
-      (:batch(was), :batch(now)) = (entry.event, after.stories[i].entries[j].event) else continue
-      if was.platform != now.platform { moves.get_or_insert((was.platform, now.platform), 0) += 1 }
-    }
-  }
-
-  moves
-    .map((names, moved) => {
-      " It renamed “{names.0}” to “{names.1}” in {moved.with_noun("batch", "batches")} of yours."
-    })
-    .join("")
+fn what_is_disputed(ours: Diary, theirs: Diary) -> Text {
+  pairs = disputed_platforms(ours.entries(), theirs.entries())
+  if pairs.is_empty() { return "" }
+  listed = words.list(pairs.map(pair => "your “{pair.0}” is its “{pair.1}”"))
+  " The file has batches of yours on another platform: {listed}. Verdicts may be wrong until the names agree. You can change yours with “Rename a platform”, on the first screen."
 }
 
 // `ours` is the diary from before the merge.

@@ -3,7 +3,7 @@ import ./helpers { fixed, hour, ran, story_of, struck }
 import ./odds { Confidence }
 import ./page_helpers { open_diary, open_story, story_on_trial }
 import ./report_helpers { december, split_story, svd_story }
-import ./story { Entry, Name, Story }
+import ./story { Batch, Entry, Name, Story }
 
 with test_tabs
 
@@ -50,20 +50,6 @@ test "a file that strikes out a failure of ours is said to" {
   expect tab.texts(css(".verdict .stamp")) == ["Probably fixed"]
   expect tab.texts(css(".reports p")) == [
     "ines.json was merged, and had 0 new tests and 0 new entries. It struck out “1 of 20 runs failed on Windows” in test_solve.",
-  ]
-}
-
-test "a file's rename moves the batches that it had, and the report says so" {
-  var ours = split_story(), theirs = Diary([split_story()])
-  ours.add(december(8, "win64", 10))
-  theirs.rename_platform("win64", "Windows")
-  tab = open_story(ours)
-  tab.click("Share")
-  drop_file(tab, "ines.json", json.encode(theirs))
-  expect tab.texts(css(".verdict .figure"))[1] == "70"
-  expect tab.texts(css(".platforms tbody strong:only-child")) == ["Windows", "win64"]
-  expect tab.texts(css(".reports p")) == [
-    "ines.json was merged, and had 0 new tests and 0 new entries. It renamed “win64” to “Windows” in 1 batch of yours.",
   ]
 }
 
@@ -140,6 +126,53 @@ test "another volunteer's rename joins no two platforms of ours" {
   tab = open_merged(ours, theirs)
   expect headline(tab) == "64 more clean runs to go" and stored(tab) == ours
   expect merge_report(tab) == nothing_new + names_differ("your “Linux” is its “Windows”")
+}
+
+test "one warning names each pair of platforms once, and a change of capitals is none" {
+  ours = svd_with([
+    december(6, "Linux", 9),
+    december(7, "Linux", 9),
+    struck(december(8, "BSD", 9)),
+    december(9, "macos", 9),
+  ])
+  var theirs = copy ours
+  renames: List<(Text, Name)> = [
+    ("Linux", "x"), ("Windows", "Linux"), ("x", "Windows"), ("BSD", "FreeBSD"), ("macos", "macOS"),
+  ]
+  for (from, to) in renames { theirs.rename_platform(from, to) }
+  expect merge_report(open_merged(ours, theirs))
+    == nothing_new + names_differ("your “Windows” is its “Linux” and your “BSD” is its “FreeBSD”")
+}
+
+// Each copy of a batch is in one of two tests, and has been renamed to some platform.
+fn renamed_copies(copies: [(Choice, Bool, Choice)]) -> Diary {
+  platforms: List<Name> = ["a", "A", "b", "c", "d"]
+  var made = Diary([story_of([], id: "true"), story_of([], id: "false", name: "test_b")])
+  for (at, is_first, platform) in copies {
+    batch = Batch { platform: platforms[platform], runs: 9, failures: 0, former: ["Linux"] }
+    made.log("{is_first}", Entry { ..ran(at, "Linux", 9), event: :batch(batch) })
+  }
+
+  made
+}
+
+test "a report names just the pairs of platforms that a batch is on in the two diaries" (
+  ours: [(Choice, Bool, Choice)],
+  theirs: [(Choice, Bool, Choice)],
+) {
+  said = what_is_disputed(renamed_copies(ours), renamed_copies(theirs)).lower_ascii()
+  keys = ["a", "a", "b", "c", "d"]
+  for first in keys {
+    for second in keys {
+      is_disputed = first != second and ours.any(a => theirs.any(b => {
+        a.0 == b.0 and [keys[a.2], keys[b.2]].sorted() == [first, second].sorted()
+      }))
+
+      mentions = ["“{first}” is its “{second}”", "“{second}” is its “{first}”"]
+      expect mentions.sum(it => said.split_text(it).list().size - 1)
+        == if is_disputed { 1 } else { 0 }
+    }
+  }
 }
 
 test "a download opens in another browser with the same verdict" {

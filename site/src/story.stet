@@ -2,7 +2,7 @@
 // They're never otherwise changed, or removed.
 import json { Json }
 import unicode
-import ./merge_spec { has_same_history, is_same_platform, lags }
+import ./merge_spec { is_same_platform }
 
 // The limit catches a slip of the finger, and keeps every sum far from overflowing.
 pub const max_runs = 1_000_000
@@ -20,28 +20,14 @@ pub data Batch {
 
 Batch is Json
 
-pub fn Batch.renames(self) -> Int { @former?.size else 0 }
+fn Batch.renames(self) -> Int { @former?.size else 0 }
 
-pub fn Batch.platform_after(self, renames: Int) -> Name {
+fn Batch.platform_after(self, renames: Int) -> Name {
   if @former is some(names) and 0 <= renames < names.size { names[renames] } else { @platform }
 }
 
 // No rename changes this, so it's what two copies of a batch have to agree on.
 pub fn Batch.first_platform(self) -> Name { @platform_after(0) }
-
-// Whether another copy has had all of this one's renames, and more.
-pub fn Batch.is_behind(self, other: Batch) -> Bool {
-  claim result == (leads_to(self, other) and @renames() < other.renames())
-
-  if @renames() >= other.renames() { return false }
-  for i in 0..=@renames() {
-    if unicode.name_key(@platform_after(i)) != unicode.name_key(other.platform_after(i)) {
-      return false
-    }
-  }
-
-  true
-}
 
 // A new spelling is the same platform, so it doesn't count as a rename.
 fn Batch.moved_to(self, platform: Name) -> Batch {
@@ -152,11 +138,12 @@ pub fn Story.rename_platform(edit self, from: Str, to: Name) {
   @entries = @entries.map(entry => entry.renamed(from, to))
 }
 
-// Takes in an entry from another volunteer's copy of this story.
+// Takes in an entry from another volunteer's copy of this story. A batch that's here already stays on
+// its platform, since there's no knowing whose name for that is right.
 pub fn Story.merge(edit self, theirs: Entry) {
   claim @name == old @name
   claim any entry in @entries {
-    entry.id == theirs.id and entry.corrections >= theirs.corrections and not lags(entry, theirs)
+    entry.id == theirs.id and entry.corrections >= theirs.corrections
   }
 
   // Only a newer copy of an entry can strike it out or restore it.
@@ -165,12 +152,6 @@ pub fn Story.merge(edit self, theirs: Entry) {
       or (was.id == theirs.id
         and was.corrections < theirs.corrections
         and @entries[i].corrections == theirs.corrections)
-  }
-
-  // Only a copy that has had all of a batch's renames, and more, can move it.
-  claim every i, was in old @entries {
-    @entries[i].event == was.event
-      or (was.id == theirs.id and lags(was, theirs) and has_same_history(@entries[i], theirs))
   }
 
   // An entry that's here already isn't added again, or its runs would count twice.
@@ -182,9 +163,6 @@ pub fn Story.merge(edit self, theirs: Entry) {
 
   if @entries.find_where(entry => entry.id == theirs.id) is some(at) {
     @entries[at].corrections = max(@entries[at].corrections, theirs.corrections)
-    if (@entries[at].event, theirs.event) is (:batch(ours), :batch(sent)) and ours.is_behind(sent) {
-      @entries[at].event = :batch(Batch { ..ours, platform: sent.platform, former: sent.former })
-    }
   } else {
     @entries.push(theirs)
   }
@@ -248,7 +226,7 @@ pub spec fn is_moved(before: Entry, after: Entry) -> Bool {
 }
 
 // Whether `later` has had each platform that `earlier` has, in the same order, before any others.
-pub spec fn leads_to(earlier: Batch, later: Batch) -> Bool {
+spec fn leads_to(earlier: Batch, later: Batch) -> Bool {
   earlier.renames() <= later.renames() and every i in 0..=earlier.renames() {
     is_same_platform(earlier.platform_after(i), later.platform_after(i))
   }
