@@ -3,7 +3,7 @@ import test_tabs { BrowserTab, becomes_true, css, open_blank_tab, open_tab }
 import ./diary { Diary }
 import ./helpers { story_of }
 import ./page_helpers { open_diary }
-import ./report_helpers { junit_xml, linalg, report_a, suite, suites, svd_story }
+import ./report_helpers { junit_xml, linalg, report_a, suite, suites, svd_story, xfail_report }
 import ./words
 
 with test_tabs
@@ -136,6 +136,16 @@ test "errors and reruns are failed runs, and the preview shows the relapse" {
   tab.click("Save")
   expect headlines(tab) == ["The next fix will need 33 clean runs"]
   expect stored(tab).entries()[2..].map(words.title) == ["5 of 7 runs failed on Windows"]
+}
+
+test "an expected failure is a failed run, but offers no unknown test" {
+  tab = open_diary([svd_story()])
+  preview(tab, "Windows", [("xfail.xml", xfail_report())])
+  expect gain_cells(tab) == ["linalg.test_svd", "70", "6", "Fix on trial", "Relapsed"]
+  expect tab.count(css(".strangers")) == 0
+  tab.click("Save")
+  expect headlines(tab) == ["The next fix will need 47 clean runs"]
+  expect stored(tab).entries()[2..].map(words.title) == ["6 of 70 runs failed on Windows"]
 }
 
 test "a test that failed is added only if it's ticked, and then gets its passes too" {

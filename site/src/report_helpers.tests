@@ -30,6 +30,20 @@ pub fn report_a() -> Text {
   )
 }
 
+pub const xfail = `<skipped type="pytest.xfail" message="flaky"/>`
+pub const xfail_not_run = `<skipped type="pytest.xfail" message="[NOTRUN] hangs"/>`
+
+// 6 of its 70 runs of test_svd failed as expected, and so did an unknown test's only run.
+pub fn xfail_report() -> Text {
+  junit_xml(
+    "2026-12-08T02:00:30Z",
+    linalg("test_svd").repeat(64)
+      + linalg("test_svd", xfail).repeat(6)
+      + linalg("test_svd", xfail_not_run).repeat(2)
+      + linalg("test_lu", xfail),
+  )
+}
+
 // 5 failures in 100 runs on Windows, and then a fix, which needs 64 clean runs.
 pub fn svd_story(fixed_at: Str = "2026-12-05T10:00:00Z") -> Story {
   failing = Batch { platform: "Windows", runs: 100, failures: 5 }
