@@ -91,23 +91,39 @@ test "the digest goes by the text alone" {
   expect report_of(report_a() + "\n").digest != report_of(report_a()).digest
 }
 
-type Child = failure | error | skipped | flakyFailure | flakyError | rerunFailure | rerunError | log
+// What an element tells of the testcase that holds it.
+type Meaning = failed | not_run | failed_rerun | nothing
+
+table Child     | xml: Str                                         | meaning: Meaning {
+  failure       | "<failure/>"                                     | :failed
+  error         | "<error/>"                                       | :failed
+  xfail         | `<skipped type="pytest.xfail" message="flaky"/>` | :failed
+  bare_xfail    | `<skipped type="pytest.xfail"/>`                 | :failed
+  late_not_run  | `<skipped message="was [NOTRUN]" type="pytest.xfail">[NOTRUN]</skipped>` | :failed
+  xfail_not_run | `<skipped type="pytest.xfail" message="[NOTRUN] hangs"/>` | :not_run
+  skipped       | "<skipped/>"                                     | :not_run
+  pytest_skip   | `<skipped type="pytest.skip" message="pytest.xfail"/>` | :not_run
+  flaky_failure | "<flakyFailure/>"                                | :failed_rerun
+  flaky_error   | "<flakyError/>"                                  | :failed_rerun
+  rerun_failure | "<rerunFailure/>"                                | :failed_rerun
+  rerun_error   | "<rerunError/>"                                  | :failed_rerun
+  log           | `<log type="pytest.xfail"/>`                     | :nothing
+}
 
 test "any mix of testcases is counted as the ticket says" (cases: [(Bool, List<Child>)]) {
   var text = "", outcomes = List<(Text, Bool)>()
   for (is_first, children) in cases {
     name = if is_first { "a" } else { "b" }
-    text.add(linalg(name, children.map(child => "<{child.name}/>").join("\n")))
-    if children.has(:failure) or children.has(:error) {
+    text.add(linalg(name, children.map(child => Text(child.xml)).join("\n")))
+    meanings = children.map(child => child.meaning)
+    if meanings.has(:failed) {
       outcomes.push((name, false))
-    } else if not children.has(:skipped) {
+    } else if not meanings.has(:not_run) {
       outcomes.push((name, true))
     }
 
-    for child in children {
-      if child.name.starts_with("flaky") or child.name.starts_with("rerun") {
-        outcomes.push((name, false))
-      }
+    for meaning in meanings {
+      if meaning == :failed_rerun { outcomes.push((name, false)) }
     }
   }
 
