@@ -31,7 +31,8 @@ The diary stays in your browser, which has room for about 5 MB. That's some 250 
 ## Reading CI's reports
 
 - **Each `testcase` is one run** of the test named `classname.name`, or `name` if the `classname` is missing or empty. It failed if it holds a `failure` or an `error`. Otherwise it's no run if it holds `skipped`. Each `flakyFailure`, `flakyError`, `rerunFailure` or `rerunError` is one more run, which failed, even in a skipped `testcase`.
-- **A report gives one batch to each test of exactly that name,** even an example, with the file's name as its note. A test that failed and isn't in the diary is added only if you tick it. Other unknown tests are ignored, and so is a `testcase` whose whole name is blank.
+- **An expected failure is a failed run.** That's a `testcase` that holds `<skipped type="pytest.xfail"/>`, unless that element's `message` begins with `[NOTRUN]`, when it's only a skip.
+- **A report gives one batch to each test of exactly that name,** even an example, with the file's name as its note. A test that failed and isn't in the diary is added only if you tick it. Expected failures alone don't put it on that list. Other unknown tests are ignored, and so is a `testcase` whose whole name is blank.
 - **A report began at the earliest `timestamp` of its `testsuite` elements. One with no zone is UTC,** whatever your browser's zone. A timestamp needs a date and a time with seconds, as in `2026-12-06T02:00:00`.
 - **A clean batch is dated by the start of its minute,** so it counts as before a fix or a failure in that minute. A batch with a failure keeps its exact time.
 - **A file is refused whole** if it's malformed or isn't UTF-8, if its outermost element isn't `testsuites` or `testsuite`, if it has no timestamp or an unreadable one, if it began in the future, or if it runs one test more often than a batch can hold. The other files still go in. An entity that a `DOCTYPE` declares is never expanded, so a file that uses one counts as malformed.

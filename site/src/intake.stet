@@ -8,6 +8,10 @@ import ./junit { Report }
 import ./merge_spec { entries_at }
 import ./story { Batch, Entry, Name, Runs, Story }
 
+// An older page read some reports more kindly. A merge is refused if one id has two sets of
+// figures, so a batch whose figures differ from that page's has this after its id.
+pub const revision_mark = "*"
+
 // What a volunteer says about all the reports that they read in one go.
 pub data Source { platform: Name, author: Text }
 
@@ -98,8 +102,9 @@ pub fn batch_for(report: Report, name: Str, source: Source) -> Entry? {
 
   tally = report.tally(name)
   runs = try Runs.of(tally.runs())
+  mark = if report.revised.has(name) { revision_mark } else { "" }
   Entry {
-    id: id_prefix(report) + id_suffix(name, unicode.name_key(source.platform)),
+    id: id_prefix(report) + id_suffix(name, unicode.name_key(source.platform)) + mark,
     // A fix's time may be known only to the minute, and a tie goes against it.
     at: if tally.failures == 0 { start_of_minute(report.began) } else { report.began },
     event: :batch(Batch { platform: source.platform, runs, failures: tally.failures }),

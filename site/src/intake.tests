@@ -1,6 +1,8 @@
 import json
 import ./helpers { story_of }
-import ./report_helpers { junit_xml, linalg, moment, read_as, report_a, svd_story }
+import ./report_helpers {
+  junit_xml, linalg, moment, read_as, read_by_older_page, report_a, svd_story, xfail_report,
+}
 import ./verdict { Verdict, verdict_on }
 
 fn first_verdict(diary: Diary) -> Verdict { verdict_on(diary.stories[0], :usual) }
@@ -19,6 +21,24 @@ test "a report gives one ordinary batch, with an id that never changes" {
         author: "Ines",
       },
     ]
+}
+
+test "a report that an older page read as clean merges with our reading, and is a relapse" {
+  var ours = Diary([svd_story()]), theirs = read_by_older_page()
+  read_as(edit ours, "Windows", [xfail_report()])
+  expect ours.entries()[2].id == "report-a31a743a247b5de96e609a6e-1e4d875b8f6a2dc6*"
+  if each(false, true) { ours.merge(theirs) }
+  theirs.merge(ours)
+  ours.merge(theirs)
+  for diary in [ours, theirs] {
+    expect first_verdict(diary).stage == :relapsed and diary.entries().size == 4
+  }
+}
+
+test "a batch that an older page saved stays as it is, though its report is read again" {
+  var diary = read_by_older_page()
+  read_as(edit diary, "Windows", [xfail_report()])
+  expect diary == read_by_older_page()
 }
 
 test "a clean report from a fix's minute is before it, even if it was read first" {

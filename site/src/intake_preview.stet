@@ -48,15 +48,13 @@ pub fn gains(
 
 pub data Stranger { key name: Name, tally: Tally }
 
-// The tests that failed but aren't in the diary, with their runs from all the reports.
+// The tests that failed unexpectedly but aren't in the diary, with their runs from all the reports.
 pub fn strangers(stories: [Story], reports: [Report]) -> List<Stranger> {
   known = Set.of(stories.map(story => Text(story.name)))
   var digests = Set<Text>(), failing = Map<Name, Tally>()
   for report in reports {
-    for name, tally in report.tallies {
-      if tally.failures > 0 and not known.has(name) {
-        failing[Name.of(name) else continue] = Tally {}
-      }
+    for name in report.surprises {
+      if not known.has(name) { failing[Name.of(name) else continue] = Tally {} }
     }
   }
 

@@ -1,5 +1,5 @@
 import ./helpers { fixed, ran, story_of }
-import ./report_helpers { junit_xml, linalg, report_a, report_of, svd_story }
+import ./report_helpers { junit_xml, linalg, report_a, report_of, svd_story, xfail }
 import ./story { Entry }
 
 fn night(day: Int, cases: Str) -> Report {
@@ -42,6 +42,15 @@ test "an unknown test is offered only if it failed, with each report's runs coun
   reports = [night(10, linalg("new") + linalg("sound")), night(11, failing), night(11, failing)]
   expect strangers([named("known")], reports)
     == [Stranger { name: "linalg.new", tally: Tally { failures: 1, passes: 2 } }]
+}
+
+test "expected failures alone offer no unknown test, but count once another failure does" {
+  expected = night(10, linalg("new", xfail) + linalg("known_bad", xfail))
+  (holding, failures) =
+    each(("<failure/>", 2), (xfail + "<error/>", 2), (xfail + "<rerunError/>", 3))
+  expect strangers([], [expected]).is_empty()
+  expect strangers([], [expected, night(11, linalg("new", holding))])
+    == [Stranger { name: "linalg.new", tally: Tally { failures } }]
 }
 
 test "a real test that's absent or only skipped was never run, and an example isn't named" {

@@ -24,6 +24,8 @@ pub type Report {
   pub readonly began: Moment,
   pub readonly is_utc_assumed: Bool,
   pub readonly tallies: Map<Text, Tally>,
+  pub readonly surprises: Set<Text>,  // The tests with a failure that wasn't expected.
+  pub readonly revised: Set<Text>,  // Those whose tally differs from what an older page would read.
 }
   claim every _, tally in @tallies { tally.runs() <= max_runs }
 
@@ -47,6 +49,8 @@ pub fn read_report(file_name: Str, text: Str, now: Moment) -> Report {
     began,
     is_utc_assumed: contents.starts.any(start => not start.has_zone),
     tallies,
+    surprises: names_where(contents.cases, case => case.is_surprise()),
+    revised: names_where(contents.cases, case => case.tally() != case.unmarked().tally()),
   }
 }
 
@@ -54,25 +58,44 @@ pub fn read_report(file_name: Str, text: Str, now: Moment) -> Report {
 pub fn digest_of(text: Str) -> Text { codec.hex(sha256.sha256(text)[..12]) }
 
 // What one `testcase` element holds.
-data Case { name: Text, has_failed: Bool = false, is_skipped: Bool = false, reruns: Count = 0 }
+data Case {
+  name: Text,
+  has_failed: Bool = false,
+  is_skipped: Bool = false,
+  reruns: Count = 0,
+  is_expected_failure: Bool = false,
+}
 
 fn Case.tally(self) -> Tally {
+  is_failure = @has_failed or @is_expected_failure
   Tally {
-    failures: @reruns + if @has_failed { 1 } else { 0 },
-    passes: if @has_failed or @is_skipped { 0 } else { 1 },
+    failures: @reruns + if is_failure { 1 } else { 0 },
+    passes: if is_failure or @is_skipped { 0 } else { 1 },
   }
+}
+
+fn Case.is_surprise(self) -> Bool { @has_failed or @reruns > 0 }
+
+// Diaries hold batches from an older page, which read only this much of a case.
+fn Case.unmarked(self) -> Case {
+  Case { name: @name, has_failed: @has_failed, is_skipped: @is_skipped, reruns: @reruns }
+}
+
+fn names_where(cases: [Case], is_wanted: fn(Case) -> Bool) -> Set<Text> {
+  Set.of(cases.filter(case => is_wanted(case)).map(case => case.name))
 }
 
 fn add_up(cases: [Case]) -> Map<Text, Tally> {
   // A skipped run is never a pass, and no failure is left out.
   claim every name: Text {
-    (result.get(name) else Tally {}).passes
-      == cases.count(it => it.name == name and not it.has_failed and not it.is_skipped)
+    (result.get(name) else Tally {}).passes == cases.count(
+      it => it.name == name and not (it.has_failed or it.is_expected_failure or it.is_skipped)
+    )
   }
 
   claim every name: Text {
     (result.get(name) else Tally {}).failures
-      == cases.count(it => it.name == name and it.has_failed)
+      == cases.count(it => it.name == name and (it.has_failed or it.is_expected_failure))
         + cases.sum(it => if it.name == name { it.reruns } else { 0 })
   }
 
@@ -107,7 +130,7 @@ fn contents_of(text: Str) -> Contents {
     } else if element == "testsuite" {
       if tag.attributes.get("timestamp") is some(stamp) { contents.starts.push(start_of(stamp)) }
     } else if within is some(at) {
-      contents.cases[at].hold(element)
+      contents.cases[at].hold(element, tag)
     }
 
     open.push(within)
@@ -121,13 +144,23 @@ fn test_name(tag: Tag) -> Text {
   if class.is_empty() { name } else { "{class}.{name}" }
 }
 
-fn Case.hold(edit self, element: Str) {
+fn Case.hold(edit self, element: Str, tag: Tag) {
   match element {
     "failure" | "error" => @has_failed = true
+    "skipped" if tells_of_expected_failure(tag) => {
+      @is_skipped = true
+      @is_expected_failure = true
+    }
     "skipped" => @is_skipped = true
     "flakyFailure" | "flakyError" | "rerunFailure" | "rerunError" => @reruns += 1
     else => {}
   }
+}
+
+// pytest writes an expected failure as a skip, and says so if it didn't even run the test.
+fn tells_of_expected_failure(skipped: Tag) -> Bool {
+  skipped.attributes.get("type") == "pytest.xfail"
+    and not (skipped.attributes.get("message") else "").starts_with("[NOTRUN]")
 }
 
 fn start_of(stamp: Str) -> Start {

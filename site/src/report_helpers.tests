@@ -53,6 +53,19 @@ pub fn svd_story(fixed_at: Str = "2026-12-05T10:00:00Z") -> Story {
   story
 }
 
+// The diary that the page saved on reading `xfail_report`, when it took those failures for skips.
+pub fn read_by_older_page() -> Diary {
+  var story = svd_story()
+  story.add(Entry {
+    id: "report-a31a743a247b5de96e609a6e-1e4d875b8f6a2dc6",
+    at: moment("2026-12-08T02:00:00Z"),
+    event: :batch(Batch { platform: "Windows", runs: 64, failures: 0 }),
+    note: "nightly.xml",
+  })
+
+  Diary([story])
+}
+
 pub fn report_of(text: Str, file_name: Str = "nightly.xml") -> Report {
   junit.read_report(file_name, text, moment("2026-12-30T12:00:00Z"))
 }
