@@ -39,6 +39,8 @@ The diary stays in your browser, which has room for about 5 MB. That's some 250 
 - **Files with the same text are the same report,** whatever they're called. So **an edited report is a new one,** even if only its line endings changed, and its runs count again.
 - **Reading a report again adds nothing to a test that has it,** even after a rename, and restores nothing. While its batch counts on one platform, the test can't get it on another. To correct the platform, strike the batch out and read the report again. If you then restore the first batch, both count, each on its own platform.
 - **If two volunteers read one report, a merge counts it once. If they named different platforms, both batches stay,** since the page can't know who's right. Strike out the wrong one.
+- **A batch that an older page saved stays as it is,** though that page took expected failures for skips. Reading its report again adds nothing, so strike the batch out and log the true figures in the form.
+- **If one volunteer read a report with that page and another with this one, a merge keeps both batches.** Where their figures differ, the newer reading counts, and the older is marked "Counted already". Strike out both to be rid of the runs.
 - **A batch is known by its report, its platform and the name that its test had when it was read.** So if two volunteers call one test by two names that a report both runs, a merge keeps the runs of each name. And if you rename a test, add another under its old name and read the same report for both, the two share an entry, so a merge may take them for one test.
 
 ## Renaming a platform
@@ -102,7 +104,7 @@ See [diary.stet](site/src/diary.stet), [renaming_promises.stet](site/src/renamin
 - **A test with no batch on the renamed platform is left just as it was.** In the others, each batch on it gets the new name, or the other platform's spelling of that, even if it's struck out. Their entries are otherwise the same, and none is added.
 - **A name that no other platform has changes no test's stage,** nor its tallies and streak on any platform where it failed. That the totals, the other platforms' figures and the wording follow is only tested.
 - **An older copy of a batch is no conflict in a merge,** however many renames ago it was made.
-- **If two volunteers read one report for one test's name, and one's platform is renamed to the other's, only one of the two batches counts.** A batch is left out only while another counts that has the same report, platform, time and figures, so no failure is lost that way. Longer chains of reading, renaming and merging are only tested.
+- **If two volunteers read one report for one test's name, and one's platform is renamed to the other's, only one of the two batches counts.** A batch is left out only while another counts that has the same report, platform, time and figures, so no failure is lost that way. If the test has a batch that an older page would have read differently, the one that counts may have more failures or fewer passes instead. Longer chains of reading, renaming and merging are only tested.
 
 ### Merging
 

@@ -1,7 +1,9 @@
-// Once two platforms are one, a test may hold a report twice there, as it was read under each name.
-// Both batches stay on record, and one counts. That's worked out afresh and never saved, so no
-// merge of two volunteers' diaries can leave neither counting.
+// A test may hold a report twice on one platform: as it was read under two names that are now one,
+// or as an older page and this one each read it. Both batches stay on record, and one counts.
+// That's worked out afresh and never saved, so no merge of two volunteers' diaries can leave
+// neither counting.
 import unicode
+import ./intake { revision_mark }
 import ./story { Entry }
 
 // The entries that a test is judged by.
@@ -15,18 +17,22 @@ pub fn counted(entries: [Entry]) -> List<Entry> {
 pub fn repeats_in(entries: [Entry]) -> Set<Entry> {
   claim every entry in entries { result.has(entry) == is_repeat(entry, entries) }
 
-  // Twins have the same time, so no entry has to search the whole story.
-  var by_time = Map<Moment, List<Int>>()
+  // Two readings of a report are in the same minute, so no entry has to search the whole story.
+  var by_minute = Map<Int, List<Int>>()
   for done, entry in entries {
-    invariant every at: Moment, i: Int {
-      (by_time.get(at) else []).has(i) == (0 <= i < done and entries[i].at == at)
+    invariant every minute: Int, i: Int {
+      (by_minute.get(minute) else []).has(i) == (0 <= i < done and minute_of(entries[i]) == minute)
     }
 
-    by_time.get_or_insert(entry.at, []).push(done)
+    by_minute.get_or_insert(minute_of(entry), []).push(done)
   }
 
-  Set.of(entries.filter(entry => by_time[entry.at].any(i => gives_way(entry, entries[i]))))
+  Set.of(
+    entries.filter(entry => by_minute[minute_of(entry)].any(i => gives_way(entry, entries[i])))
+  )
 }
+
+fn minute_of(entry: Entry) -> Int { entry.at.ms().floor_div(60_000) }
 
 pub spec fn is_repeat(entry: Entry, entries: [Entry]) -> Bool {
   opaque
@@ -35,7 +41,9 @@ pub spec fn is_repeat(entry: Entry, entries: [Entry]) -> Bool {
 }
 
 // Going by id, every volunteer's diary counts the same one.
-fn gives_way(entry: Entry, other: Entry) -> Bool { other.id < entry.id and are_twins(entry, other) }
+pub fn gives_way(entry: Entry, other: Entry) -> Bool {
+  (other.id < entry.id and are_twins(entry, other)) or is_revised_by(entry, other)
+}
 
 // Two batches that were read on one platform are the runs of two names for the test, unless one's
 // id is just the other's, lengthened by `intake.free_id`.
@@ -47,12 +55,37 @@ pub fn are_twins(first: Entry, second: Entry) -> Bool {
       or second.id.starts_with(first.id))
 }
 
+// Whether `older` is an older page's reading of the runs that `newer` tells of.
+pub fn is_revised_by(older: Entry, newer: Entry) -> Bool {
+  (:batch(a), :batch(b)) = (older.event, newer.event) else return false
+  (a.runs != b.runs or a.failures != b.failures)
+    and newer.id.contains(revision_mark)
+    and not older.id.contains(revision_mark)
+    and is_no_kinder(newer, older)
+    and (unicode.name_key(a.first_platform()) != unicode.name_key(b.first_platform())
+      or older.id.starts_with(newer.id.cut_text(revision_mark).0))
+}
+
 // Whether both count, and have the same report, platform, time and figures.
 pub fn tell_of_the_same_runs(first: Entry, second: Entry) -> Bool {
   (:batch(a), :batch(b)) = (first.event, second.event) else return false
   (a.platform == b.platform and a.runs == b.runs and a.failures == b.failures)
     and first.at == second.at
-    and not first.is_struck()
+    and count_from_one_report(first, second)
+}
+
+// Whether both count and have the same report and platform, and `first` has all the failures of
+// `second` and no more passes. A clean batch is dated by its minute, and one that failed exactly.
+pub fn is_no_kinder(first: Entry, second: Entry) -> Bool {
+  (:batch(a), :batch(b)) = (first.event, second.event) else return false
+  (a.platform == b.platform and a.failures >= b.failures)
+    and a.runs - a.failures <= b.runs - b.failures
+    and (first.at == second.at or (b.failures == 0 and minute_of(first) == minute_of(second)))
+    and count_from_one_report(first, second)
+}
+
+fn count_from_one_report(first: Entry, second: Entry) -> Bool {
+  not first.is_struck()
     and not second.is_struck()
     and first.id.starts_with("report-")
     and second.id.starts_with("report-")

@@ -1,7 +1,9 @@
 import json
 import ./diary { Diary }
 import ./helpers { ran, story_of }
-import ./report_helpers { junit_xml, linalg, read_as, report_a, svd_story }
+import ./report_helpers {
+  junit_xml, linalg, read_as, read_by_older_page, report_a, svd_story, xfail, xfail_report,
+}
 import ./story { Name }
 import ./verdict { verdict_on }
 
@@ -46,6 +48,34 @@ test "a failure that was read twice counts once, until both of its batches are s
   }
 
   expect failures == [6, 6] and verdict_on(ours.stories[0], :usual).stage == :on_trial
+}
+
+test "an older page's reading of a report gives way to ours, until that's struck out" {
+  platform: Name = each("Windows", "win64")
+  var ours = Diary([svd_story()]), theirs = read_by_older_page()
+  read_as(edit ours, platform, [xfail_report()])
+  revised = copy ours.entries()[2]
+  ours.merge(theirs)
+  theirs.merge(ours)
+  for merged in [ours, theirs] {
+    var diary = copy merged
+    diary.rename_platform(platform, "Windows")
+    expect counted(diary.entries()).map(it => it.id) == ["svd-1", "svd-2", revised.id]
+    expect verdict_on(diary.stories[0], :usual).needed() == 47
+
+    diary.set_struck("svd", revised.id, true)
+    expect streak(diary) == 64
+  }
+}
+
+test "a test's runs don't give way to the expected failures of its other name" {
+  text = junit_xml("2026-12-06T02:00:00Z", linalg("test_svd") + linalg("other", xfail))
+  var ours = Diary([svd_story()]), theirs = Diary([svd_story()])
+  read_as(edit ours, "Windows", [text])
+  theirs.rename("svd", "linalg.other")
+  read_as(edit theirs, "Windows", [text])
+  ours.merge(theirs)
+  expect counted(ours.entries()).size == 4
 }
 
 test "batches that only look alike all count" {

@@ -1,13 +1,14 @@
-// What making two platforms one must never do: count a report twice, or lose its runs.
-import ./counting { are_twins, counted, is_repeat, tell_of_the_same_runs }
+// What two readings of one report must never do: count it twice, or lose its runs.
+import ./counting { are_twins, counted, is_no_kinder, is_repeat, is_revised_by, tell_of_the_same_runs }
 import ./evidence_spec { is_since_last_break }
-import ./intake { Source, batch_for }
+import ./intake { Source, batch_for, revision_mark }
 import ./junit { Report }
 import ./story { Entry, is_renamed }
 
 pub proof fn twins_never_both_count(entries: [Entry], first: Entry, second: Entry) {
   require counted(entries).has(first) and counted(entries).has(second)
   claim if are_twins(first, second) { first.id == second.id }
+  claim not is_revised_by(first, second)
 }
 
 // Two volunteers who read one report for one test make twins, once their platforms are one.
@@ -26,21 +27,32 @@ pub proof fn two_readings_become_twins(
 // So no failure is ever lost as a repeat.
 pub proof fn a_repeat_is_counted_already(entries: [Entry], entry: Entry) {
   require entries.has(entry) and is_repeat(entry, entries)
-  claim any kept in entries {
-    tell_of_the_same_runs(entry, kept) and not is_repeat(kept, entries)
+  claim any kept in entries { is_no_kinder(kept, entry) and not is_repeat(kept, entries) }
+  claim if every it in entries { not it.id.contains(revision_mark) } {
+    any kept in entries { tell_of_the_same_runs(entry, kept) and not is_repeat(kept, entries) }
   }
 
-  // Of all the batches that tell of these runs, the one with the first id gives way to none.
+  // Of all the batches that tell of these runs, the one with the first id gives way to no twin.
   if entries.filter(it => tell_of_the_same_runs(entry, it)).min_by(it => it.id) is some(kept) {
-    prove tell_of_the_same_runs(entry, kept) and not is_repeat(kept, entries)
+    prove if every it in entries { not it.id.contains(revision_mark) } {
+      tell_of_the_same_runs(entry, kept) and not is_repeat(kept, entries)
+    }
   }
+
+  if entries.filter(it => is_no_kinder(it, entry)).min_by(it => (kindness(it), it.id)) is some(kept) {
+    prove is_no_kinder(kept, entry) and not is_repeat(kept, entries)
+  }
+}
+
+fn kindness(entry: Entry) -> Int {
+  if entry.event is :batch(batch) { batch.runs - 2 * batch.failures } else { 0 }
 }
 
 pub proof fn repeats_never_move_the_streak(entries: [Entry], at: Moment) {
   claim is_since_last_break(counted(entries), at) == is_since_last_break(entries, at)
 
   prove every entry in entries {
-    any kept in counted(entries) { kept == entry or tell_of_the_same_runs(entry, kept) }
+    any kept in counted(entries) { kept == entry or is_no_kinder(kept, entry) }
   } by {
     if is_repeat(entry, entries) { a_repeat_is_counted_already(entries, entry) }
   }

@@ -1,6 +1,6 @@
 // What renaming a platform must never do to a volunteer: change a verdict by the name alone, or be
 // refused in a merge.
-import ./counting { are_twins, counted, is_repeat }
+import ./counting { counted, gives_way, is_repeat }
 import ./diary { Diary }
 import ./evidence { Standing }
 import ./evidence_spec {
@@ -78,7 +78,7 @@ proof fn the_same_entries_count(before: [Entry], after: [Entry], from: Text, to:
   claim is_plain_rename(counted(before), counted(after), from, to)
 
   prove every i, was in before {
-    every j, other in before { are_twins(was, other) == are_twins(after[i], after[j]) }
+    every j, other in before { gives_way(was, other) == gives_way(after[i], after[j]) }
   }
 
   prove every i, was in before { is_repeat(was, before) == is_repeat(after[i], after) }
