@@ -2,7 +2,7 @@ import test_tabs { BrowserTab, css, open_tab }
 import ./helpers { fixed, hour, ran, story_of, struck }
 import ./odds { Confidence }
 import ./page_helpers { open_diary, open_story, story_on_trial }
-import ./report_helpers { december, split_story, svd_story }
+import ./report_helpers { december, junit_xml, linalg, read_as, split_story, svd_story }
 import ./story { Batch, Entry, Name, Story }
 
 with test_tabs
@@ -358,6 +358,21 @@ test "a file's test that may be either of two of ours goes into one, with a warn
   expect tab.texts(css(".reports p")) == [
     "ines.json was merged, and had 0 new tests and {added}. Your test_qr got the entries of the file's {theirs.name}, but your linalg.test_qr may be the same test, and may have missed them.",
   ]
+}
+
+test "a failure that arrives under “name (2)” brings a warning the first time" {
+  var ours = svd_with([december(6, "Windows", 70)]), theirs = Diary()
+  ours.rename("svd", "test_svd")
+  theirs.merge(ours)
+  failing = junit_xml("2026-12-08T02:00:00Z", linalg("test_svd", "<failure/>"))
+  ticked: List<Name> = ["linalg.test_svd"]
+  read_as(edit theirs, "Windows", [failing], wanted: Map.of(ticked, name => (name, "ticked")))
+  ours.rename("svd", "linalg.test_svd")
+  tab = open_merged(ours, theirs)
+  expect stored(tab).stories.map(it => (it.name, it.entries.count(entry => entry.is_failure())))
+    == [("linalg.test_svd", 1), ("linalg.test_svd (2)", 1)]
+  expect merge_report(tab)
+    == "bob.json was merged, and had 1 new test and 1 new entry. Your linalg.test_svd (2) got the entries of the file's linalg.test_svd, but your linalg.test_svd may be the same test, and may have missed them."
 }
 
 test "our own download brings no warning, though two tests' names are alike" {
