@@ -411,8 +411,8 @@ test "a report warns of just the real tests of ours that may have missed a file'
 
   var expected = ""
   for i, sent in theirs.stories {
-    ours = after.stories[..before.stories.size]
-    home = ours.first_where(it => it.entries.has(ran(10 + i, "Linux", 9, 1))) else continue
+    failure = ran(10 + i, "Linux", 9, 1)
+    home = after.stories.first_where(it => it.entries.has(failure)) else panic("it was merged")
     for other in before.stories {
       if other.id == home.id or other.id == "example-0" { continue }
       if other.name == sent.name or other.entries.any(entry => sent.entries.has(entry)) {
