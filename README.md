@@ -25,7 +25,7 @@ The diary stays in your browser, which has room for about 5 MB. That's some 250 
 - **The form takes a time to the minute, and a tie in that minute goes against the fix.** Clean runs from just now are dated by your clock, and a failure or a fix from just now follows every entry that counts. An entry that's struck out dates nothing.
 - **In a merge, the copy of an entry that's been corrected more often wins,** though it may not be the later one. So a file can strike out a failure of yours without asking. The report names each entry of yours that it struck out or restored.
 - **A file may be an hour ahead, and its dates are taken as true.** So its runs from just before your fix can count toward it, and your failure from just after its fix can seem to be before it. The same goes for a typed minute and an entry in it that's merged later.
-- **A file's test goes into just one of yours.** If it also has the name or an entry of another real test of yours, the page can't know whether they're one test, so that other can stay probably fixed after a failure. The report warns of this. It names both, and says which got the entries. Once two of your tests share an entry, even your own backup brings that warning.
+- **A file's test goes into just one of yours.** If it also has the name or an entry of another real test of yours, the page can't know whether they're one test, so that other can stay probably fixed after a failure. The report warns of this, even if the entries went into a new test. It names both, and says which got the entries. Once two of your tests share an entry, even your own backup brings that warning.
 - **A file that misuses an id is refused whole.** That's one that gives an id to two tests or to two different entries, or one of your entries' ids to something else. It can happen if the file was edited by hand.
 
 ## Reading CI's reports
@@ -115,7 +115,7 @@ See [merge_promises.stet](site/src/merge_promises.stet) and [merge_spec.stet](si
 - **A merge never moves a batch of yours to another platform,** and a new batch is on one that the file gives it, capitals aside. The warning about platforms whose names differ is only tested.
 - Each story gains the entries of the file's matching stories, each once, and no others. An entry is struck out or restored only to match a copy that's been corrected more often.
 - A story is matched by its id, or else by a shared entry, or else by its name. Your tests' names and your bar for luck stay. An example is matched only by its id, so it's never paired with a real test.
-- The other tests that may have missed a file's entries are all found, and no more: they're your real tests that share a name or an entry with the file's, and aren't the one that it's matched with. That the report names them is only tested.
+- The other tests that may have missed a file's entries are all found, and no more: they're your real tests that share a name or an entry with the file's, and aren't the one that it's matched with. A warning is written for each, wherever the entries went. Its wording, and that the report shows it, is only tested.
 - A merge is refused, and changes nothing, exactly when the file uses an id for two different entries, or for one that differs from yours. Notes, authors and the examples' dates aren't compared, and platforms are compared as they were first logged.
 
 ### The page
@@ -149,7 +149,7 @@ The arithmetic takes runs to be independent, and entries to be dated truly. Noth
 - An entry can't be edited. Strike it out and log it again. It stays in sight, counts for nothing and can be restored.
 - The timeline, a card's row of dots and the record fold four or more clean batches on one platform into one item, if no fix or failure of that test comes between them. The item stands where its latest batch would, and opens in the record. An entry that's struck out is never folded, and doesn't split a fold. Batches that are counted already show only in the record, and fold apart from the others. A card shows the latest 16 items.
 - A batch has 1 to 1,000,000 runs. A time in the future is refused, and so is a file with an entry more than an hour ahead, until that's struck out.
-- A merge brings back a test that you deleted, if the file has it. A test that has a name of yours but doesn't match arrives as "name (2)". That happens if either is an example, or if the file has renamed yours and reused its name.
+- A merge brings back a test that you deleted, if the file has it. A test that has a name of yours but doesn't match arrives as "name (2)". That happens if either is an example, or if the file also has your test under another name. If yours is a real test, the report warns of it.
 - If a save fails, the change stays in that tab and can still be downloaded. Every screen says so, and the browser asks before you leave. The next save tries again, unless another tab has saved meanwhile.
 - If the saved diary can't be read, every screen says so, and offers to download its text exactly as it's stored, to be mended and merged back. That changes nothing. The next save ends the offer, and keeps the text aside in the browser's storage, where only the developer tools reach it.
 - A form that's half filled in is lost at a reload, and so is a preview of reports.

@@ -1,5 +1,7 @@
 // What two readings of one report must never do: count it twice, or lose its runs.
-import ./counting { are_twins, counted, is_no_kinder, is_repeat, is_revised_by, tell_of_the_same_runs }
+import ./counting {
+  are_twins, counted, is_no_kinder, is_repeat, is_revised_by, tell_of_the_same_runs,
+}
 import ./evidence_spec { is_since_last_break }
 import ./intake { Source, batch_for, revision_mark }
 import ./junit { Report }
@@ -29,7 +31,9 @@ pub proof fn a_repeat_is_counted_already(entries: [Entry], entry: Entry) {
   require entries.has(entry) and is_repeat(entry, entries)
   claim any kept in entries { is_no_kinder(kept, entry) and not is_repeat(kept, entries) }
   claim if every it in entries { not it.id.contains(revision_mark) } {
-    any kept in entries { tell_of_the_same_runs(entry, kept) and not is_repeat(kept, entries) }
+    any kept in entries {
+      tell_of_the_same_runs(entry, kept) and not is_repeat(kept, entries)
+    }
   }
 
   // Of all the batches that tell of these runs, the one with the first id gives way to no twin.
@@ -39,7 +43,8 @@ pub proof fn a_repeat_is_counted_already(entries: [Entry], entry: Entry) {
     }
   }
 
-  if entries.filter(it => is_no_kinder(it, entry)).min_by(it => (kindness(it), it.id)) is some(kept) {
+  if entries.filter(it => is_no_kinder(it, entry)).min_by(it => (kindness(it), it.id))
+      is some(kept) {
     prove is_no_kinder(kept, entry) and not is_repeat(kept, entries)
   }
 }

@@ -6,7 +6,9 @@ import uploads
 import widgets/dialog
 import ./diary { Conflict, Diary }
 import ./matching { disputed_platforms, homes_of, passed_over }
+import ./merge_spec { may_have_missed }
 import ./saved
+import ./story { Story }
 import ./words { count }
 
 // Clocks differ a little. An entry from far ahead would make every real run look older than it.
@@ -43,7 +45,7 @@ fn merge_text(text: Str?) -> Text {
   before = saved.merge(theirs) catch Conflict(_) { return BadFile.conflicting.message }
   what_changed(before, saved.diary)
     + what_is_disputed(before, theirs)
-    + what_is_in_doubt(before, theirs)
+    + what_is_in_doubt(before, theirs, saved.diary)
 }
 
 fn what_changed(before: Diary, after: Diary) -> Text {
@@ -71,18 +73,8 @@ fn what_is_disputed(ours: Diary, theirs: Diary) -> Text {
 }
 
 // `ours` is the diary from before the merge.
-fn what_is_in_doubt(ours: Diary, theirs: Diary) -> Text {
-  var said = ""
-  homes = homes_of(theirs.stories, ours.stories)
-  for i, others in passed_over(theirs.stories, homes, ours.stories) {
-    home = ours.find(homes[i]) else continue
-    for at in others {
-      said.add(
-        " Your {home.name} got the entries of the file's {theirs.stories[i].name}, but your {ours.stories[at].name} may be the same test, and may have missed them."
-      )
-    }
-  }
-
+fn what_is_in_doubt(ours: Diary, theirs: Diary, merged: Diary) -> Text {
+  var said = tests_in_doubt(ours, theirs, merged).map(warnings => warnings.join("")).join("")
   if theirs.confidence != ours.confidence {
     said.add(
       " The file's bar for luck is {words.chance(theirs.confidence.doubt)}, and yours is still {words.chance(ours.confidence.doubt)}. You can change yours in “How it decides”."
@@ -90,6 +82,30 @@ fn what_is_in_doubt(ours: Diary, theirs: Diary) -> Text {
   }
 
   said
+}
+
+// The warnings about each of the file's tests.
+fn tests_in_doubt(ours: Diary, theirs: Diary, merged: Diary) -> List<List<Text>> {
+  // Wherever the entries went, each test of ours that may have missed them gets a warning.
+  spec places = homes_of(theirs.stories, ours.stories)
+  claim every i, sent in theirs.stories {
+    every story in ours.stories {
+      if may_have_missed(story, sent, places[i]) {
+        merged.find(places[i]) is some(home) and result[i].has(warning(home, sent, story))
+      }
+    }
+  }
+
+  homes = homes_of(theirs.stories, ours.stories)
+  missed = passed_over(theirs.stories, homes, ours.stories)
+  List.filled_by(homes.size, i => {
+    home = merged.find(homes[i]) else panic("a merge gives each of the file's tests a home")
+    missed[i].map(at => warning(home, theirs.stories[i], ours.stories[at]))
+  })
+}
+
+fn warning(home: Story, sent: Story, missed: Story) -> Text {
+  " Your {home.name} got the entries of the file's {sent.name}, but your {missed.name} may be the same test, and may have missed them."
 }
 
 fn download() {

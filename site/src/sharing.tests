@@ -423,7 +423,7 @@ test "a report warns of just the real tests of ours that may have missed a file'
     }
   }
 
-  expect what_is_in_doubt(before, theirs) == expected
+  expect what_is_in_doubt(before, theirs, after) == expected
 }
 
 test "an unreadable diary can be downloaded, mended and merged back" {

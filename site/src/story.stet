@@ -138,8 +138,8 @@ pub fn Story.rename_platform(edit self, from: Str, to: Name) {
   @entries = @entries.map(entry => entry.renamed(from, to))
 }
 
-// Takes in an entry from another volunteer's copy of this story. A batch that's here already stays on
-// its platform, since there's no knowing whose name for that is right.
+// Takes in an entry from another volunteer's copy of this story. A batch that's here already stays
+// on its platform, since there's no knowing whose name for that is right.
 pub fn Story.merge(edit self, theirs: Entry) {
   claim @name == old @name
   claim any entry in @entries {
