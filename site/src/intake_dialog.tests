@@ -148,6 +148,25 @@ test "an expected failure is a failed run, but offers no unknown test" {
   expect stored(tab).entries()[2..].map(words.title) == ["6 of 70 runs failed on Windows"]
 }
 
+test "a case whose status says that it didn't run, or that it failed, is no pass" {
+  idle: List<Text> = ["disabled", "notrun", "Skipped"]
+  cases = linalg("test_svd").repeat(10)
+    + linalg("test_svd", status: "run").repeat(3)
+    + idle.map(it => linalg("test_svd", status: it).repeat(20)).join("")
+  tab = open_diary([svd_story()])
+  preview(tab, "Windows", [("idle.xml", junit_xml("2026-12-06T02:00:00Z", cases))])
+  expect gain_cells(tab) == ["linalg.test_svd", "13", "0", "Fix on trial", "Fix on trial"]
+  tab.click("Save")
+  expect headlines(tab) == ["51 more clean runs to go"]
+
+  failed =
+    each(linalg("test_svd", status: "failed"), linalg("test_svd", "<failure/>", status: "notrun"))
+  preview(tab, "Windows", [("red.xml", junit_xml("2026-12-08T02:00:00Z", failed))])
+  expect gain_cells(tab) == ["linalg.test_svd", "1", "1", "Fix on trial", "Relapsed"]
+  tab.click("Save")
+  expect tab.texts(css(".board .stage-relapsed h3")) == ["linalg.test_svd"]
+}
+
 test "a test that failed is added only if it's ticked, and then gets its passes too" {
   nights = List.filled_by(20, i => {
     held = if i == 7 { "<failure/>" } else { "" }

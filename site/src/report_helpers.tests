@@ -18,8 +18,9 @@ pub fn suites(inner: Str) -> Text {
 pub fn junit_xml(timestamp: Str, cases: Str) -> Text { suites(suite(timestamp, cases)) }
 
 // One testcase element of linalg.NAME.
-pub fn linalg(name: Str, holding: Str = "") -> Text {
-  tag = "testcase classname=\"linalg\" name=\"{name}\""
+pub fn linalg(name: Str, holding: Str = "", status: Str? = none) -> Text {
+  marked = if status is some(it) { " status=\"{it}\"" } else { "" }
+  tag = "testcase classname=\"linalg\" name=\"{name}\"{marked}"
   if holding.is_empty() { "<{tag}/>" } else { "<{tag}>{holding}</testcase>" }
 }
 
