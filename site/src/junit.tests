@@ -91,7 +91,7 @@ test "the digest goes by the text alone" {
   expect report_of(report_a() + "\n").digest != report_of(report_a()).digest
 }
 
-// What an element tells of the testcase that holds it.
+// What a child or a status tells of its testcase.
 type Meaning = failed | not_run | failed_rerun | nothing
 
 table Child     | xml: Str                                         | meaning: Meaning {
@@ -110,12 +110,26 @@ table Child     | xml: Str                                         | meaning: Me
   log           | `<log type="pytest.xfail"/>`                     | :nothing
 }
 
-test "any mix of testcases is counted as the ticket says" (cases: [(Bool, List<Child>)]) {
+table Said   | status: Str? | meaning: Meaning {
+  absent     | none         | :nothing
+  blank      | ""           | :nothing
+  ran        | "run"        | :nothing
+  passed     | "passed"     | :nothing
+  failing    | "failure"    | :nothing
+  short_fail | "fail"       | :failed
+  failed     | "failed"     | :failed
+  loud_error | "ERROR"      | :failed
+  disabled   | "disabled"   | :not_run
+  not_run    | "NotRun"     | :not_run
+  skipped    | "skipped"    | :not_run
+}
+
+test "any mix of testcases is counted as the ticket says" (cases: [(Bool, Said, List<Child>)]) {
   var text = "", outcomes = List<(Text, Bool)>()
-  for (is_first, children) in cases {
+  for (is_first, said, children) in cases {
     name = if is_first { "a" } else { "b" }
-    text.add(linalg(name, children.map(child => Text(child.xml)).join("\n")))
-    meanings = children.map(child => child.meaning)
+    text.add(linalg(name, children.map(child => Text(child.xml)).join("\n"), status: said.status))
+    meanings = children.map(child => child.meaning) + [said.meaning]
     if meanings.has(:failed) {
       outcomes.push((name, false))
     } else if not meanings.has(:not_run) {
