@@ -32,6 +32,7 @@ The diary stays in your browser, which has room for about 5 MB. That's some 250 
 
 - **Each `testcase` is one run** of the test named `classname.name`, or `name` if the `classname` is missing or empty. It failed if it holds a `failure` or an `error`. Otherwise it's no run if it holds `skipped`. Each `flakyFailure`, `flakyError`, `rerunFailure` or `rerunError` is one more run, which failed, even in a skipped `testcase`.
 - **An expected failure is a failed run.** That's a `testcase` that holds `<skipped type="pytest.xfail"/>`, unless that element's `message` begins with `[NOTRUN]`, when it's only a skip.
+- **A `status` of `fail`, `failed` or `error` is a failed run,** capitals aside. One of `disabled`, `notrun` or `skipped` is as if the `testcase` held `skipped`, and any other changes nothing. A sign of failure outranks every sign of a skip.
 - **A report gives one batch to each test of exactly that name,** even an example, with the file's name as its note. A test that failed and isn't in the diary is added only if you tick it. Expected failures alone don't put it on that list. Other unknown tests are ignored, and so is a `testcase` whose whole name is blank.
 - **A report began at the earliest `timestamp` of its `testsuite` elements. One with no zone is UTC,** whatever your browser's zone. A timestamp needs a date and a time with seconds, as in `2026-12-06T02:00:00`.
 - **A clean batch is dated by the start of its minute,** so it counts as before a fix or a failure in that minute. A batch with a failure keeps its exact time.
@@ -39,8 +40,8 @@ The diary stays in your browser, which has room for about 5 MB. That's some 250 
 - **Files with the same text are the same report,** whatever they're called. So **an edited report is a new one,** even if only its line endings changed, and its runs count again.
 - **Reading a report again adds nothing to a test that has it,** even after a rename, and restores nothing. While its batch counts on one platform, the test can't get it on another. To correct the platform, strike the batch out and read the report again. If you then restore the first batch, both count, each on its own platform.
 - **If two volunteers read one report, a merge counts it once. If they named different platforms, both batches stay,** since the page can't know who's right. Strike out the wrong one.
-- **A batch that an older page saved stays as it is,** though that page took expected failures for skips. Reading its report again adds nothing, so strike the batch out and log the true figures in the form.
-- **If one volunteer read a report with that page and another with this one, a merge keeps both batches.** Where their figures differ, the newer reading counts, and the older is marked "Counted already". Strike out both to be rid of the runs.
+- **A batch that an older page saved stays as it is,** though that page took expected failures for skips and ignored `status`. Reading its report again adds nothing, so strike the batch out and log the true figures in the form.
+- **If one volunteer read a report with that page and another with this one, a merge keeps both batches.** Where their figures differ, the newer reading counts, and the older is marked "Counted already". Strike out both to be rid of the runs. If the report never ran the test at all, there's no newer batch, so the older one counts until it's struck out.
 - **A batch is known by its report, its platform and the name that its test had when it was read.** So if two volunteers call one test by two names that a report both runs, a merge keeps the runs of each name. And if you rename a test, add another under its old name and read the same report for both, the two share an entry, so a merge may take them for one test.
 
 ## Renaming a platform
@@ -89,9 +90,9 @@ See [entry_input.stet](site/src/entry_input.stet). These proofs start from the f
 
 ### Reports
 
-See [intake_spec.stet](site/src/intake_spec.stet), [intake_promises.stet](site/src/intake_promises.stet) and [junit.stet](site/src/junit.stet). These proofs start once the XML has been read. Finding each `testcase` and timestamp, and telling whether a case failed or was skipped, is only tested. So is that an entry's id tells different reports, tests and platforms apart, which rests on SHA-256.
+See [intake_spec.stet](site/src/intake_spec.stet), [intake_promises.stet](site/src/intake_promises.stet) and [junit.stet](site/src/junit.stet). These proofs start once the XML has been read. Finding each `testcase` and timestamp, and finding the marks that say a case failed or didn't run, is only tested. So is that an entry's id tells different reports, tests and platforms apart, which rests on SHA-256, and that an older page's reading of a report merges with this one's and gives way to it.
 
-- **A skipped run is never a pass, and a failed one is never saved as clean.** A test's passes are its cases that neither failed nor were skipped, and its failures are those that failed and their reruns. Its batch has just those figures. A case counts as skipped only if it holds `skipped`, so one that's only marked `status="disabled"` is a pass.
+- **A case that was found to be marked as failed or not run is never a pass, and a failed one is never saved as clean.** A test's passes are its cases that have no such mark, and its failures are those that failed, as expected or not, and their reruns. Its batch has just those figures.
 - **A test gains a report's batch exactly when it has a run there, and has no batch of that report that counts or is on that platform.** It gains nothing else, the batch's id is new to it, and its other entries stay as they were. So reading the same reports again on that platform adds nothing, and restores nothing.
 - **Two volunteers who read one text, for one test's name and one platform, make copies of one entry,** whatever their files' names and their clocks. A merge adds no copy to a test that has one. That it pairs the right tests is under Merging.
 - A report began at its earliest timestamp. A clean batch that began before a fix, or in its minute, adds nothing to the streak. A batch with a failure is dated exactly when its report began, even if the failure was in a later suite. No report that's accepted began in the future.

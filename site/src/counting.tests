@@ -2,10 +2,11 @@ import json
 import ./diary { Diary }
 import ./helpers { ran, story_of }
 import ./report_helpers {
-  junit_xml, linalg, read_as, read_by_older_page, report_a, svd_story, xfail, xfail_report,
+  junit_xml, linalg, moment, read_as, read_by_older_page, report_a, svd_story, xfail, xfail_report,
 }
-import ./story { Name }
+import ./story { Batch, Name, Runs }
 import ./verdict { verdict_on }
+import ./junit
 
 fn streak(diary: Diary) -> Int { verdict_on(diary.stories[0], :usual).streak() }
 
@@ -135,5 +136,47 @@ test "however three volunteers read, strike out, rename and merge, a report coun
     expect Set.of(entries.map(entry => entry.id)).size == entries.size
     expect runs_counting(counted(entries)).sorted()
       == Set.of(runs_counting(entries)).keys().sorted()
+  }
+}
+
+// How each kind of testcase was read by the older page, and is now.
+table Kind      | holding: Str | status: Str? | was: Outcome | now: Outcome {
+  plain         | ""           | none         | :pass        | :pass
+  failure       | "<failure/>" | "failed"     | :failure     | :failure
+  skipped       | "<skipped/>" | "skipped"    | :no_run      | :no_run
+  expected      | xfail        | none         | :no_run      | :failure
+  disabled      | ""           | "disabled"   | :pass        | :no_run
+  marked_failed | ""           | "failed"     | :pass        | :failure
+}
+
+type Outcome = pass | failure | no_run
+
+test "whatever an older page made of a report, a merge counts it once, as it's read now" (
+  kinds: List<Kind>,
+) {
+  // With no run at all, this page would save no batch for the older one to give way to.
+  cases = kinds + [each(Kind.plain, :marked_failed)]
+  text = junit_xml(
+    "2026-12-06T02:00:30Z",
+    cases.map(it => linalg("test_svd", it.holding, status: it.status)).join(""),
+  )
+
+  runs = Runs.of(cases.count(it => it.was != :no_run)) else panic("the last case was a run")
+  failures = cases.count(it => it.was == :failure)
+  var ours = Diary([story_of([], name: "linalg.test_svd")]), theirs = copy ours
+  theirs.log("solve", Entry {
+    id: "report-{junit.digest_of(text)}-1e4d875b8f6a2dc6",
+    at: moment(if failures == 0 { "2026-12-06T02:00:00Z" } else { "2026-12-06T02:00:30Z" }),
+    event: :batch(Batch { platform: "Windows", runs, failures }),
+  })
+
+  read_as(edit ours, "Windows", [text])
+  sent = copy ours
+  ours.merge(theirs)
+  theirs.merge(sent)
+  for diary in [ours, theirs] {
+    expect diary.entries().size == if cases.all(it => it.was == it.now) { 1 } else { 2 }
+    expect counted(diary.entries()).map(it => (it.passes_on("Windows"), it.failures_on("Windows")))
+      == [(cases.count(it => it.now == :pass), cases.count(it => it.now == :failure))]
   }
 }

@@ -53,6 +53,12 @@ test "expected failures alone offer no unknown test, but count once another fail
     == [Stranger { name: "linalg.new", tally: Tally { failures } }]
 }
 
+test "a status of failed offers an unknown test, and a test that's disabled was never run" {
+  reports = [night(10, linalg("new", xfail, status: "Failed") + linalg("off", status: "disabled"))]
+  expect strangers([], reports) == [Stranger { name: "linalg.new", tally: Tally { failures: 1 } }]
+  expect never_run([named("off")], reports) == ["linalg.off"]
+}
+
 test "a real test that's absent or only skipped was never run, and an example isn't named" {
   stories = [named("absent"), named("skipped"), named("run"), story_of([], id: "example-1")]
   reports = [night(10, linalg("skipped", "<skipped/>")), night(11, linalg("run", "<error/>"))]

@@ -57,24 +57,27 @@ pub fn read_report(file_name: Str, text: Str, now: Moment) -> Report {
 // Saved entries' ids are made of these, so a change here would let old reports count again.
 pub fn digest_of(text: Str) -> Text { codec.hex(sha256.sha256(text)[..12]) }
 
-// What one `testcase` element holds.
+type Status = failed | not_run | other
+
+// What one `testcase` element holds, and how it's marked.
 data Case {
   name: Text,
   has_failed: Bool = false,
   is_skipped: Bool = false,
   reruns: Count = 0,
   is_expected_failure: Bool = false,
+  status: Status = :other,
 }
 
 fn Case.tally(self) -> Tally {
-  is_failure = @has_failed or @is_expected_failure
+  is_failure = @has_failed or @is_expected_failure or @status == :failed
   Tally {
     failures: @reruns + if is_failure { 1 } else { 0 },
-    passes: if is_failure or @is_skipped { 0 } else { 1 },
+    passes: if is_failure or @is_skipped or @status == :not_run { 0 } else { 1 },
   }
 }
 
-fn Case.is_surprise(self) -> Bool { @has_failed or @reruns > 0 }
+fn Case.is_surprise(self) -> Bool { @has_failed or @status == :failed or @reruns > 0 }
 
 // Diaries hold batches from an older page, which read only this much of a case.
 fn Case.unmarked(self) -> Case {
@@ -86,17 +89,18 @@ fn names_where(cases: [Case], is_wanted: fn(Case) -> Bool) -> Set<Text> {
 }
 
 fn add_up(cases: [Case]) -> Map<Text, Tally> {
-  // A skipped run is never a pass, and no failure is left out.
+  // A case that's marked in any way as failed or not run is never a pass, and no failure is left
+  // out.
   claim every name: Text {
-    (result.get(name) else Tally {}).passes == cases.count(
-      it => it.name == name and not (it.has_failed or it.is_expected_failure or it.is_skipped)
-    )
+    (result.get(name) else Tally {}).passes
+      == cases.count(it => it == Case { name, reruns: it.reruns })
   }
 
   claim every name: Text {
     (result.get(name) else Tally {}).failures
-      == cases.count(it => it.name == name and (it.has_failed or it.is_expected_failure))
-        + cases.sum(it => if it.name == name { it.reruns } else { 0 })
+      == cases.count(
+        it => it.name == name and (it.has_failed or it.is_expected_failure or it.status == :failed)
+      ) + cases.sum(it => if it.name == name { it.reruns } else { 0 })
   }
 
   var tallies = Map<Text, Tally>()
@@ -126,7 +130,7 @@ fn contents_of(text: Str) -> Contents {
     var within: Int? = open.last() else none
     if element == "testcase" {
       within = contents.cases.size
-      contents.cases.push(Case { name: test_name(tag) })
+      contents.cases.push(Case { name: test_name(tag), status: status_of(tag) })
     } else if element == "testsuite" {
       if tag.attributes.get("timestamp") is some(stamp) { contents.starts.push(start_of(stamp)) }
     } else if within is some(at) {
@@ -142,6 +146,14 @@ fn contents_of(text: Str) -> Contents {
 fn test_name(tag: Tag) -> Text {
   (class, name) = (tag.attributes.get("classname") else "", tag.attributes.get("name") else "")
   if class.is_empty() { name } else { "{class}.{name}" }
+}
+
+fn status_of(testcase: Tag) -> Status {
+  match (testcase.attributes.get("status") else "").lower_ascii() {
+    "fail" | "failed" | "error" => :failed
+    "disabled" | "notrun" | "skipped" => :not_run
+    else => :other
+  }
 }
 
 fn Case.hold(edit self, element: Str, tag: Tag) {

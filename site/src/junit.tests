@@ -22,6 +22,9 @@ test "what a testcase holds decides its runs" {
     ("<flakyFailure><stackTrace/></flakyFailure><flakyError/>", 2, 1),
     ("<failure/><rerunFailure/><rerunError/>", 3, 0),
     ("<skipped/><flakyFailure/>", 1, 0),
+    (`<skipped type="pytest.xfail"/>`, 1, 0),
+    (`<skipped type="pytest.xfail" message="was [NOTRUN]"/>`, 1, 0),
+    (`<skipped type="pytest.xfail" message="[NOTRUN]"/>`, 0, 0),
   )
   report = report_of(junit_xml(night, linalg("test_svd", holding)))
   expect report.tally("linalg.test_svd") == Tally { failures, passes }
