@@ -3,7 +3,9 @@ import test_tabs { BrowserTab, becomes_true, css, open_blank_tab, open_tab }
 import ./diary { Diary }
 import ./helpers { story_of }
 import ./page_helpers { open_diary }
-import ./report_helpers { junit_xml, linalg, report_a, suite, suites, svd_story, xfail_report }
+import ./report_helpers {
+  december, junit_xml, linalg, report_a, suite, suites, svd_story, xfail_report,
+}
 import ./words
 
 with test_tabs
@@ -230,6 +232,25 @@ test "each bad file is named with its reason, and the others still go in" {
   ]
   tab.click("Save")
   expect headlines(tab) == ["1 more clean run to go"] and stored(tab).entries().size == 3
+}
+
+test "a report with a placeholder date is refused, so its failure can't help the fix" {
+  var story = svd_story()
+  story.add(december(6, "Windows", 60))
+  (placeholder, failure) = ("1970-01-01T00:00:00", linalg("test_svd", "<failure/>"))
+  tab = open_diary([story])
+  expect headlines(tab) == ["4 more clean runs to go"]
+  preview(tab, "Windows", [
+    ("epoch.xml", junit_xml(placeholder, failure)),
+    ("mixed.xml", suites(suite(placeholder, "") + suite("2026-12-08T02:00:00Z", failure))),
+    ("pass.xml", junit_xml("2026-12-07T02:00:00Z", linalg("test_svd"))),
+  ])
+  refusals = tab.texts(css(".refused li"))
+  tab.click("Save")
+  expect headlines(tab) == ["3 more clean runs to go"]
+
+  why = "has a timestamp before the year 2000, which must be a placeholder, so there's no telling whether it ran before a fix."
+  expect refusals == ["epoch.xml {why}", "mixed.xml {why}"]
 }
 
 test "Cancel forgets the files and the ticks, and the same file can be chosen again" {
