@@ -6,6 +6,9 @@ import ./odds { Count, Tally }
 import ./story { max_runs }
 import ./xml_tags { Malformed, Scanner, Tag }
 
+// A clock that was never set gives an earlier date, such as 1970.
+const year_2000 = time.parse("2000-01-01T00:00:00Z") else panic("it's a timestamp")
+
 // Each message is the end of a sentence about the file.
 pub table BadReport | message: Str {
   not_text          | "couldn't be read as UTF-8 text."
@@ -28,6 +31,7 @@ pub type Report {
   pub readonly revised: Set<Text>,  // Those whose tally differs from what an older page would read.
 }
   claim every _, tally in @tallies { tally.runs() <= max_runs }
+  claim @began >= year_2000
 
 pub fn Report.tally(self, name: Str) -> Tally { @tallies.get(name) else Tally {} }
 

@@ -77,6 +77,33 @@ test "a report may have begun just now, and no later" {
   expect report_of(suite("2026-12-30T12:00:00.001Z", "")) fails BadReport.from_future
 }
 
+// The times around midnight are on the other side of it in UTC.
+table Stamp   | text: Str                     | is_too_early: Bool {
+  year_one    | "0001-01-01T00:00:00"         | true
+  epoch       | "1970-01-01T00:00:00"         | true
+  just_before | "1999-12-31T23:59:59.999999Z" | true
+  east        | "2000-01-01T00:30:00+01:00"   | true
+  west        | "1999-12-31T23:30:00-01:00"   | false
+  midnight    | "2000-01-01T00:00:00Z"        | false
+  recent      | night                         | false
+}
+
+test "a file is refused just when one of its suites is dated before 2000 in UTC" (
+  first: Stamp,
+  others: List<Stamp>,
+) {
+  text = suites(suite(first.text, others.map(it => suite(it.text, linalg("a"))).join("")))
+  refusal = {
+    _ = report_of(text)
+    ""
+  } catch bad {
+    bad.message
+  }
+
+  is_too_early = first.is_too_early or others.any(it => it.is_too_early)
+  expect if is_too_early { refusal.contains("before the year 2000") } else { refusal.is_empty() }
+}
+
 test "a report that's cut off anywhere is refused" {
   text = junit_xml(night, linalg("test_svd") + linalg("test_svd", "<failure>x</failure>")).trim()
   for size in 1..text.size { expect report_of(text[..size]) fails BadReport.malformed }
