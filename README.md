@@ -35,8 +35,9 @@ The diary stays in your browser, which has room for about 5 MB. That's some 250 
 - **A `status` of `fail`, `failed` or `error` is a failed run,** capitals aside. One of `disabled`, `notrun` or `skipped` is as if the `testcase` held `skipped`, and any other changes nothing. A sign of failure outranks every sign of a skip.
 - **A report gives one batch to each test of exactly that name,** even an example, with the file's name as its note. A test that failed and isn't in the diary is added only if you tick it. Expected failures alone don't put it on that list. Other unknown tests are ignored, and so is a `testcase` whose whole name is blank.
 - **A report began at the earliest `timestamp` of its `testsuite` elements. One with no zone is UTC,** whatever your browser's zone. A timestamp needs a date and a time with seconds, as in `2026-12-06T02:00:00`.
+- **A date before 2000 is a placeholder, and a later placeholder is taken as true.** So a failure that's stamped 2001 counts as before your fix, and helps it. Only a `testsuite`'s timestamp is read, so a placeholder on another element, such as a case that never ran, refuses nothing.
 - **A clean batch is dated by the start of its minute,** so it counts as before a fix or a failure in that minute. A batch with a failure keeps its exact time.
-- **A file is refused whole** if it's malformed or isn't UTF-8, if its outermost element isn't `testsuites` or `testsuite`, if it has no timestamp or an unreadable one, if it began in the future, or if it runs one test more often than a batch can hold. The other files still go in. An entity that a `DOCTYPE` declares is never expanded, so a file that uses one counts as malformed.
+- **A file is refused whole** if it's malformed or isn't UTF-8, if its outermost element isn't `testsuites` or `testsuite`, if it has no timestamp, an unreadable one or any before the year 2000 in UTC, if it began in the future, or if it runs one test more often than a batch can hold. The other files still go in. An entity that a `DOCTYPE` declares is never expanded, so a file that uses one counts as malformed.
 - **Files with the same text are the same report,** whatever they're called. So **an edited report is a new one,** even if only its line endings changed, and its runs count again.
 - **Reading a report again adds nothing to a test that has it,** even after a rename, and restores nothing. While its batch counts on one platform, the test can't get it on another. To correct the platform, strike the batch out and read the report again. If you then restore the first batch, both count, each on its own platform.
 - **If two volunteers read one report, a merge counts it once. If they named different platforms, both batches stay,** since the page can't know who's right. Strike out the wrong one.
@@ -95,7 +96,7 @@ See [intake_spec.stet](site/src/intake_spec.stet), [intake_promises.stet](site/s
 - **A case that was found to be marked as failed or not run is never a pass, and a failed one is never saved as clean.** A test's passes are its cases that have no such mark, and its failures are those that failed, as expected or not, and their reruns. Its batch has just those figures.
 - **A test gains a report's batch exactly when it has a run there, and has no batch of that report that counts or is on that platform.** It gains nothing else, the batch's id is new to it, and its other entries stay as they were. So reading the same reports again on that platform adds nothing, and restores nothing.
 - **Two volunteers who read one text, for one test's name and one platform, make copies of one entry,** whatever their files' names and their clocks. A merge adds no copy to a test that has one. That it pairs the right tests is under Merging.
-- A report began at its earliest timestamp. A clean batch that began before a fix, or in its minute, adds nothing to the streak. A batch with a failure is dated exactly when its report began, even if the failure was in a later suite. No report that's accepted began in the future.
+- A report began at its earliest timestamp. A clean batch that began before a fix, or in its minute, adds nothing to the streak. A batch with a failure is dated exactly when its report began, even if the failure was in a later suite. No report that's accepted began before 2000, or in the future.
 - The tests that are added are just the ticked ones that the diary lacks.
 
 ### Renaming

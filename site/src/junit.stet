@@ -16,6 +16,7 @@ pub table BadReport | message: Str {
   not_a_report      | "isn't a JUnit XML report."
   no_timestamp      | "has no timestamp, so there's no telling whether it ran before a fix."
   bad_timestamp     | "has a timestamp that can't be read."
+  placeholder_date  | "has a timestamp before the year 2000, which must be a placeholder, so there's no telling whether it ran before a fix."
   from_future       | "began in the future. Check its time zone, and this computer's clock."
   too_many_runs     | "runs one test over 1,000,000 times, which is more than a batch can hold."
 }
@@ -44,6 +45,7 @@ pub fn read_report(file_name: Str, text: Str, now: Moment) -> Report {
 
   contents = contents_of(text) catch Malformed(_) { fail BadReport.malformed }
   began = contents.starts.map(start => start.at).min() else fail BadReport.no_timestamp
+  if began < year_2000 { fail BadReport.placeholder_date }
   if began > now { fail BadReport.from_future }
   tallies = add_up(contents.cases)
   if tallies.any((_, tally) => tally.runs() > max_runs) { fail BadReport.too_many_runs }

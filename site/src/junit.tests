@@ -104,6 +104,11 @@ test "a file is refused just when one of its suites is dated before 2000 in UTC"
   expect if is_too_early { refusal.contains("before the year 2000") } else { refusal.is_empty() }
 }
 
+test "a placeholder that isn't a suite's dates nothing, so it refuses nothing" {
+  idle = `<testcase name="a" status="notrun" timestamp="1970-01-01T00:00:00"/>`
+  expect report_of(junit_xml(night, idle)).began == moment(night)
+}
+
 test "a report that's cut off anywhere is refused" {
   text = junit_xml(night, linalg("test_svd") + linalg("test_svd", "<failure>x</failure>")).trim()
   for size in 1..text.size { expect report_of(text[..size]) fails BadReport.malformed }
