@@ -54,6 +54,19 @@ The diary stays in your browser, which has room for about 5 MB. That's some 250 
 - **If the file has a batch of yours on another platform, capitals aside, the merge's report warns** that verdicts may be wrong until the names agree. It names each such pair of platforms once, whichever way round, even for a batch that's struck out or is an example's.
 - **A report still counts once for a test on a platform.** If it was read under two names that are now one, both batches stay on record, and one is marked "Counted already". That one counts if you strike out the other, so strike out both to be rid of the runs. Two such batches are known by having the same report, time and figures, so that goes for two names of one test as well, if they were read on different platforms.
 
+## Limits that can mislead you
+
+Reviews found these, and the owner has accepted them. [REVIEWS.md](REVIEWS.md) has the steps for each, along with findings that have since been fixed.
+
+- **A report that spans a fix is all dated before it.** So a failure in a later suite is no relapse, and can even make the test probably fixed.
+- **A relapsed test's card may show no failure,** if 16 clean items have come since.
+- **Striking out a batch can change nothing,** if one that was "Counted already" then counts in its place.
+- **An entry that's struck out still pairs two tests in a merge.** So if you once read a report under the wrong test's name, that test's runs in someone's file can prove your fix, with no warning.
+- **A test whose name was corrected can't get its failure from a report that it read before,** even once the wrong batch is struck out.
+- **If two volunteers each strike out one mistake and log it again, a merge counts its runs twice.**
+- **A test that's ticked in one failing report has failed 1 of 1,** so its fix is believed after 5 clean runs. Read the earlier reports again to give it its passes.
+- **In the hour that repeats when clocks go back, a typed time is always the first.** So runs from just before a fix can count toward it.
+
 ## The rules, and what's proved
 
 A proof says what a call returns, and not that it can't panic. Overflow and indexes are checked at run time, and so are a batch's limits when a file or the saved diary is read.
