@@ -313,9 +313,7 @@ fn merge_entries(edit ours: Story, entries: [Entry], known: [Name]) {
     // Merging the entries one at a time adds up to merging them all.
     invariant is_merge(old ours.entries, entries[..done], ours.entries)
 
-    spec midway = ours.entries
     merge_entry(edit ours, entry, known)
-    proof merges_add_up(old ours.entries, entries[..done], midway, [entry], ours.entries)
   }
 }
 
