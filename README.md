@@ -52,7 +52,7 @@ The diary stays in your browser, which has room for about 5 MB. That's some 250 
 - **The preview lists a test if its stage changes, or the clean runs that it needs,** in all or still to go.
 - **A rename is in your download, but a merge never moves a batch of yours,** since the page can't know whose name is right. New batches arrive on the platform that the file gives them, in your spelling if you have one.
 - **If the file has a batch of yours on another platform, capitals aside, the merge's report warns** that verdicts may be wrong until the names agree. It names each such pair of platforms once, whichever way round, even for a batch that's struck out or is an example's.
-- **A report still counts once for a test on a platform.** If it was read under two names that are now one, both batches stay on record, and one is marked "Counted already". That one counts if you strike out the other, so strike out both to be rid of the runs. Two such batches are known by having the same report, time and figures, so that goes for two names of one test as well, if they were read on different platforms.
+- **A report still counts once for a test on a platform.** If it was read under two names that are now one, both batches stay on record, and one is marked "Counted already". That one counts if you strike out the other, so strike out both to be rid of the runs. Two such batches are known by having the same report, time and figures, or figures that an older page could have read more kindly, so that goes for two names of one test as well, if they were read on different platforms.
 
 ## Limits that can mislead you
 
@@ -108,7 +108,7 @@ See [intake_spec.stet](site/src/intake_spec.stet), [intake_promises.stet](site/s
 
 - **A case that was found to be marked as failed or not run is never a pass, and a failed one is never saved as clean.** A test's passes are its cases that have no such mark, and its failures are those that failed, as expected or not, and their reruns. Its batch has just those figures.
 - **A test gains a report's batch exactly when it has a run there, and has no batch of that report that counts or is on that platform.** It gains nothing else, the batch's id is new to it, and its other entries stay as they were. So reading the same reports again on that platform adds nothing, and restores nothing.
-- **Two volunteers who read one text, for one test's name and one platform, make copies of one entry,** whatever their files' names and their clocks. A merge adds no copy to a test that has one. That it pairs the right tests is under Merging.
+- **Two volunteers who read one text with this page, for one test's name and one platform, make copies of one entry,** whatever their files' names and their clocks. A merge adds no copy to a test that has one. That it pairs the right tests is under Merging.
 - A report began at its earliest timestamp. A clean batch that began before a fix, or in its minute, adds nothing to the streak. A batch with a failure is dated exactly when its report began, even if the failure was in a later suite. No report that's accepted began before 2000, or in the future.
 - The tests that are added are just the ticked ones that the diary lacks.
 
@@ -119,7 +119,7 @@ See [diary.stet](site/src/diary.stet), [renaming_promises.stet](site/src/renamin
 - **A test with no batch on the renamed platform is left just as it was.** In the others, each batch on it gets the new name, or the other platform's spelling of that, even if it's struck out. Their entries are otherwise the same, and none is added.
 - **A name that no other platform has changes no test's stage,** nor its tallies and streak on any platform where it failed. That the totals, the other platforms' figures and the wording follow is only tested.
 - **An older copy of a batch is no conflict in a merge,** however many renames ago it was made.
-- **If two volunteers read one report for one test's name, and one's platform is renamed to the other's, only one of the two batches counts.** A batch is left out only while another counts that has the same report, platform, time and figures, so no failure is lost that way. If the test has a batch that an older page would have read differently, the one that counts may have more failures or fewer passes instead. Longer chains of reading, renaming and merging are only tested.
+- **If two volunteers read one report for one test's name, and one's platform is renamed to the other's, only one of the two batches counts.** A batch is left out only while another counts that has the same report, platform, time and figures, so no failure is lost that way. If the test has a batch that an older page would have read differently, the one that counts may instead have more failures or fewer passes, and still no failure is lost or moved in time. Longer chains of reading, renaming and merging are only tested.
 
 ### Merging
 

@@ -26,7 +26,6 @@ pub proof fn two_readings_become_twins(
   claim if batch_for(report, name, theirs) is some(other) { are_twins(renamed, other) }
 }
 
-// So no failure is ever lost as a repeat.
 pub proof fn a_repeat_is_counted_already(entries: [Entry], entry: Entry) {
   require entries.has(entry) and is_repeat(entry, entries)
   claim any kept in entries { is_no_kinder(kept, entry) and not is_repeat(kept, entries) }
@@ -43,6 +42,7 @@ pub proof fn a_repeat_is_counted_already(entries: [Entry], entry: Entry) {
     }
   }
 
+  // Of all those that are no kinder, the harshest with the first id gives way to none at all.
   if entries.filter(it => is_no_kinder(it, entry)).min_by(it => (kindness(it), it.id))
       is some(kept) {
     prove is_no_kinder(kept, entry) and not is_repeat(kept, entries)
@@ -51,6 +51,15 @@ pub proof fn a_repeat_is_counted_already(entries: [Entry], entry: Entry) {
 
 fn kindness(entry: Entry) -> Int {
   if entry.event is :batch(batch) { batch.runs - 2 * batch.failures } else { 0 }
+}
+
+pub proof fn no_failure_is_lost_as_a_repeat(entries: [Entry], entry: Entry, platform: Text) {
+  require entries.has(entry) and entry.failures_on(platform) > 0
+  claim any kept in counted(entries) {
+    kept.at == entry.at and kept.failures_on(platform) >= entry.failures_on(platform)
+  }
+
+  if is_repeat(entry, entries) { a_repeat_is_counted_already(entries, entry) }
 }
 
 pub proof fn repeats_never_move_the_streak(entries: [Entry], at: Moment) {
