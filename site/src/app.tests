@@ -1,6 +1,6 @@
 import test_tabs { css, open_tab }
 import ./helpers { fixed, ran, story_of }
-import ./page_helpers { open_story, story_on_trial }
+import ./page_helpers { download_diary, open_story, put_diary, story_on_trial }
 
 with test_tabs
 
@@ -46,9 +46,7 @@ test "an entry that wasn't saved can't be taken for saved, or be lost without a 
   tab.click("Dismiss")
   expect tab.has_text(css("main"), "aren't saved")
 
-  tab.click("Share")
-  tab.click("Download the diary")
-  expect tab.downloads()[0].body.contains("Try a lock")
+  expect download_diary(tab).contains("Try a lock")
 
   tab.reload()
   expect tab.browser_messages() == ["Leave site?"]
@@ -56,16 +54,14 @@ test "an entry that wasn't saved can't be taken for saved, or be lost without a 
 
 test "a link to a test says that the diary can't be read" {
   tab = open_tab("/?test=solve")
-  tab.store(:unsent, "diary", "damaged")
-  tab.reload()
+  put_diary(tab, "damaged")
   expect tab.has_text(css("main"), "couldn't be read")
 }
 
 test "every screen tells of trouble with storage, and only while there is some" {
   tab = open_tab(each("/", "/?test=example-fft", "/?test=gone"))
   (is_damaged, is_full) = each((false, false), (true, false), (false, true))
-  if is_damaged { tab.store(:unsent, "diary", "damaged") }
-  tab.reload()
+  if is_damaged { put_diary(tab, "damaged") } else { tab.reload() }
   expect tab.has_text(css("main"), "couldn't be read") == is_damaged
 
   tab.set_storage_full(is_full)
@@ -93,8 +89,7 @@ test "the table of platforms fits a tablet" {
 test "a diary that can't be read can be downloaded from its warning" {
   text = `{"stories":[{"name":"naïve`
   tab = open_tab(each("/", "/?test=solve"))
-  tab.store(:unsent, "diary", text)
-  tab.reload()
+  put_diary(tab, text)
   tab.click("Download the unreadable diary")
   expect tab.downloads().map(file => file.body.utf8()) == [text]
   expect tab.stored(:unsent, "diary") == text
@@ -123,8 +118,7 @@ test "wherever the warning shows, it gives just the text that's stored, and chan
 
 test "a save that fails leaves an unreadable diary within reach" {
   tab = open_tab("/")
-  tab.store(:unsent, "diary", "damaged")
-  tab.reload()
+  put_diary(tab, "damaged")
   tab.set_storage_full(true)
   tab.click("How it decides")
   tab.type("Believe a fix when that chance is", "strict")

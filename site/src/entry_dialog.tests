@@ -2,7 +2,7 @@ import test_tabs { BrowserTab, css, open_tab, role, wait }
 import time
 import ./helpers { fixed, ran, story_of, struck }
 import ./story { Entry, Story }
-import ./page_helpers { open_story, story_on_trial }
+import ./page_helpers { headline, open_story, story_on_trial }
 
 with test_tabs
 
@@ -31,8 +31,6 @@ fn save(tab: BrowserTab) -> Text {
   tab.click("Save")
   preview
 }
-
-fn headline(tab: BrowserTab) -> Text { tab.texts(css(".verdict h2")).join("") }
 
 fn streak(tab: BrowserTab) -> Text { tab.texts(css(".verdict .figure"))[1] }
 

@@ -2,7 +2,7 @@ import json
 import test_tabs { BrowserTab, becomes_true, css, open_blank_tab, open_tab }
 import ./diary { Diary }
 import ./helpers { story_of }
-import ./page_helpers { open_diary }
+import ./page_helpers { download_diary, merge_file, open_diary, put_diary, stored }
 import ./report_helpers {
   december, junit_xml, linalg, report_a, suite, suites, svd_story, xfail_report,
 }
@@ -15,8 +15,7 @@ fn open_in_zone(zone: Str) -> BrowserTab {
   tab = open_blank_tab(browser: zone)
   tab.set_time_zone(zone)
   tab.visit("/")
-  tab.store(:unsent, "diary", json.encode(Diary([svd_story()])))
-  tab.reload()
+  put_diary(tab, json.encode(Diary([svd_story()])))
   tab
 }
 
@@ -38,8 +37,6 @@ fn preview(tab: BrowserTab, platform: Str, files: [(Text, Text)]) {
 }
 
 fn gain_cells(tab: BrowserTab) -> List<Text> { tab.texts(css(".gains tbody td")) }
-
-fn stored(tab: BrowserTab) -> Diary { json.decode<Diary>(tab.stored(:unsent, "diary") else "") }
 
 fn headlines(tab: BrowserTab) -> List<Text> { tab.texts(css(".board .next")) }
 
@@ -202,13 +199,10 @@ test "a report that two volunteers read counts once, unless they named different
     preview(tab, read_as, [("{name}.xml", report_a())])
     tab.type("Your name (optional)", name)
     tab.click("Save")
-    tab.click("Share")
   }
 
-  theirs.click("Download the diary")
-  ours.add_file("tomo.json", "application/json", theirs.downloads()[0].body)
-  ours.drop_files(css("dialog .drop-zone"), ["tomo.json"])
-  expect ours.texts(css(".reports p")) == ["tomo.json was merged, and had 0 new tests and {added}."]
+  expect merge_file(ours, "tomo.json", download_diary(theirs))
+    == "tomo.json was merged, and had 0 new tests and {added}."
   expect headlines(ours) == ["1 more clean run to go"]
 }
 

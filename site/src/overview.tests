@@ -1,5 +1,5 @@
 import test_tabs { BrowserTab, css, open_tab, role }
-import ./page_helpers { open_diary, open_story, story_on_trial }
+import ./page_helpers { open_diary, open_story, put_diary, story_on_trial }
 
 with test_tabs
 
@@ -59,8 +59,7 @@ test "a test is deleted only after a yes" {
 
 test "a diary that can't be read is reported, and isn't lost at the next save" {
   tab = open_tab("/")
-  tab.store(:unsent, "diary", "damaged")
-  tab.reload()
+  put_diary(tab, "damaged")
   expect tab.has_text(css(".alert.danger"), "couldn't be read")
   tab.click("How it decides")
   tab.type("Believe a fix when that chance is", "strict")

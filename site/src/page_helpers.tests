@@ -1,16 +1,23 @@
-// Opens the page on a diary of a test's own making.
+// Steps and questions that tests of the page share.
 import json
-import test_tabs { BrowserTab, open_tab }
+import test_tabs { BrowserTab, css, open_tab }
 import ./diary { Diary }
 import ./helpers { fixed, ran, story_of }
 import ./story { Story }
 
-pub fn open_diary(stories: List<Story>, address: Str = "/") -> BrowserTab {
-  tab = open_tab(address)
-  tab.store(:unsent, "diary", json.encode(Diary(stories)))
+// Puts a text in place of the saved diary, and loads the page again.
+pub fn put_diary(tab: BrowserTab, text: Str) {
+  tab.store(:unsent, "diary", text)
   tab.reload()
+}
+
+pub fn open_diary(stories: List<Story>, address: Str = "/", browser: Str = "tab") -> BrowserTab {
+  tab = open_tab(address, browser: browser)
+  put_diary(tab, json.encode(Diary(stories)))
   tab
 }
+
+pub fn open_story(story: Story) -> BrowserTab { open_diary([story], "/?test={story.id}") }
 
 // Linux failed 5 of 100 runs, so it needs 64 clean ones, and has 70. Windows failed 1 of 20, so it
 // needs 72, and has 20. It never failed on macOS.
@@ -21,4 +28,28 @@ pub fn story_on_trial() -> Story {
   ])
 }
 
-pub fn open_story(story: Story) -> BrowserTab { open_diary([story], "/?test={story.id}") }
+pub fn stored(tab: BrowserTab) -> Diary { json.decode<Diary>(tab.stored(:unsent, "diary") else "") }
+
+pub fn headline(tab: BrowserTab) -> Text { tab.texts(css(".verdict h2")).join("") }
+
+pub fn download_diary(tab: BrowserTab) -> Text {
+  tab.click("Share")
+  tab.click("Download the diary")
+  tab.click("Done")
+  tab.downloads().last()?.text() else panic("it was just downloaded")
+}
+
+// Leaves Share open, and returns what it says of each file that it's had since it was opened.
+pub fn drop_on_share(tab: BrowserTab, name: Str, text: Str) -> List<Text> {
+  if not tab.is_visible("Share the diary") { tab.click("Share") }
+  tab.add_file(name, "application/json", text.bytes)
+  tab.drop_files(css("dialog .drop-zone"), [name])
+  tab.texts(css(".reports p"))
+}
+
+// Merges one file, and returns what Share said of it.
+pub fn merge_file(tab: BrowserTab, name: Str, text: Str) -> Text {
+  [said] = drop_on_share(tab, name, text) else panic("a file gets one message")
+  tab.click("Done")
+  said
+}

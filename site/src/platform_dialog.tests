@@ -1,8 +1,7 @@
-import json
 import test_tabs { BrowserTab, css, open_tab, wait }
 import ./diary { Diary }
 import ./helpers { story_of }
-import ./page_helpers { open_diary }
+import ./page_helpers { download_diary, merge_file, open_diary, stored }
 import ./report_helpers { december, split_story, svd_story }
 
 with test_tabs
@@ -22,8 +21,6 @@ fn rename(tab: BrowserTab, from: Str, to: Str) {
 fn listed(tab: BrowserTab) -> List<Text> {
   tab.texts(css(".changes td :is(.test-name, strong, small)"))
 }
-
-fn stored(tab: BrowserTab) -> Diary { json.decode<Diary>(tab.stored(:unsent, "diary") else "") }
 
 fn figures(tab: BrowserTab) -> List<Text> {
   tab.visit("/?test=svd")
@@ -119,36 +116,16 @@ test "a batch that's restored after a rename is on the new platform" {
   expect figures(tab) == believed and platform_rows(tab) == ["Windows"]
 }
 
-fn download(tab: BrowserTab) -> List<u8> {
-  tab.click("Share")
-  tab.click("Download the diary")
-  tab.click("Done")
-  tab.downloads().last()?.body else panic("it was just downloaded")
-}
-
-// Returns the merge's report.
-fn merge(tab: BrowserTab, file: [u8]) -> List<Text> {
-  tab.click("Share")
-  tab.add_file("diary.json", "application/json", file)
-  tab.drop_files(css("dialog .drop-zone"), ["diary.json"])
-  said = tab.texts(css(".reports p"))
-  tab.click("Done")
-  said
-}
-
 test "an older download doesn't undo a rename, and a newer one has it" {
   tab = open_diary([split_story()])
-  older = download(tab)
+  older = download_diary(tab)
   rename(tab, "win64", "Windows")
-  expect merge(tab, older) == [
-    "diary.json was merged, and had 0 new tests and 0 new entries. The file has batches of yours on another platform: your “Windows” is its “win64”. Verdicts may be wrong until the names agree. You can change yours with “Rename a platform”, on the first screen.",
-  ]
+  expect merge_file(tab, "diary.json", older)
+    == "diary.json was merged, and had 0 new tests and 0 new entries. The file has batches of yours on another platform: your “Windows” is its “win64”. Verdicts may be wrong until the names agree. You can change yours with “Rename a platform”, on the first screen."
   expect figures(tab) == believed
 
-  empty = open_tab("/", browser: "laptop")
-  empty.store(:unsent, "diary", json.encode(Diary()))
-  empty.reload()
-  _ = merge(empty, download(tab))
+  empty = open_diary([], browser: "laptop")
+  _ = merge_file(empty, "diary.json", download_diary(tab))
   expect figures(empty) == believed and platform_rows(empty) == ["Windows"]
   expect not empty.screen().contains("win64")
 }

@@ -1,14 +1,8 @@
-import json
-import test_tabs { BrowserTab, css, open_tab, wait }
+import test_tabs { css, open_tab, wait }
 import ./helpers { fixed, ran, story_of }
-import ./page_helpers { open_diary, story_on_trial }
-import ./story { Story }
+import ./page_helpers { open_diary, stored, story_on_trial }
 
 with test_tabs
-
-fn stored_stories(tab: BrowserTab) -> List<Story> {
-  json.decode<Diary>(tab.stored(:unsent, "diary") else "").stories
-}
 
 test "whatever is done to one test, those on either side of it are saved as they were" {
   first = story_of([ran(11, "Linux", 9, 1), fixed(12)], id: "qr", name: "test_qr")
@@ -23,14 +17,14 @@ test "whatever is done to one test, those on either side of it are saved as they
   tab.type("Test name", "test_lstsq")
   tab.click("Save")
 
-  [before, changed, after] = stored_stories(tab) else panic("there are three tests")
+  [before, changed, after] = stored(tab).stories else panic("there are three tests")
   expect before == first and after == last and changed.name == "test_lstsq"
   expect changed.entries.filter(it => it.is_fix()).map(it => it.note) == ["Try a lock"]
 
   tab.click("More")
   tab.click("Delete…")
   tab.click("Delete")
-  expect stored_stories(tab) == [first, last]
+  expect stored(tab).stories == [first, last]
 }
 
 test "a form that's open while another tab logs a failure can't bring the old verdict back" {

@@ -1,24 +1,20 @@
 import test_tabs { BrowserTab, css, open_tab }
 import ./helpers { fixed, hour, ran, story_of, struck }
 import ./odds { Confidence }
-import ./page_helpers { open_diary, open_story, story_on_trial }
+import ./page_helpers {
+  download_diary, drop_on_share, headline, merge_file, open_diary, open_story, put_diary, stored,
+  story_on_trial,
+}
 import ./report_helpers { december, junit_xml, linalg, read_as, split_story, svd_story }
 import ./story { Batch, Entry, Name, Story }
 
 with test_tabs
 
-fn drop_file(tab: BrowserTab, name: Str, text: Str) {
-  tab.add_file(name, "application/json", text.bytes)
-  tab.drop_files(css(".drop-zone"), [name])
-}
-
 test "another volunteer's runs count once, however often their file is merged" {
   tab = open_story(story_on_trial())
   theirs = json.encode(Diary([story_of([ran(7, "Windows", 20), ran(8, "Windows", 30)])]))
-  tab.click("Share")
-  drop_file(tab, "ines.json", theirs)
-  drop_file(tab, "again.json", theirs)
-  expect tab.texts(css(".reports p")) == [
+  _ = drop_on_share(tab, "ines.json", theirs)
+  expect drop_on_share(tab, "again.json", theirs) == [
     "ines.json was merged, and had 0 new tests and 1 new entry.",
     "again.json was merged, and had 0 new tests and 0 new entries.",
   ]
@@ -30,10 +26,10 @@ test "another volunteer's runs count once, however often their file is merged" {
 test "a failure in another volunteer's file reopens the story in every tab, and stays" {
   tab = open_story(story_on_trial())
   other_tab = open_tab("/?test=solve")
-  tab.click("Share")
-  drop_file(tab, "ines.json", json.encode(Diary([story_of([ran(8, "LINUX", 9, 1)], id: "hers")])))
+  hers = Diary([story_of([ran(8, "LINUX", 9, 1)], id: "hers")])
+  _ = drop_on_share(tab, "ines.json", json.encode(hers))
   other_tab.click("Strike out: 500 clean runs on macOS")
-  drop_file(tab, "old-backup.json", json.encode(Diary([story_on_trial()])))
+  _ = drop_on_share(tab, "old-backup.json", json.encode(Diary([story_on_trial()])))
   tab.reload()
   for open in [tab, other_tab] {
     expect open.texts(css(".verdict .stamp")) == ["Relapsed"]
@@ -45,12 +41,11 @@ test "a failure in another volunteer's file reopens the story in every tab, and 
 
 test "a file that strikes out a failure of ours is said to" {
   tab = open_story(story_on_trial())
-  tab.click("Share")
-  drop_file(tab, "ines.json", json.encode(Diary([story_of([struck(ran(2, "Windows", 20, 1))])])))
+  hers = Diary([story_of([struck(ran(2, "Windows", 20, 1))])])
+  said = merge_file(tab, "ines.json", json.encode(hers))
   expect tab.texts(css(".verdict .stamp")) == ["Probably fixed"]
-  expect tab.texts(css(".reports p")) == [
-    "ines.json was merged, and had 0 new tests and 0 new entries. It struck out “1 of 20 runs failed on Windows” in test_solve.",
-  ]
+  expect said
+    == "ines.json was merged, and had 0 new tests and 0 new entries. It struck out “1 of 20 runs failed on Windows” in test_solve."
 }
 
 fn svd_with(batches: [Entry]) -> Diary {
@@ -59,19 +54,11 @@ fn svd_with(batches: [Entry]) -> Diary {
   diary
 }
 
-// Opens our first test, and merges their download.
-fn open_merged(ours: Diary, theirs: Diary) -> BrowserTab {
+// Opens our first test, and merges their download. Returns the tab, and what it said.
+fn open_merged(ours: Diary, theirs: Diary) -> (BrowserTab, Text) {
   tab = open_diary(ours.stories, "/?test={ours.stories[0].id}")
-  tab.click("Share")
-  drop_file(tab, "bob.json", json.encode(theirs))
-  tab
+  (tab, merge_file(tab, "bob.json", json.encode(theirs)))
 }
-
-fn stored(tab: BrowserTab) -> Diary { json.decode<Diary>(tab.stored(:unsent, "diary") else "") }
-
-fn headline(tab: BrowserTab) -> Text { tab.texts(css(".verdict h2")).join("") }
-
-fn merge_report(tab: BrowserTab) -> Text { tab.texts(css(".reports p")).join("") }
 
 const nothing_new = "bob.json was merged, and had 0 new tests and 0 new entries."
 
@@ -83,24 +70,24 @@ test "another volunteer's rename splits no platform of ours, and is warned of un
   var theirs = svd_with([december(6, "Windows", 70)])
   var ours = svd_with([december(6, "Windows", 70), december(3, "Windows", 500)])
   theirs.rename_platform("Windows", "Windows 11")
-  tab = open_merged(ours, theirs)
+  (tab, said) = open_merged(ours, theirs)
   expect headline(tab) == "318 more clean runs to go" and stored(tab) == ours
   expect tab.texts(css(".verdict .figure"))[2] == "51.4%"
-  expect merge_report(tab) == nothing_new + names_differ("your “Windows” is its “Windows 11”")
+  expect said == nothing_new + names_differ("your “Windows” is its “Windows 11”")
 
   ours.rename_platform("Windows", "Windows 11")
-  agreed = open_merged(ours, theirs)
-  expect headline(agreed) == "318 more clean runs to go" and merge_report(agreed) == nothing_new
+  (agreed, said_then) = open_merged(ours, theirs)
+  expect headline(agreed) == "318 more clean runs to go" and said_then == nothing_new
 }
 
 test "a new batch arrives on the file's platform, though we've renamed that" {
   theirs = svd_with([december(6, "Windows", 70), december(3, "Windows", 500)])
   var ours = svd_with([december(6, "Windows", 70)])
   ours.rename_platform("Windows", "Windows 11")
-  tab = open_merged(ours, theirs)
+  (tab, said) = open_merged(ours, theirs)
   var merged = stored(tab)
   expect merged.entries() == ours.entries() + [december(3, "Windows", 500)]
-  expect merge_report(tab)
+  expect said
     == "bob.json was merged, and had 0 new tests and 1 new entry."
       + names_differ("your “Windows 11” is its “Windows”")
 
@@ -113,19 +100,19 @@ test "two volunteers who made two platforms one each keep their own name for it"
   var ours = Diary([split_story()]), theirs = Diary([split_story()])
   ours.rename_platform(their_name, our_name)
   theirs.rename_platform(our_name, their_name)
-  tab = open_merged(ours, theirs)
+  (tab, said) = open_merged(ours, theirs)
   expect stored(tab).platforms() == [our_name]
   expect tab.texts(css(".verdict :is(.stamp, .figure)"))[..3] == ["Probably fixed", "5%", "70"]
-  expect merge_report(tab) == nothing_new + names_differ("your “{our_name}” is its “{their_name}”")
+  expect said == nothing_new + names_differ("your “{our_name}” is its “{their_name}”")
 }
 
 test "another volunteer's rename joins no two platforms of ours" {
   ours = svd_with([december(6, "Linux", 70)])
   var theirs = copy ours
   theirs.rename_platform("Linux", "Windows")
-  tab = open_merged(ours, theirs)
+  (tab, said) = open_merged(ours, theirs)
   expect headline(tab) == "64 more clean runs to go" and stored(tab) == ours
-  expect merge_report(tab) == nothing_new + names_differ("your “Linux” is its “Windows”")
+  expect said == nothing_new + names_differ("your “Linux” is its “Windows”")
 }
 
 test "one warning names each pair of platforms once, and a change of capitals is none" {
@@ -140,7 +127,7 @@ test "one warning names each pair of platforms once, and a change of capitals is
     ("Linux", "x"), ("Windows", "Linux"), ("x", "Windows"), ("BSD", "FreeBSD"), ("macos", "macOS"),
   ]
   for (from, to) in renames { theirs.rename_platform(from, to) }
-  expect merge_report(open_merged(ours, theirs))
+  expect open_merged(ours, theirs).1
     == nothing_new + names_differ("your “Windows” is its “Linux” and your “BSD” is its “FreeBSD”")
 }
 
@@ -177,12 +164,9 @@ test "a report names just the pairs of platforms that a batch is on in the two d
 
 test "a download opens in another browser with the same verdict" {
   ours = open_story(story_on_trial())
-  ours.click("Share")
-  ours.click("Download the diary")
-
   theirs = open_tab("/?test=solve", browser: "laptop")
   theirs.click("Share")
-  theirs.add_file("diary.json", "application/json", ours.downloads()[0].body)
+  theirs.add_file("diary.json", "application/json", download_diary(ours).bytes)
   theirs.type(css("input[type=file]"), "diary.json")
   theirs.click("Done")
   expect theirs.texts(css(".verdict h2")) == ["52 more clean runs to go"]
@@ -193,43 +177,32 @@ test "a diary takes back its own download, with an entry that was just logged" {
   tab.click("Record a fix")
   tab.type("What was changed", "Try a lock")
   tab.click("Save")
-  tab.click("Share")
-  tab.click("Download the diary")
-  drop_file(tab, "backup.json", tab.downloads()[0].body.utf8_lossy())
-  expect tab.texts(css(".reports p"))
-    == ["backup.json was merged, and had 0 new tests and 0 new entries."]
+  expect merge_file(tab, "backup.json", download_diary(tab))
+    == "backup.json was merged, and had 0 new tests and 0 new entries."
 }
 
 test "a file that's damaged or dated in the future changes nothing" {
   tab = open_story(story_on_trial())
-  tab.click("Share")
-  drop_file(tab, "package.json", `{"name": "left-pad"}`)
-  drop_file(tab, "ahead.json", json.encode(Diary([story_of([ran(900_000, "Windows", 99)])])))
-  [damaged, ahead] = tab.texts(css(".reports p")) else panic("each file has a report")
-  expect damaged.contains("isn't a diary") and ahead.contains("dated in the future")
-
-  tab.click("Done")
+  ahead = Diary([story_of([ran(900_000, "Windows", 99)])])
+  expect merge_file(tab, "package.json", `{"name": "left-pad"}`).contains("isn't a diary")
+  expect merge_file(tab, "ahead.json", json.encode(ahead)).contains("dated in the future")
   expect tab.count(css(".ledger li")) == 7
 }
 
 test "a file whose failure has the id of a clean batch is refused, and not said to be merged" {
   tab = open_story(story_on_trial())
-  tab.click("Share")
   edited = story_of([ran(8, "Windows", 900), ran(7, "Windows", 20, 1)])
-  drop_file(tab, "edited.json", json.encode(Diary([edited])))
-  expect tab.has_text(css(".reports p"), "edited.json uses one id for two different entries")
-
-  tab.click("Done")
+  said = merge_file(tab, "edited.json", json.encode(Diary([edited])))
+  expect said.contains("edited.json uses one id for two different entries")
   expect tab.texts(css(".verdict h2")) == ["52 more clean runs to go"]
 }
 
 test "a file that gives two tests one id is refused, so neither's runs prove the other's fix" {
   tab = open_story(story_on_trial())
-  tab.click("Share")
   other = story_of([ran(8, "Windows", 900)], name: "test_other")
-  drop_file(tab, "edited.json", json.encode(Diary([story_on_trial(), other])))
+  said = merge_file(tab, "edited.json", json.encode(Diary([story_on_trial(), other])))
   expect tab.texts(css(".verdict h2")) == ["52 more clean runs to go"]
-  expect tab.has_text(css(".reports p"), "edited.json uses one id for two tests")
+  expect said.contains("edited.json uses one id for two tests")
 }
 
 test "a file may be an hour ahead of this clock, and no more" {
@@ -298,17 +271,14 @@ const strict_backup = """
 
 test "a backup with a stricter bar is judged by ours, and the report says so" {
   home = open_tab("/?test=qr")
-  home.store(:unsent, "diary", strict_backup)
-  home.reload()
+  put_diary(home, strict_backup)
   expect home.texts(css(".verdict h2")) == ["50 more clean runs to go"]
 
   fresh = open_tab("/?test=qr", browser: "laptop")
-  fresh.click("Share")
-  drop_file(fresh, "backup.json", strict_backup)
+  said = merge_file(fresh, "backup.json", strict_backup)
   expect fresh.texts(css(".verdict .stamp")) == ["Probably fixed"]
-  expect fresh.texts(css(".reports p")) == [
-    "backup.json was merged, and had 1 new test and 3 new entries. The file's bar for luck is 1%, and yours is still 5%. You can change yours in “How it decides”.",
-  ]
+  expect said
+    == "backup.json was merged, and had 1 new test and 3 new entries. The file's bar for luck is 1%, and yours is still 5%. You can change yours in “How it decides”."
 }
 
 test "a merge keeps our bar, and its report gives both bars exactly when they differ" {
@@ -318,12 +288,10 @@ test "a merge keeps our bar, and its report gives both bars exactly when they di
   tab.click("How it decides")
   tab.type("Believe a fix when that chance is", our_bar.name)
   tab.click("Done")
-  tab.click("Share")
   for i, (their_bar, their_percent) in bars {
     var theirs = Diary()
     theirs.confidence = their_bar
-    drop_file(tab, "{i}.json", json.encode(theirs))
-    said = tab.texts(css(".reports p"))[i]
+    said = drop_on_share(tab, "{i}.json", json.encode(theirs))[i]
     if their_bar == our_bar {
       expect not said.contains("bar")
     } else {
@@ -350,14 +318,12 @@ test "a file's test that may be either of two of ours goes into one, with a warn
     (story_of(entries + linalg_qr.entries, id: "qr", name: "test_qr"), "4 new entries"),
   )
   tab = open_diary([qr, linalg_qr])
-  tab.click("Share")
-  drop_file(tab, "ines.json", json.encode(Diary([theirs])))
+  said = merge_file(tab, "ines.json", json.encode(Diary([theirs])))
   expect tab.texts(css(".board .stage-relapsed h3")) == ["test_qr"]
   expect tab.texts(css(".board .stage-probably_fixed h3")) == ["linalg.test_qr"]
-  expect json.decode<Diary>(tab.stored(:unsent, "diary") else "").stories[1] == linalg_qr
-  expect tab.texts(css(".reports p")) == [
-    "ines.json was merged, and had 0 new tests and {added}. Your test_qr got the entries of the file's {theirs.name}, but your linalg.test_qr may be the same test, and may have missed them.",
-  ]
+  expect stored(tab).stories[1] == linalg_qr
+  expect said
+    == "ines.json was merged, and had 0 new tests and {added}. Your test_qr got the entries of the file's {theirs.name}, but your linalg.test_qr may be the same test, and may have missed them."
 }
 
 test "a failure that arrives under “name (2)” brings a warning the first time" {
@@ -368,20 +334,17 @@ test "a failure that arrives under “name (2)” brings a warning the first tim
   ticked: List<Name> = ["linalg.test_svd"]
   read_as(edit theirs, "Windows", [failing], wanted: Map.of(ticked, name => (name, "ticked")))
   ours.rename("svd", "linalg.test_svd")
-  tab = open_merged(ours, theirs)
+  (tab, said) = open_merged(ours, theirs)
   expect stored(tab).stories.map(it => (it.name, it.entries.count(entry => entry.is_failure())))
     == [("linalg.test_svd", 1), ("linalg.test_svd (2)", 1)]
-  expect merge_report(tab)
+  expect said
     == "bob.json was merged, and had 1 new test and 1 new entry. Your linalg.test_svd (2) got the entries of the file's linalg.test_svd, but your linalg.test_svd may be the same test, and may have missed them."
 }
 
 test "our own download brings no warning, though two tests' names are alike" {
   tab = open_diary([qr, linalg_qr])
-  tab.click("Share")
-  tab.click("Download the diary")
-  drop_file(tab, "backup.json", tab.downloads()[0].body.utf8_lossy())
-  expect tab.texts(css(".reports p"))
-    == ["backup.json was merged, and had 0 new tests and 0 new entries."]
+  expect merge_file(tab, "backup.json", download_diary(tab))
+    == "backup.json was merged, and had 0 new tests and 0 new entries."
 }
 
 // Entries are named by their hours, so two tests that have drawn the same hour share an entry.
@@ -428,11 +391,9 @@ test "a report warns of just the real tests of ours that may have missed a file'
 
 test "an unreadable diary can be downloaded, mended and merged back" {
   tab = open_tab("/?test=qr")
-  tab.store(:unsent, "diary", strict_backup.replace(`"strict"}`, `"str`))
-  tab.reload()
+  put_diary(tab, strict_backup.replace(`"strict"}`, `"str`))
   tab.click("Download the unreadable diary")
-  tab.click("Share")
-  drop_file(tab, "mended.json", tab.downloads()[0].body.utf8_lossy() + `ict"}`)
+  _ = merge_file(tab, "mended.json", tab.downloads()[0].text() + `ict"}`)
   expect tab.count(css(".ledger li")) == 3 and not tab.has_text(css("main"), "couldn't be read")
 }
 
@@ -440,7 +401,6 @@ test "a report that names a long test fits a phone" {
   name: Name = "scipy_sparse_linalg_tests_arpack_TestEigsh_converges_float32"
   tab = open_diary([qr, story_of([], name: name)])
   tab.resize(360, 800)
-  tab.click("Share")
-  drop_file(tab, "ines.json", json.encode(Diary([story_of([], id: "qr", name: name)])))
+  _ = drop_on_share(tab, "ines.json", json.encode(Diary([story_of([], id: "qr", name: name)])))
   expect tab.has_text(css(".reports p"), name) and not tab.overflows_horizontally(css(".reports p"))
 }
