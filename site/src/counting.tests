@@ -1,8 +1,8 @@
 import json
 import ./diary { Diary }
-import ./helpers { ran, story_of }
+import ./helpers { moment, ran, story_of, svd_story }
 import ./report_helpers {
-  junit_xml, linalg, moment, read_as, read_by_older_page, report_a, svd_story, xfail, xfail_report,
+  junit_xml, linalg, read_as, read_by_older_page, report_a, xfail, xfail_report,
 }
 import ./story { Batch, Name, Runs }
 import ./verdict { verdict_on }

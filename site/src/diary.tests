@@ -1,6 +1,5 @@
 import ./examples
-import ./helpers { fixed, hour, ran, story_of, struck }
-import ./report_helpers { split_story }
+import ./helpers { fixed, hour, ran, split_story, story_of, struck }
 
 test "no two tests get the same name" {
   var diary = Diary()

@@ -43,7 +43,7 @@ fn entry_of(kind: Kind, at: Hour) -> Entry {
 
 fn is_clean(entry: Entry) -> Bool { entry.platform() is not none and not entry.is_failure() }
 
-test "each entry is in one item, with just the batches that the ticket folds it with" (
+test "each entry is in one item, and only four or more clean batches in a stretch are folded" (
   drawn: [(Kind, Hour)],
 ) {
   entries = List.filled_by(drawn.size, i => Entry { ..entry_of(drawn[i].0, drawn[i].1), id: "{i}" })

@@ -1,8 +1,6 @@
 import json
-import ./helpers { story_of }
-import ./report_helpers {
-  junit_xml, linalg, moment, read_as, read_by_older_page, report_a, svd_story, xfail_report,
-}
+import ./helpers { moment, story_of, svd_story }
+import ./report_helpers { junit_xml, linalg, read_as, read_by_older_page, report_a, xfail_report }
 import ./verdict { Verdict, verdict_on }
 
 fn first_verdict(diary: Diary) -> Verdict { verdict_on(diary.stories[0], :usual) }

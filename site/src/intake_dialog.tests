@@ -1,11 +1,9 @@
 import json
 import test_tabs { BrowserTab, becomes_true, css, open_blank_tab, open_tab }
 import ./diary { Diary }
-import ./helpers { story_of }
+import ./helpers { december, story_of, svd_story }
 import ./page_helpers { download_diary, merge_file, open_diary, put_diary, stored }
-import ./report_helpers {
-  december, junit_xml, linalg, report_a, suite, suites, svd_story, xfail_report,
-}
+import ./report_helpers { junit_xml, linalg, report_a, suite, suites, xfail_report }
 import ./words
 
 with test_tabs

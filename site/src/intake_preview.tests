@@ -1,5 +1,5 @@
-import ./helpers { fixed, ran, story_of }
-import ./report_helpers { junit_xml, linalg, report_a, report_of, svd_story, xfail }
+import ./helpers { fixed, ran, story_of, svd_story }
+import ./report_helpers { junit_xml, linalg, report_a, report_of, xfail }
 import ./story { Entry }
 
 fn night(day: Int, cases: Str) -> Report {

@@ -1,4 +1,5 @@
-import ./report_helpers { junit_xml, linalg, moment, report_a, report_of, suite, suites }
+import ./helpers { moment }
+import ./report_helpers { junit_xml, linalg, report_a, report_of, suite, suites }
 
 const today = moment("2026-12-30T12:00:00Z")
 const night = "2026-12-06T02:00:00Z"
@@ -159,7 +160,9 @@ table Said   | status: Str? | meaning: Meaning {
   skipped    | "skipped"    | :not_run
 }
 
-test "any mix of testcases is counted as the ticket says" (cases: [(Bool, Said, List<Child>)]) {
+test "in any mix of testcases, a failure outranks a skip, and each rerun is one more failure" (
+  cases: [(Bool, Said, List<Child>)],
+) {
   var text = "", outcomes = List<(Text, Bool)>()
   for (is_first, said, children) in cases {
     name = if is_first { "a" } else { "b" }

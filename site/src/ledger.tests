@@ -1,8 +1,8 @@
 import test_tabs { css }
 import ./diary { Diary }
-import ./helpers { fixed, nightly_story, ran, story_of }
+import ./helpers { fixed, nightly_story, ran, story_of, svd_story }
 import ./page_helpers { open_story, story_on_trial }
-import ./report_helpers { junit_xml, linalg, read_as, svd_story }
+import ./report_helpers { junit_xml, linalg, read_as }
 
 with test_tabs
 

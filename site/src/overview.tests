@@ -1,5 +1,5 @@
-import test_tabs { BrowserTab, css, open_tab, role }
-import ./page_helpers { open_diary, open_story, put_diary, story_on_trial }
+import test_tabs { BrowserTab, css, open_tab }
+import ./page_helpers { open_diary, story_on_trial }
 
 with test_tabs
 
@@ -33,35 +33,4 @@ test "a name that's blank or taken is refused" {
 
   tab.click("Cancel")
   expect tab.count(css(".board h3")) == 1
-}
-
-test "a test that's renamed keeps its story" {
-  tab = open_story(story_on_trial())
-  tab.click("More")
-  tab.click("Rename…")
-  expect tab.value("Test name") == "test_solve"
-  tab.type("Test name", "test_lstsq")
-  tab.click("Save")
-  expect tab.texts(css("h1, .verdict h2")) == ["test_lstsq", "52 more clean runs to go"]
-}
-
-test "a test is deleted only after a yes" {
-  tab = open_story(story_on_trial())
-  for answer in ["Cancel", "Delete"] {
-    expect tab.texts(css("h1")) == ["test_solve"]
-    tab.click("More")
-    tab.click("Delete…")
-    tab.click(answer)
-  }
-
-  expect tab.is_visible("A blank page")
-}
-
-test "a diary that can't be read is reported, and isn't lost at the next save" {
-  tab = open_tab("/")
-  put_diary(tab, "damaged")
-  expect tab.has_text(css(".alert.danger"), "couldn't be read")
-  tab.click("How it decides")
-  tab.type("Believe a fix when that chance is", "strict")
-  expect tab.stored(:unsent, "diary.unread") == "damaged"
 }

@@ -1,8 +1,7 @@
 import test_tabs { BrowserTab, css, open_tab, wait }
 import ./diary { Diary }
-import ./helpers { story_of }
+import ./helpers { december, split_story, story_of, svd_story }
 import ./page_helpers { download_diary, merge_file, open_diary, stored }
-import ./report_helpers { december, split_story, svd_story }
 
 with test_tabs
 

@@ -1,11 +1,9 @@
-// JUnit XML for tests, and the ticket's starting diary.
-import time
+// JUnit XML for tests, and diaries that have read it.
 import ./diary { Diary }
+import ./helpers { moment, svd_story }
 import ./intake { Source, take_in }
 import ./junit { Report }
-import ./story { Batch, Entry, Name, Runs, Story }
-
-pub fn moment(text: Str) -> Moment { time.parse(text) else panic("it's a timestamp") }
+import ./story { Batch, Entry, Name }
 
 pub fn suite(timestamp: Str, cases: Str) -> Text {
   "<testsuite name=\"pytest\" timestamp=\"{timestamp}\">{cases}</testsuite>"
@@ -45,15 +43,6 @@ pub fn xfail_report() -> Text {
   )
 }
 
-// 5 failures in 100 runs on Windows, and then a fix, which needs 64 clean runs.
-pub fn svd_story(fixed_at: Str = "2026-12-05T10:00:00Z") -> Story {
-  failing = Batch { platform: "Windows", runs: 100, failures: 5 }
-  var story = Story("svd", "linalg.test_svd")
-  story.add(Entry { id: "svd-1", at: moment("2026-12-01T12:00:00Z"), event: :batch(failing) })
-  story.add(Entry { id: "svd-2", at: moment(fixed_at), event: :fix, note: "Seed it" })
-  story
-}
-
 // The diary that the page saved on reading `xfail_report`, when it took those failures for skips.
 pub fn read_by_older_page() -> Diary {
   var story = svd_story()
@@ -78,17 +67,4 @@ pub fn read_as(edit diary: Diary, platform: Name, texts: [Text], wanted: Map<Nam
     Source { platform, author: "Ines" },
     wanted,
   )
-}
-
-pub fn december(day: Int, platform: Name, runs: Runs, failures: Int = 0) -> Entry {
-  at = moment("2026-12-{day.zero_pad(2)}T12:00:00Z")
-  Entry { id: "{platform}-{day}", at, event: :batch(Batch { platform, runs, failures }) }
-}
-
-// The same, with 40 clean runs on "win64" and 30 on Windows, so that there are 34 to go.
-pub fn split_story() -> Story {
-  var story = svd_story()
-  story.add(december(6, "win64", 40))
-  story.add(december(7, "Windows", 30))
-  story
 }

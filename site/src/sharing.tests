@@ -1,11 +1,13 @@
 import test_tabs { BrowserTab, css, open_tab }
-import ./helpers { fixed, hour, ran, story_of, struck }
+import ./helpers {
+  december, fixed, hour, ran, split_story, story_of, strict_backup, struck, svd_story, svd_with,
+}
 import ./odds { Confidence }
 import ./page_helpers {
   download_diary, drop_on_share, headline, merge_file, open_diary, open_story, put_diary, stored,
   story_on_trial,
 }
-import ./report_helpers { december, junit_xml, linalg, read_as, split_story, svd_story }
+import ./report_helpers { junit_xml, linalg, read_as }
 import ./story { Batch, Entry, Name, Story }
 
 with test_tabs
@@ -46,12 +48,6 @@ test "a file that strikes out a failure of ours is said to" {
   expect tab.texts(css(".verdict .stamp")) == ["Probably fixed"]
   expect said
     == "ines.json was merged, and had 0 new tests and 0 new entries. It struck out “1 of 20 runs failed on Windows” in test_solve."
-}
-
-fn svd_with(batches: [Entry]) -> Diary {
-  var diary = Diary([svd_story()])
-  for batch in batches { diary.log("svd", batch) }
-  diary
 }
 
 // Opens our first test, and merges their download. Returns the tab, and what it said.
@@ -260,15 +256,6 @@ test "a file that's accepted keeps each test's runs to itself" (tests: [(Choice,
   expect ours.stories.map(story => story.entries) == file.stories.map(story => story.entries)
 }
 
-// This is written out as the page has always saved it, so that old diaries are known to open.
-const strict_backup = """
-  \{"stories":[\{"id":"qr","name":"test_qr","entries":[
-  \{"id":"a","at":"2027-02-22T09:00:00.000252Z","event":\{"type":"batch","platform":"Windows","runs":100,"failures":5},"note":"","author":"Ines","corrections":0},
-  \{"id":"b","at":"2027-02-23T09:00:00Z","event":\{"type":"fix"},"note":"seed it","author":"","corrections":0},
-  \{"id":"c","at":"2027-02-24T09:00:00Z","event":\{"type":"batch","platform":"Windows","runs":64,"failures":0},"note":"","author":"","corrections":0}
-  ]}],"confidence":"strict"}
-  """
-
 test "a backup with a stricter bar is judged by ours, and the report says so" {
   home = open_tab("/?test=qr")
   put_diary(home, strict_backup)
@@ -387,14 +374,6 @@ test "a report warns of just the real tests of ours that may have missed a file'
   }
 
   expect what_is_in_doubt(before, theirs, after) == expected
-}
-
-test "an unreadable diary can be downloaded, mended and merged back" {
-  tab = open_tab("/?test=qr")
-  put_diary(tab, strict_backup.replace(`"strict"}`, `"str`))
-  tab.click("Download the unreadable diary")
-  _ = merge_file(tab, "mended.json", tab.downloads()[0].text() + `ict"}`)
-  expect tab.count(css(".ledger li")) == 3 and not tab.has_text(css("main"), "couldn't be read")
 }
 
 test "a report that names a long test fits a phone" {
