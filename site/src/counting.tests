@@ -1,12 +1,15 @@
 import json
+import test_tabs { css }
 import ./diary { Diary }
 import ./helpers { moment, ran, story_of, svd_story }
+import ./junit
+import ./page_helpers { headline, open_story }
 import ./report_helpers {
   junit_xml, linalg, read_as, read_by_older_page, report_a, xfail, xfail_report,
 }
 import ./story { Batch, Name, Runs }
 import ./verdict { verdict_on }
-import ./junit
+import ./words
 
 fn streak(diary: Diary) -> Int { verdict_on(diary.stories[0], :usual).streak() }
 
@@ -67,6 +70,46 @@ test "an older page's reading of a report gives way to ours, until that's struck
     diary.set_struck("svd", revised.id, true)
     expect streak(diary) == 64
   }
+}
+
+test "a revised batch that was struck out, read again and restored counts once" with test_tabs {
+  var diary = Diary([svd_story()])
+  read_as(edit diary, "win64", [xfail_report()])
+  diary.rename_platform("win64", "Windows")
+  first = copy diary.entries()[2].id
+  diary.set_struck("svd", first, true)
+  read_as(edit diary, "win64", [xfail_report()])
+  expect first.ends_with("*") and diary.entries()[3].id == "{first}+"
+
+  diary.set_struck("svd", first, false)
+  diary.rename_platform("win64", "Windows")
+  tab = open_story(diary.stories[0])
+  expect tab.texts(css(".role-repeat .role")) == ["Counted already"]
+  expect tab.attribute(css(".role-repeat button"), "id") == "correct-{first}+"
+  expect headline(tab) == "The next fix will need 47 clean runs"
+}
+
+test "of two twins and an older page's reading, one counts until all three are struck out" {
+  var ours = Diary([svd_story()]), theirs = Diary([svd_story()])
+  read_as(edit ours, "Windows", [xfail_report()])
+  read_as(edit theirs, "win64", [xfail_report()])
+  ours.merge(theirs)
+  ours.merge(read_by_older_page())
+  ours.rename_platform("win64", "Windows")
+  expect ours.entries().size == 5
+
+  for (said, clean) in [
+    ("The next fix will need 47 clean runs", 0),
+    ("The next fix will need 47 clean runs", 0),
+    ("This fix deserves to be believed", 64),
+  ] {
+    expect words.headline(verdict_on(ours.stories[0], :usual)) == said and streak(ours) == clean
+    [batch] =
+      counted(ours.entries())[2..].filter(it => not it.is_struck()) else panic("just one counts")
+    ours.set_struck("svd", batch.id, true)
+  }
+
+  expect words.headline(verdict_on(ours.stories[0], :usual)) == "64 more clean runs to go"
 }
 
 test "a test's runs don't give way to the expected failures of its other name" {

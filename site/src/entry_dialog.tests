@@ -1,19 +1,12 @@
 import test_tabs { BrowserTab, css, open_tab, role, wait }
 import time
-import ./helpers { fixed, ran, story_of, struck }
+import ./diary { Diary }
+import ./helpers { fixed, ran, story_of, struck, svd_story }
+import ./report_helpers { read_as, report_a }
 import ./story { Entry, Story }
-import ./page_helpers { headline, open_story, story_on_trial }
+import ./page_helpers { headline, open_story, story_on_trial, type_earlier_time, type_runs }
 
 with test_tabs
-
-fn type_runs(tab: BrowserTab, platform: Str, runs: Str, failures: Str) {
-  wait(1s)  // Otherwise the clock stands still, and these would tie with the entry before.
-  tab.click("Log runs")
-  tab.type("Platform", platform)
-  tab.press("tab")
-  tab.type("Runs", runs)
-  tab.type("Failures", failures)
-}
 
 fn fill_runs(tab: BrowserTab, platform: Str, runs: Str, failures: Str) {
   type_runs(tab, platform, runs, failures)
@@ -65,8 +58,7 @@ test "a test is suspected, fixed, believed and reopened, as the form says it wil
 test "runs from before the fix don't count, though they're logged after it" {
   tab = open_story(story_on_trial())
   fill_runs(tab, "Windows", "900", "0")
-  tab.click("At an earlier date and time")
-  tab.type("Date and time", "1970-01-01T03:30")
+  type_earlier_time(tab, "1970-01-01T03:30")
   expect save(tab)
     == "These runs came before the latest fix, so they don't count toward proving it."
   expect tab.count(css(".verdict.stage-on_trial")) == 1 and streak(tab) == "90"
@@ -75,8 +67,7 @@ test "runs from before the fix don't count, though they're logged after it" {
 test "an old failure that's logged late leaves the runs since it" {
   tab = open_story(story_on_trial())
   fill_runs(tab, "Linux", "9", "1")
-  tab.click("At an earlier date and time")
-  tab.type("Date and time", "1970-01-01T03:30")
+  type_earlier_time(tab, "1970-01-01T03:30")
   expect tab.has_text(css(".preview"), "only changes the rate")
 
   tab.type("Date and time", "1970-01-01T06:30")
@@ -91,8 +82,7 @@ test "a failure that's typed with the minute of the fix is a relapse" {
   fill_fix(tab, "Try a lock")
   tab.click("Save")
   fill_runs(tab, "Linux", "9", "1")
-  tab.click("At an earlier date and time")
-  tab.type("Date and time", "2027-03-01T09:00")
+  type_earlier_time(tab, "2027-03-01T09:00")
   tab.click("Save")
   expect tab.texts(css(".verdict .stamp")) == ["Relapsed"]
 }
@@ -113,6 +103,18 @@ test "a new fix starts the streak over" {
   fill_fix(tab, "Try a lock")
   tab.click("Save")
   expect streak(tab) == "0"
+}
+
+test "the form's preview leaves out a batch that's counted already" {
+  var ours = Diary([svd_story()]), theirs = Diary([svd_story()])
+  read_as(edit theirs, "win64", [report_a()])
+  read_as(edit ours, "Windows", [report_a()])
+  ours.merge(theirs)
+  ours.rename_platform("win64", "Windows")
+  tab = open_story(ours.stories[0])
+  type_runs(tab, "Windows", "1", "0")
+  type_earlier_time(tab, "2026-12-07T12:00")
+  expect save(tab) == "The streak grows to 64, which is enough to believe the fix."
 }
 
 test "a mistake is pointed out, and a form that's canceled leaves nothing behind" {
@@ -195,10 +197,7 @@ fn is_unanswered(tab: BrowserTab) -> Bool {
   not tab.is_checked("Just now") and not tab.is_checked("At an earlier date and time")
 }
 
-fn begin_ten_hours_ago(tab: BrowserTab) {
-  tab.click("At an earlier date and time")
-  tab.type("Date and time", "2027-02-28T23:00")
-}
+fn begin_ten_hours_ago(tab: BrowserTab) { type_earlier_time(tab, "2027-02-28T23:00") }
 
 test "an overnight batch leaves the fix on trial, and its answer isn't remembered" {
   tab = open_story(fixed_in_the_night())

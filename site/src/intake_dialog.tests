@@ -2,8 +2,13 @@ import json
 import test_tabs { BrowserTab, becomes_true, css, open_blank_tab, open_tab }
 import ./diary { Diary }
 import ./helpers { december, story_of, svd_story }
-import ./page_helpers { download_diary, merge_file, open_diary, put_diary, stored }
-import ./report_helpers { junit_xml, linalg, report_a, suite, suites, xfail_report }
+import ./page_helpers {
+  download_diary, headline, merge_file, open_diary, open_story, put_diary, stored,
+  type_earlier_time, type_runs,
+}
+import ./report_helpers {
+  junit_xml, linalg, read_by_older_page, report_a, suite, suites, xfail_report,
+}
 import ./words
 
 with test_tabs
@@ -143,6 +148,35 @@ test "an expected failure is a failed run, but offers no unknown test" {
   tab.click("Save")
   expect headlines(tab) == ["The next fix will need 47 clean runs"]
   expect stored(tab).entries()[2..].map(words.title) == ["6 of 70 runs failed on Windows"]
+}
+
+test "an older page's batch that's struck out still holds its report, so the form corrects it" {
+  tab = open_story(read_by_older_page().stories[0])
+  tab.click("Strike out: 64 clean runs on Windows")
+  tab.click("All tests")
+  before = stored(tab)
+  preview(tab, "Windows", [("xfail.xml", xfail_report())])
+  expect tab.texts(css(".repeats li"))
+    == ["xfail.xml is still struck out on Windows for linalg.test_svd."]
+  tab.click("Save")
+  expect stored(tab) == before
+
+  tab.visit("/?test=svd")
+  type_runs(tab, "Windows", "70", "6")
+  type_earlier_time(tab, "2026-12-08T02:00")
+  tab.click("Save")
+  expect headline(tab) == "The next fix will need 47 clean runs"
+}
+
+test "on a first visit, an example gets a report's runs as any test would" {
+  name = "fft.test_plan_cache_threads"
+  failed = `<testcase classname="fft" name="test_plan_cache_threads"><failure/></testcase>`
+  tab = open_tab("/")
+  preview(tab, "Linux", [("red.xml", junit_xml("{Clock.now()}", failed))])
+  expect gain_cells(tab) == [name, "1", "1", "Probably fixed", "Relapsed"]
+  expect tab.count(css("dialog [type=checkbox]")) == 0
+  tab.click("Save")
+  expect tab.texts(css(".board .stage-relapsed h3")).has(name) and tab.count(css(".board h3")) == 6
 }
 
 test "a case whose status says that it didn't run, or that it failed, is no pass" {

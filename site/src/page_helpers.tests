@@ -1,6 +1,6 @@
 // Steps and questions that tests of the page share.
 import json
-import test_tabs { BrowserTab, css, open_tab }
+import test_tabs { BrowserTab, css, open_tab, wait }
 import ./diary { Diary }
 import ./helpers { fixed, ran, story_of }
 import ./story { Story }
@@ -52,4 +52,19 @@ pub fn merge_file(tab: BrowserTab, name: Str, text: Str) -> Text {
   [said] = drop_on_share(tab, name, text) else panic("a file gets one message")
   tab.click("Done")
   said
+}
+
+// Opens the form for a batch, and fills in all but when it began.
+pub fn type_runs(tab: BrowserTab, platform: Str, runs: Str, failures: Str) {
+  wait(1s)  // Otherwise the clock stands still, and these would tie with the entry before.
+  tab.click("Log runs")
+  tab.type("Platform", platform)
+  tab.press("tab")
+  tab.type("Runs", runs)
+  tab.type("Failures", failures)
+}
+
+pub fn type_earlier_time(tab: BrowserTab, time: Str) {
+  tab.click("At an earlier date and time")
+  tab.type("Date and time", time)
 }

@@ -1,7 +1,9 @@
 import test_tabs { BrowserTab, css, open_tab, wait }
 import ./diary { Diary }
 import ./helpers { december, split_story, story_of, svd_story }
-import ./page_helpers { download_diary, merge_file, open_diary, stored }
+import ./page_helpers {
+  download_diary, merge_file, open_diary, stored, type_earlier_time, type_runs,
+}
 
 with test_tabs
 
@@ -129,17 +131,27 @@ test "an older download doesn't undo a rename, and a newer one has it" {
   expect not empty.screen().contains("win64")
 }
 
+test "a download lists a batch's former platforms, apart from a change of capitals" {
+  set_time_limit(2m)
+  tab = open_diary([svd_story()])
+  older = download_diary(tab)
+  rename(tab, "Windows", "Win")
+  rename(tab, "Win", "WIN")
+  rename(tab, "WIN", "Windows 11")
+  newer = download_diary(tab)
+  expect newer.contains(`"platform": "Windows 11"`)
+  expect newer.words().list().join("").contains(`"former":["Windows","WIN"]`)
+  expect merge_file(tab, "older.json", older).starts_with(
+    "older.json was merged, and had 0 new tests and 0 new entries. The file has batches of yours on another platform: your “Windows 11” is its “Windows”."
+  )
+}
+
 test "new runs under the old name are a platform of their own, until it's renamed again" {
   tab = open_diary([split_story()])
   rename(tab, "win64", "Windows")
   tab.visit("/?test=svd")
-  tab.click("Log runs")
-  tab.type("Platform", "win64")
-  tab.press("tab")
-  tab.type("Runs", "10")
-  tab.type("Failures", "0")
-  tab.click("At an earlier date and time")
-  tab.type("Date and time", "2026-12-08T12:00")
+  type_runs(tab, "win64", "10", "0")
+  type_earlier_time(tab, "2026-12-08T12:00")
   tab.click("Save")
   expect figures(tab) == believed and platform_rows(tab) == ["Windows", "win64"]
   expect tab.has_text(css(".platforms"), "No evidence")

@@ -1,7 +1,7 @@
 import test_tabs { css, open_tab, wait }
 import ./helpers { fixed, ran, story_of, strict_backup }
 import ./page_helpers {
-  download_diary, merge_file, open_diary, open_story, put_diary, stored, story_on_trial,
+  download_diary, merge_file, open_diary, open_story, put_diary, stored, story_on_trial, type_runs,
 }
 
 with test_tabs
@@ -33,11 +33,7 @@ test "a form that's open while another tab logs a failure can't bring the old ve
   fixing = open_diary([story_on_trial()], "/?test=solve")
   failing = open_tab("/?test=solve")
   for (tab, failures) in [(fixing, "0"), (failing, "1")] {
-    tab.click("Log runs")
-    tab.type("Platform", "Windows")
-    tab.press("tab")
-    tab.type("Runs", "900")
-    tab.type("Failures", failures)
+    type_runs(tab, "Windows", "900", failures)
     tab.click("Just now")
   }
 

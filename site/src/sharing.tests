@@ -328,6 +328,21 @@ test "a failure that arrives under “name (2)” brings a warning the first tim
     == "bob.json was merged, and had 1 new test and 1 new entry. Your linalg.test_svd (2) got the entries of the file's linalg.test_svd, but your linalg.test_svd may be the same test, and may have missed them."
 }
 
+test "a merge tells of additions, corrections, platforms, tests and the bar, in that order" {
+  var ours = Diary([svd_story()]), theirs = Diary([svd_story()])
+  theirs.set_struck("svd", "svd-1", true)
+  theirs.rename_platform("Windows", "win64")
+  theirs.rename("svd", "test_svd")
+  theirs.confidence = :strict
+  ours.begin_story("empty", "test_svd")
+  expect open_merged(ours, theirs).1
+    == nothing_new
+      + " It struck out “5 of 100 runs failed on Windows” in linalg.test_svd."
+      + names_differ("your “Windows” is its “win64”")
+      + " Your linalg.test_svd got the entries of the file's test_svd, but your test_svd may be the same test, and may have missed them."
+      + " The file's bar for luck is 1%, and yours is still 5%. You can change yours in “How it decides”."
+}
+
 test "our own download brings no warning, though two tests' names are alike" {
   tab = open_diary([qr, linalg_qr])
   expect merge_file(tab, "backup.json", download_diary(tab))

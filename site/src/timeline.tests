@@ -26,6 +26,12 @@ test "a card's strip leaves out what's struck out" {
   expect tab.count(css(".strip span")) == 6 and tab.count(css(".strip .role-evidence")) == 1
 }
 
+test "a card's strip has only the latest 16 items" {
+  tab = open_diary([story_of(List.filled_by(20, i => ran(i, "Linux", 5, 1)) + [fixed(20)])])
+  expect tab.count(css(".strip span")) == 16 and tab.count(css(".strip .role-failure")) == 15
+  expect tab.attribute(css(".strip span:last-child"), "class") == "role-fix"
+}
+
 test "a card's strip is folded, so that a relapse 20 nights ago still shows" {
   tab = open_diary([nightly_story(failed_on: [30, 100])])
   expect tab.count(css(".strip span")) == 15 and tab.count(css(".strip .fold")) == 12
