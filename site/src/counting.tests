@@ -1,4 +1,3 @@
-import json
 import test_tabs { css }
 import ./diary { Diary }
 import ./helpers { moment, ran, story_of, svd_story }
@@ -9,6 +8,7 @@ import ./report_helpers {
 }
 import ./story { Batch, Name, Runs }
 import ./verdict { verdict_on }
+import ./volunteer_helpers { Few, Step, Volunteers }
 import ./words
 
 fn streak(diary: Diary) -> Int { verdict_on(diary.stories[0], :usual).streak() }
@@ -139,9 +139,6 @@ test "batches that only look alike all count" {
   expect streak(ours) == 5
 }
 
-type Few = Int where 0 <= it <= 2
-type Step = open(Bool, Few) | correct(Few) | rename(Few, Few) | merge_from(Few)
-
 // A batch's size tells which report it's from.
 fn runs_counting(entries: [Entry]) -> List<(Int, Text)> {
   entries.filter_map(entry => {
@@ -153,29 +150,16 @@ fn runs_counting(entries: [Entry]) -> List<(Int, Text)> {
 test "however three volunteers read, strike out, rename and merge, a report counts once" (
   steps: [(Few, Step)],
 ) {
-  platforms: List<Name> = ["Windows", "win64", "WIN64"]
-  var diaries = List.filled_by(3, i => Diary([story_of([], id: "{i}", name: "linalg.a")]))
-  for (who, step) in steps {
-    match step {
-      :open(is_clean, platform) => {
-        cases = if is_clean { linalg("a").repeat(2) } else { linalg("a", "<error/>") }
-        read_as(edit diaries[who], platforms[platform], [junit_xml("2026-12-06T02:00:00Z", cases)])
-      }
-      :correct(at) => {
-        entry = copy diaries[who].entries().get(at) else continue
-        diaries[who].set_struck("{who}", entry.id, not entry.is_struck())
-      }
-      :rename(from, to) => {
-        name = copy diaries[who].platforms().get(from % 2) else continue
-        diaries[who].rename_platform(name, platforms[to])
-      }
-      :merge_from(other) => {
-        file = json.decode<Diary>(json.encode(diaries[other]))
-        diaries[who].merge(file)
-      }
-    }
+  cases: List<Text> = [linalg("a", "<error/>"), linalg("a").repeat(2)]
+  var team = Volunteers {
+    diaries: List.filled_by(3, i => Diary([story_of([], id: "{i}", name: "linalg.a")])),
+    reports: cases.map(it => junit_xml("2026-12-06T02:00:00Z", it)),
+    platforms: ["Windows", "win64", "WIN64"],
+  }
 
-    entries = diaries[who].entries()
+  for (who, step) in steps {
+    team.take_step(who, step)
+    entries = team.diaries[who].entries()
     expect Set.of(entries.map(entry => entry.id)).size == entries.size
     expect runs_counting(counted(entries)).sorted()
       == Set.of(runs_counting(entries)).keys().sorted()

@@ -1,7 +1,7 @@
-import json
 import ./helpers { moment, story_of, svd_story }
 import ./report_helpers { junit_xml, linalg, read_as, read_by_older_page, report_a, xfail_report }
 import ./verdict { Verdict, verdict_on }
+import ./volunteer_helpers { Few, Step, Volunteers }
 
 fn first_verdict(diary: Diary) -> Verdict { verdict_on(diary.stories[0], :usual) }
 
@@ -111,8 +111,8 @@ test "two volunteers who each add a report's tests keep them apart, and count ea
   expect ours == before
 }
 
-type Few = Int where 0 <= it <= 2
-type Step = open(Few, Few) | correct(Few) | merge_from(Few)
+// A rename can put two batches of a report on one platform. counting.tests draws those too.
+type StepWithoutRename = Step where it is not :rename(_, _)
 
 // Night n has 10^n runs, so a batch's size tells which report it's from. The first has a failure.
 fn night(number: Int) -> Text {
@@ -128,38 +128,28 @@ fn batches_of(diary: Diary) -> List<(Int, Text, Bool)> {
 }
 
 test "however three volunteers read, strike out and merge, a report counts once on a platform" (
-  steps: [(Few, Step)],
+  steps: [(Few, StepWithoutRename)],
 ) {
-  platforms: List<Name> = ["Windows", "windows", "Linux"]
-  var diaries = List.filled_by(3, i => Diary([
-    story_of([], id: "a{i}", name: "linalg.a"),
-    story_of([], id: "b{i}", name: "linalg.b"),
-  ]))
+  var team = Volunteers {
+    diaries: List.filled_by(3, i => Diary([
+      story_of([], id: "a{i}", name: "linalg.a"),
+      story_of([], id: "b{i}", name: "linalg.b"),
+    ])),
+    reports: List.filled_by(3, night),
+    platforms: ["Windows", "windows", "Linux"],
+  }
 
   for (who, step) in steps {
-    match step {
-      :open(number, platform) => {
-        (runs, key) = (10.pow(number), platforms[platform].lower_ascii())
-        var expected = batches_of(diaries[who])
-        if not expected.any(it => it.0 == runs and (it.1 == key or not it.2)) {
-          expected.push((runs, key, false))
-        }
-
-        read_as(edit diaries[who], platforms[platform], [night(number)])
-        expect batches_of(diaries[who]) == expected
-      }
-      :correct(at) => {
-        entry = copy diaries[who].stories[0].entries.get(at) else continue
-        diaries[who].set_struck("a{who}", entry.id, not entry.is_struck())
-      }
-      :merge_from(other) => {
-        file = json.decode<Diary>(json.encode(diaries[other]))
-        diaries[who].merge(file)
-      }
+    before = batches_of(team.diaries[who])
+    team.take_step(who, step)
+    batches = batches_of(team.diaries[who])
+    if step is :open(number, platform) {
+      (runs, key) = (10.pow(number), team.platforms[platform].lower_ascii())
+      is_held = before.any(it => it.0 == runs and (it.1 == key or not it.2))
+      expect batches == if is_held { before } else { before + [(runs, key, false)] }
     }
 
-    batches = batches_of(diaries[who])
-    expect diaries[who].stories.size == 2
+    expect team.diaries[who].stories.size == 2
     expect Set.of(batches.map(it => (it.0, it.1))).size == batches.size
   }
 }
