@@ -3,7 +3,7 @@
 // That's worked out afresh and never saved, so no merge of two volunteers' diaries can leave
 // neither counting.
 import unicode
-import ./intake { revision_mark }
+import ./batch_id
 import ./story { Entry }
 
 // The entries that a test is judged by.
@@ -46,24 +46,23 @@ pub fn gives_way(entry: Entry, other: Entry) -> Bool {
 }
 
 // Two batches that were read on one platform are the runs of two names for the test, unless one's
-// id is just the other's, lengthened by `intake.free_id`.
+// id is just the other's, lengthened by `batch_id.unused`.
 pub fn are_twins(first: Entry, second: Entry) -> Bool {
   (:batch(a), :batch(b)) = (first.event, second.event) else return false
   tell_of_the_same_runs(first, second)
     and (unicode.name_key(a.first_platform()) != unicode.name_key(b.first_platform())
-      or first.id.starts_with(second.id)
-      or second.id.starts_with(first.id))
+      or batch_id.began_alike(first.id, second.id))
 }
 
 // Whether `older` is an older page's reading of the runs that `newer` tells of.
 pub fn is_revised_by(older: Entry, newer: Entry) -> Bool {
   (:batch(a), :batch(b)) = (older.event, newer.event) else return false
   (a.runs != b.runs or a.failures != b.failures)
-    and newer.id.contains(revision_mark)
-    and not older.id.contains(revision_mark)
+    and batch_id.is_revised(newer.id)
+    and not batch_id.is_revised(older.id)
     and is_no_kinder(newer, older)
     and (unicode.name_key(a.first_platform()) != unicode.name_key(b.first_platform())
-      or older.id.starts_with(newer.id.cut_text(revision_mark).0))
+      or batch_id.began_unrevised(older.id, newer.id))
 }
 
 // Whether both count, and have the same report, platform, time and figures.
@@ -87,7 +86,5 @@ pub fn is_no_kinder(first: Entry, second: Entry) -> Bool {
 fn count_from_one_report(first: Entry, second: Entry) -> Bool {
   not first.is_struck()
     and not second.is_struck()
-    and first.id.starts_with("report-")
-    and second.id.starts_with("report-")
-    and first.id.cut_last('-').0 == second.id.cut_last('-').0
+    and batch_id.are_from_one_report(first.id, second.id)
 }

@@ -1,9 +1,10 @@
 // What two readings of one report must never do: count it twice, or lose its runs.
+import ./batch_id
 import ./counting {
   are_twins, counted, is_no_kinder, is_repeat, is_revised_by, tell_of_the_same_runs,
 }
 import ./evidence_spec { is_since_last_break }
-import ./intake { Source, batch_for, revision_mark }
+import ./intake { Source, batch_for }
 import ./junit { Report }
 import ./story { Entry, is_renamed }
 
@@ -29,7 +30,7 @@ pub proof fn two_readings_become_twins(
 pub proof fn a_repeat_is_counted_already(entries: [Entry], entry: Entry) {
   require entries.has(entry) and is_repeat(entry, entries)
   claim any kept in entries { is_no_kinder(kept, entry) and not is_repeat(kept, entries) }
-  claim if every it in entries { not it.id.contains(revision_mark) } {
+  claim if every it in entries { not batch_id.is_revised(it.id) } {
     any kept in entries {
       tell_of_the_same_runs(entry, kept) and not is_repeat(kept, entries)
     }
@@ -37,7 +38,7 @@ pub proof fn a_repeat_is_counted_already(entries: [Entry], entry: Entry) {
 
   // Of all the batches that tell of these runs, the one with the first id gives way to no twin.
   if entries.filter(it => tell_of_the_same_runs(entry, it)).min_by(it => it.id) is some(kept) {
-    prove if every it in entries { not it.id.contains(revision_mark) } {
+    prove if every it in entries { not batch_id.is_revised(it.id) } {
       tell_of_the_same_runs(entry, kept) and not is_repeat(kept, entries)
     }
   }

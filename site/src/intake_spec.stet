@@ -1,5 +1,6 @@
 // Says slowly and plainly what reading reports does. The code is proved to agree with it.
-import ./intake { Source, batch_for, is_from }
+import ./batch_id
+import ./intake { Source, batch_for }
 import ./junit { Report }
 import ./merge_spec { is_same_platform }
 import ./story { Entry, keeps }
@@ -36,7 +37,7 @@ pub spec fn is_id_for(id: Str, usual: Str, entries: [Entry]) -> Bool {
 // Whether a test has a report's batch on this platform, or has one that counts on any.
 pub spec fn holds(entries: [Entry], report: Report, platform: Text) -> Bool {
   any entry in entries {
-    is_from(entry, report) and (not entry.is_struck() or is_on(entry, platform))
+    batch_id.is_from(entry.id, report) and (not entry.is_struck() or is_on(entry, platform))
   }
 }
 

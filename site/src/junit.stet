@@ -56,7 +56,10 @@ pub fn read_report(file_name: Str, text: Str, now: Moment) -> Report {
     is_utc_assumed: contents.starts.any(start => not start.has_zone),
     tallies,
     surprises: names_where(contents.cases, case => case.is_surprise()),
-    revised: names_where(contents.cases, case => case.tally() != case.unmarked().tally()),
+    revised: names_where(
+      contents.cases,
+      case => case.tally() != case.as_an_older_page_read_it().tally(),
+    ),
   }
 }
 
@@ -85,9 +88,15 @@ fn Case.tally(self) -> Tally {
 
 fn Case.is_surprise(self) -> Bool { @has_failed or @status == :failed or @reruns > 0 }
 
-// Diaries hold batches from an older page, which read only this much of a case.
-fn Case.unmarked(self) -> Case {
-  Case { name: @name, has_failed: @has_failed, is_skipped: @is_skipped, reruns: @reruns }
+// An older page is a version of this one that took an expected failure for a skip, and ignored
+// `status`. Diaries still hold the batches that it saved.
+fn Case.as_an_older_page_read_it(self) -> Case {
+  Case {
+    name: @name,
+    has_failed: @has_failed,
+    is_skipped: @is_skipped or @is_expected_failure,
+    reruns: @reruns,
+  }
 }
 
 fn names_where(cases: [Case], is_wanted: fn(Case) -> Bool) -> Set<Text> {
@@ -165,10 +174,7 @@ fn status_of(testcase: Tag) -> Status {
 fn Case.hold(edit self, element: Str, tag: Tag) {
   match element {
     "failure" | "error" => @has_failed = true
-    "skipped" if tells_of_expected_failure(tag) => {
-      @is_skipped = true
-      @is_expected_failure = true
-    }
+    "skipped" if tells_of_expected_failure(tag) => @is_expected_failure = true
     "skipped" => @is_skipped = true
     "flakyFailure" | "flakyError" | "rerunFailure" | "rerunError" => @reruns += 1
     else => {}
