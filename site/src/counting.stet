@@ -40,51 +40,42 @@ pub spec fn is_repeat(entry: Entry, entries: [Entry]) -> Bool {
   any other in entries { gives_way(entry, other) }
 }
 
-// Going by id, every volunteer's diary counts the same one.
+// A batch gives way for just two reasons: it has a twin whose id comes first, or it's been revised.
+// Going by id, every volunteer's diary counts the same twin.
 pub fn gives_way(entry: Entry, other: Entry) -> Bool {
   (other.id < entry.id and are_twins(entry, other)) or is_revised_by(entry, other)
 }
 
-// Two batches that were read on one platform are the runs of two names for the test, unless one's
-// id is just the other's, lengthened by `batch_id.unused`.
+// Whether they're two readings of the same runs, with the same time and figures.
 pub fn are_twins(first: Entry, second: Entry) -> Bool {
-  (:batch(a), :batch(b)) = (first.event, second.event) else return false
-  tell_of_the_same_runs(first, second)
-    and (unicode.name_key(a.first_platform()) != unicode.name_key(b.first_platform())
-      or batch_id.began_alike(first.id, second.id))
-}
-
-// Whether `older` is an older page's reading of the runs that `newer` tells of.
-pub fn is_revised_by(older: Entry, newer: Entry) -> Bool {
-  (:batch(a), :batch(b)) = (older.event, newer.event) else return false
-  (a.runs != b.runs or a.failures != b.failures)
-    and batch_id.is_revised(newer.id)
-    and not batch_id.is_revised(older.id)
-    and is_no_kinder(newer, older)
-    and (unicode.name_key(a.first_platform()) != unicode.name_key(b.first_platform())
-      or batch_id.began_unrevised(older.id, newer.id))
-}
-
-// Whether both count, and have the same report, platform, time and figures.
-pub fn tell_of_the_same_runs(first: Entry, second: Entry) -> Bool {
   (:batch(a), :batch(b)) = (first.event, second.event) else return false
   (a.platform == b.platform and a.runs == b.runs and a.failures == b.failures)
     and first.at == second.at
-    and count_from_one_report(first, second)
+    and are_rivals(first, second, ids_match: batch_id.began_alike(first.id, second.id))
 }
 
-// Whether both count and have the same report and platform, and `first` has all the failures of
-// `second` and no more passes. A clean batch is dated by its minute, and one that failed exactly.
-pub fn is_no_kinder(first: Entry, second: Entry) -> Bool {
+// Whether `older` is an older page's reading of the runs that `newer` tells of. That page could
+// only miss failures and count too many passes.
+pub fn is_revised_by(older: Entry, newer: Entry) -> Bool {
+  (:batch(was), :batch(now)) = (older.event, newer.event) else return false
+  is_harsher = (now.runs != was.runs or now.failures != was.failures)
+    and now.failures >= was.failures
+    and now.runs - now.failures <= was.runs - was.failures
+
+  // A clean batch is dated by its minute, and one that failed exactly.
+  (is_harsher and now.platform == was.platform)
+    and (older.at == newer.at or (was.failures == 0 and minute_of(older) == minute_of(newer)))
+    and batch_id.is_revised(newer.id)
+    and not batch_id.is_revised(older.id)
+    and are_rivals(older, newer, ids_match: batch_id.began_unrevised(older.id, newer.id))
+}
+
+// Whether both would count as one report's runs of one test. If they were first read for the same
+// platform, ids that don't match are for two names of the test, and each name has its own runs. If
+// they weren't, their ids can't match, and the name is taken to be the same.
+fn are_rivals(first: Entry, second: Entry, ids_match: Bool) -> Bool {
   (:batch(a), :batch(b)) = (first.event, second.event) else return false
-  (a.platform == b.platform and a.failures >= b.failures)
-    and a.runs - a.failures <= b.runs - b.failures
-    and (first.at == second.at or (b.failures == 0 and minute_of(first) == minute_of(second)))
-    and count_from_one_report(first, second)
-}
-
-fn count_from_one_report(first: Entry, second: Entry) -> Bool {
-  not first.is_struck()
-    and not second.is_struck()
+  (not first.is_struck() and not second.is_struck())
     and batch_id.are_from_one_report(first.id, second.id)
+    and (ids_match or unicode.name_key(a.first_platform()) != unicode.name_key(b.first_platform()))
 }

@@ -1,12 +1,10 @@
 // What two readings of one report must never do: count it twice, or lose its runs.
 import ./batch_id
-import ./counting {
-  are_twins, counted, is_no_kinder, is_repeat, is_revised_by, tell_of_the_same_runs,
-}
+import ./counting { are_twins, counted, is_repeat, is_revised_by }
 import ./evidence_spec { is_since_last_break }
 import ./intake { Source, batch_for }
 import ./junit { Report }
-import ./story { Entry, is_renamed }
+import ./story { Batch, Entry, is_renamed }
 
 pub proof fn twins_never_both_count(entries: [Entry], first: Entry, second: Entry) {
   require counted(entries).has(first) and counted(entries).has(second)
@@ -32,14 +30,14 @@ pub proof fn a_repeat_is_counted_already(entries: [Entry], entry: Entry) {
   claim any kept in entries { is_no_kinder(kept, entry) and not is_repeat(kept, entries) }
   claim if every it in entries { not batch_id.is_revised(it.id) } {
     any kept in entries {
-      tell_of_the_same_runs(entry, kept) and not is_repeat(kept, entries)
+      is_equal_reading(kept, entry) and not is_repeat(kept, entries)
     }
   }
 
-  // Of all the batches that tell of these runs, the one with the first id gives way to no twin.
-  if entries.filter(it => tell_of_the_same_runs(entry, it)).min_by(it => it.id) is some(kept) {
+  // Of all the equal readings, the one with the first id gives way to no twin.
+  if entries.filter(it => is_equal_reading(it, entry)).min_by(it => it.id) is some(kept) {
     prove if every it in entries { not batch_id.is_revised(it.id) } {
-      tell_of_the_same_runs(entry, kept) and not is_repeat(kept, entries)
+      is_equal_reading(kept, entry) and not is_repeat(kept, entries)
     }
   }
 
@@ -50,9 +48,30 @@ pub proof fn a_repeat_is_counted_already(entries: [Entry], entry: Entry) {
   }
 }
 
-fn kindness(entry: Entry) -> Int {
-  if entry.event is :batch(batch) { batch.runs - 2 * batch.failures } else { 0 }
+// Whether both count and have the same report and platform, and `kept` has all the failures of
+// `entry`, at their time, and no more passes. Clean runs only have to be in the same minute.
+spec fn is_no_kinder(kept: Entry, entry: Entry) -> Bool {
+  (:batch(a), :batch(b)) = (kept.event, entry.event) else return false
+  is_same_minute = kept.at.ms().floor_div(60_000) == entry.at.ms().floor_div(60_000)
+  (not kept.is_struck() and not entry.is_struck())
+    and batch_id.are_from_one_report(kept.id, entry.id)
+    and a.platform == b.platform
+    and a.failures >= b.failures
+    and passes_in(a) <= passes_in(b)
+    and (kept.at == entry.at or (b.failures == 0 and is_same_minute))
 }
+
+// Neither is kinder than the other, so they have the same time and figures.
+spec fn is_equal_reading(kept: Entry, entry: Entry) -> Bool {
+  kept.at == entry.at and is_no_kinder(kept, entry) and is_no_kinder(entry, kept)
+}
+
+// A revision adds failures or takes passes away, and either of those makes this smaller.
+fn kindness(entry: Entry) -> Int {
+  if entry.event is :batch(batch) { passes_in(batch) - batch.failures } else { 0 }
+}
+
+fn passes_in(batch: Batch) -> Int { batch.runs - batch.failures }
 
 pub proof fn no_failure_is_lost_as_a_repeat(entries: [Entry], entry: Entry, platform: Text) {
   require entries.has(entry) and entry.failures_on(platform) > 0
