@@ -13,9 +13,9 @@
 // - A "+" for each time that the test had the id already.
 import codec
 import sha256
-import unicode
 import ./intake_spec { is_id_for }
 import ./junit { Report }
+import ./platform_name
 import ./story { Entry }
 
 const opening = "report-"
@@ -23,7 +23,7 @@ const revision_mark = "*"
 
 // The id that every volunteer gives to this batch, unless their test has it already.
 pub fn usual(report: Report, name: Str, platform: Str) -> Text {
-  hash = sha256.sha256("{name.size} {name}{unicode.name_key(platform)}")
+  hash = sha256.sha256("{name.size} {name}{platform_name.key(platform)}")
   mark = if report.revised.has(name) { revision_mark } else { "" }
   prefix_for(report) + codec.hex(hash[..8]) + mark
 }

@@ -2,8 +2,8 @@
 // or as an older page and this one each read it. Both batches stay on record, and one counts.
 // That's worked out afresh and never saved, so no merge of two volunteers' diaries can leave
 // neither counting.
-import unicode
 import ./batch_id
+import ./platform_name
 import ./story { Entry }
 
 // The entries that a test is judged by.
@@ -77,5 +77,5 @@ fn are_rivals(first: Entry, second: Entry, ids_match: Bool) -> Bool {
   (:batch(a), :batch(b)) = (first.event, second.event) else return false
   (not first.is_struck() and not second.is_struck())
     and batch_id.are_from_one_report(first.id, second.id)
-    and (ids_match or unicode.name_key(a.first_platform()) != unicode.name_key(b.first_platform()))
+    and (ids_match or not platform_name.are_same(a.first_platform(), b.first_platform()))
 }

@@ -1,6 +1,5 @@
 // All the stories that the volunteers keep.
 import json { Json }
-import unicode
 import ./intake { Source, new_batches }
 import ./intake_spec { is_intake }
 import ./junit { Report }
@@ -10,6 +9,7 @@ import ./merge_spec {
   merges_one, one_more_story,
 }
 import ./odds { Confidence }
+import ./platform_name { spelling }
 import ./story {
   Batch, Entry, Name, Story, keeps, keeps_platforms, keeps_words, renames_only, strikes_only,
 }
@@ -190,19 +190,6 @@ pub fn Diary.platforms(self) -> List<Name> {
   names
 }
 
-// Spells a platform as it's already known, so that "linux" and "Linux" share their evidence.
-pub fn spelling(platform: Name, known: [Name]) -> Name {
-  claim is_same_platform(result, platform)
-  claim if any name in known { is_same_platform(name, platform) } {
-    known.has(result)
-  } else {
-    result == platform
-  }
-
-  key = unicode.name_key(platform)
-  known.first_where(name => unicode.name_key(name) == key) else platform
-}
-
 // The other platform that `from` would become one with, if it were renamed to `wanted`.
 pub fn Diary.namesake(self, from: Str, wanted: Name) -> Name? {
   claim match result {
@@ -210,8 +197,8 @@ pub fn Diary.namesake(self, from: Str, wanted: Name) -> Name? {
     none => every other in @platforms() { other == from or not is_same_platform(other, wanted) }
   }
 
-  key = unicode.name_key(wanted)
-  @platforms().first_where(name => name != from and unicode.name_key(name) == key)
+  key = platform_name.key(wanted)
+  @platforms().first_where(name => name != from and platform_name.key(name) == key)
 }
 
 pub fn Diary.rename_platform(edit self, from: Str, wanted: Name) {

@@ -19,12 +19,6 @@ test "an entry for a test that's been removed is refused" {
   expect diary.log("solve", fixed(1)) fails Refusal.no_such_story
 }
 
-test "a platform keeps its first spelling" {
-  diary = Diary([story_of([ran(1, "macOS ARM", 5)])])
-  expect spelling("MACOS arm", diary.platforms()) == "macOS ARM"
-  expect spelling("macos", diary.platforms()) == "macos"
-}
-
 test "a platform is renamed in every test, even where it's struck out, and nothing else is" {
   elsewhere = story_of([ran(1, "Linux", 9, 1), fixed(2)], id: "qr", name: "test_qr")
   var diary = Diary([split_story(), elsewhere, story_of([struck(ran(3, "win64", 9))])])

@@ -1,8 +1,9 @@
 // Turns what a volunteer has typed into an entry, or says what's wrong with it.
 import unicode
-import ./diary { Diary, spelling }
+import ./diary { Diary }
 import ./evidence { latest }
 import ./merge_spec { is_same_platform }
+import ./platform_name { spelling }
 import ./story { Batch, Entry, Event, Name, Runs, Story }
 
 pub type Kind = batch | fix

@@ -1,10 +1,10 @@
 // Turns CI's reports into ordinary batches, so that each report counts once.
-import unicode
 import ./batch_id
-import ./diary { Diary, spelling }
+import ./diary { Diary }
 import ./intake_spec { holds, is_intake }
 import ./junit { Report }
 import ./merge_spec { entries_at }
+import ./platform_name { spelling }
 import ./story { Batch, Entry, Name, Runs, Story }
 
 // What a volunteer says about all the reports that they read in one go.
@@ -60,7 +60,7 @@ pub fn held_batch(entries: [Entry], report: Report, platform: Str) -> Entry? {
 
   earlier = entries.filter(entry => batch_id.is_from(entry.id, report))
   earlier.first_where(entry => not entry.is_struck()) else earlier.first_where(entry => {
-    entry.event is :batch(batch) and unicode.name_key(batch.platform) == unicode.name_key(platform)
+    entry.event is :batch(batch) and platform_name.are_same(batch.platform, platform)
   })
 }
 

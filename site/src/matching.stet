@@ -1,7 +1,7 @@
 // Works out how another volunteer's diary lines up with ours.
-import unicode
 import ./examples { is_example }
 import ./merge_spec { agree, is_home, may_have_missed }
+import ./platform_name
 import ./story { Entry, Name, Story }
 
 // The id under which each of a file's stories belongs in our diary. A new story keeps its own.
@@ -104,7 +104,7 @@ pub fn disputed_platforms(ours: [Entry], theirs: [Entry]) -> List<(Name, Name)> 
     :batch(batch) = entry.event else continue
     for other in sent.get(entry.id) else [] {
       if other == batch.platform { continue }
-      (a, b) = (unicode.name_key(batch.platform), unicode.name_key(other))
+      (a, b) = (platform_name.key(batch.platform), platform_name.key(other))
       if a != b and not pairs.has((b, a)) { pairs[(a, b)] = (batch.platform, other) }
     }
   }
@@ -127,5 +127,5 @@ fn fits(entry: Entry, by_id: Map<Text, Entry>) -> Bool {
   if entry.event == other.event { return true }
   (:batch(a), :batch(b)) = (entry.event, other.event) else return false
   (a.runs, a.failures) == (b.runs, b.failures)
-    and unicode.name_key(a.first_platform()) == unicode.name_key(b.first_platform())
+    and platform_name.are_same(a.first_platform(), b.first_platform())
 }

@@ -1,8 +1,8 @@
 // The record of one flaky test. Entries are added and struck out, and their platforms are renamed.
 // They're never otherwise changed, or removed.
 import json { Json }
-import unicode
 import ./merge_spec { is_same_platform }
+import ./platform_name
 
 // The limit catches a slip of the finger, and keeps every sum far from overflowing.
 pub const max_runs = 1_000_000
@@ -31,7 +31,7 @@ pub fn Batch.first_platform(self) -> Name { @platform_after(0) }
 
 // A new spelling is the same platform, so it doesn't count as a rename.
 fn Batch.moved_to(self, platform: Name) -> Batch {
-  if unicode.name_key(platform) == unicode.name_key(@platform) { return Batch { ..self, platform } }
+  if platform_name.are_same(platform, @platform) { return Batch { ..self, platform } }
   Batch { ..self, platform, former: (@former else []) + [@platform] }
 }
 
