@@ -14,20 +14,16 @@ pub data Batch {
   platform: Name,
   runs: Runs,
   failures: Int,
-  // The platforms that it's been renamed from, oldest first. A none takes no room when it's saved.
+  // The platforms that it's been renamed from, oldest first. Only the first is read. The rest
+  // are kept because they're in diaries that are saved already, which have to be written back as
+  // they were. A none takes no room when it's saved.
   former: List<Name>? = none,
 } where 0 <= failures <= runs
 
 Batch is Json
 
-fn Batch.renames(self) -> Int { @former?.size else 0 }
-
-fn Batch.platform_after(self, renames: Int) -> Name {
-  if @former is some(names) and 0 <= renames < names.size { names[renames] } else { @platform }
-}
-
 // No rename changes this, so it's what two copies of a batch have to agree on.
-pub fn Batch.first_platform(self) -> Name { @platform_after(0) }
+pub fn Batch.first_platform(self) -> Name { @former?.first() else @platform }
 
 // A new spelling is the same platform, so it doesn't count as a rename.
 fn Batch.moved_to(self, platform: Name) -> Batch {
@@ -206,6 +202,11 @@ pub spec fn is_renamed(was: Entry, now: Entry, from: Str, to: Str) -> Bool {
       and now.corrections == was.corrections
       and now.event is :batch(moved)
       and moved.platform == to
+      and if is_same_platform(from, to) {
+        moved.former == batch.former
+      } else {
+        (moved.former else []) == (batch.former else []) + [batch.platform]
+      }
   } else {
     now == was
   }
@@ -220,16 +221,11 @@ pub spec fn is_moved(before: Entry, after: Entry) -> Bool {
   (before.id, before.at, before.note, before.author)
       == (after.id, after.at, after.note, after.author)
     and match (before.event, after.event) {
-      (:batch(a), :batch(b)) => a.runs == b.runs and a.failures == b.failures and leads_to(a, b)
+      (:batch(a), :batch(b)) => a.runs == b.runs
+        and a.failures == b.failures
+        and is_same_platform(a.first_platform(), b.first_platform())
       else => before.event == after.event
     }
-}
-
-// Whether `later` has had each platform that `earlier` has, in the same order, before any others.
-spec fn leads_to(earlier: Batch, later: Batch) -> Bool {
-  earlier.renames() <= later.renames() and every i in 0..=earlier.renames() {
-    is_same_platform(earlier.platform_after(i), later.platform_after(i))
-  }
 }
 
 // The entries from the oldest to the newest. A tie goes against the fix, so clean runs come before
