@@ -4,26 +4,25 @@ import ./intake { Source, new_batches }
 import ./intake_spec { is_intake }
 import ./junit { Report }
 import ./matching { homes_of, ids_agree }
-import ./merge_spec {
-  agree, has_same_history, is_merge, is_respelling, is_same_platform, merges_add_up, merges_all,
-  merges_one, one_more_story,
-}
+import ./merge_spec { agree, is_merge, merges_add_up, merges_all, merges_one, one_more_story }
 import ./odds { Confidence }
 import ./platform_name { spelling }
+import ./sameness_spec { is_same_platform, is_same_up_to_spelling }
 import ./story {
-  Batch, Entry, Name, Story, keeps, keeps_platforms, keeps_words, renames_only, strikes_only,
+  Batch, Entry, Name, Story, keeps, keeps_up_to_corrections, keeps_up_to_renames, renames_only,
+  strikes_only,
 }
 
 pub type Diary { pub readonly stories: List<Story>, pub confidence: Confidence = :usual }
   // These cover any method that's added later, too.
-  claim every method except [remove] { keeps_all_words(old @stories, @stories) }
+  claim every method except [remove] { keeps_all_up_to_renames(old @stories, @stories) }
   claim every pub method except [remove, set_struck, rename_platform, merge] {
     keeps_all(old @stories, @stories)
   }
 
   // Only our own rename moves a batch.
   claim every method except [remove, rename_platform] {
-    keeps_all_platforms(old @stories, @stories)
+    keeps_all_up_to_corrections(old @stories, @stories)
   }
 
   // begin_story is left out because it relies on its caller for an id that's new.
@@ -37,14 +36,14 @@ spec fn keeps_all(before: [Story], after: [Story]) -> Bool {
   before.size <= after.size and every i, was in before { keeps(was.entries, after[i].entries) }
 }
 
-spec fn keeps_all_platforms(before: [Story], after: [Story]) -> Bool {
+spec fn keeps_all_up_to_corrections(before: [Story], after: [Story]) -> Bool {
   before.size <= after.size
-    and every i, was in before { keeps_platforms(was.entries, after[i].entries) }
+    and every i, was in before { keeps_up_to_corrections(was.entries, after[i].entries) }
 }
 
-pub spec fn keeps_all_words(before: [Story], after: [Story]) -> Bool {
+pub spec fn keeps_all_up_to_renames(before: [Story], after: [Story]) -> Bool {
   before.size <= after.size and every i, was in before {
-    after[i].id == was.id and keeps_words(was.entries, after[i].entries)
+    after[i].id == was.id and keeps_up_to_renames(was.entries, after[i].entries)
   }
 }
 
@@ -58,6 +57,11 @@ pub spec fn are_distinct(stories: [Story]) -> Bool {
 
 pub spec fn has_story(stories: [Story], id: Str) -> Bool {
   any story in stories { story.id == id }
+}
+
+// A story that hasn't been begun yet has no entries.
+pub spec fn entries_at(stories: [Story], at: Int) -> [Entry] {
+  if 0 <= at < stories.size { stories[at].entries } else { [] }
 }
 
 pub table Refusal  | message: Str {
@@ -262,7 +266,7 @@ pub fn Diary.merge(edit self, theirs: Diary) {
       are_distinct(@stories) and merges_all(old @stories, theirs.stories[..done], homes, @stories)
     }
 
-    invariant keeps_all_words(old @stories, @stories)
+    invariant keeps_all_up_to_renames(old @stories, @stories)
     invariant every id in homes[..done] { has_story(@stories, id) }
 
     spec midway = @stories
@@ -312,8 +316,7 @@ fn merge_entry(edit ours: Story, entry: Entry, known: [Name]) {
 }
 
 fn respelled(entry: Entry, known: [Name]) -> Entry {
-  claim is_respelling(result, entry) and result.corrections == entry.corrections
-  claim has_same_history(result, entry)
+  claim is_same_up_to_spelling(result, entry) and result.corrections == entry.corrections
 
   :batch(batch) = entry.event else return entry
   Entry { ..entry, event: :batch(Batch { ..batch, platform: spelling(batch.platform, known) }) }

@@ -2,8 +2,8 @@
 import unicode
 import ./diary { Diary }
 import ./evidence { latest }
-import ./merge_spec { is_same_platform }
 import ./platform_name { spelling }
+import ./sameness_spec { is_same_platform }
 import ./story { Batch, Entry, Event, Name, Runs, Story }
 
 pub type Kind = batch | fix

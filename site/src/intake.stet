@@ -1,9 +1,8 @@
 // Turns CI's reports into ordinary batches, so that each report counts once.
 import ./batch_id
-import ./diary { Diary }
+import ./diary { Diary, entries_at }
 import ./intake_spec { holds, is_intake }
 import ./junit { Report }
-import ./merge_spec { entries_at }
 import ./platform_name { spelling }
 import ./story { Batch, Entry, Name, Runs, Story }
 

@@ -3,7 +3,8 @@ import ./evidence_spec { clean_runs }
 import ./intake { Source, batch_for }
 import ./intake_spec { is_intake }
 import ./junit { Report, read_report }
-import ./merge_spec { is_copy, is_merge, is_same_platform }
+import ./merge_spec { is_merge }
+import ./sameness_spec { is_same_platform, is_same_up_to_notes }
 import ./story { Entry }
 
 pub proof fn reading_again_adds_nothing(
@@ -25,12 +26,14 @@ pub proof fn reading_again_adds_nothing(
 pub proof fn two_volunteers_make_one_batch(text: Text, name: Text, ours: Reader, theirs: Reader) {
   require is_same_platform(ours.source.platform, theirs.source.platform)
   claim if (batch_read(text, name, ours), batch_read(text, name, theirs)) is (some(a), some(b)) {
-    is_copy(a, b)
+    is_same_up_to_notes(a, b)
   }
 }
 
 pub proof fn a_merge_adds_no_copy(before: [Entry], ours: Entry, theirs: Entry, after: [Entry]) {
-  require before.has(ours) and is_copy(ours, theirs) and is_merge(before, [theirs], after)
+  require before.has(ours)
+    and is_same_up_to_notes(ours, theirs)
+    and is_merge(before, [theirs], after)
   claim after.size == before.size
 }
 

@@ -2,7 +2,7 @@
 import ./batch_id
 import ./intake { Source, batch_for }
 import ./junit { Report }
-import ./merge_spec { is_same_platform }
+import ./sameness_spec { is_same_platform }
 import ./story { Entry, keeps }
 
 // Whether `after` is what the entries of the test called `name` become when the reports are read.

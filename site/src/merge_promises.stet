@@ -1,9 +1,10 @@
 // What a merge must never do to a volunteer, whatever its rules are: hide a failure, or lose one.
-import ./diary { Diary, are_distinct, has_story }
+import ./diary { Diary, are_distinct, entries_at, has_story }
 import ./evidence_spec { clean_runs, has_relapsed }
 import ./examples
 import ./matching { homes_of }
-import ./merge_spec { agree, bound_for, entries_at, is_copy, is_merge }
+import ./merge_spec { agree, bound_for, is_merge }
+import ./sameness_spec { is_same_up_to_notes }
 import ./story { Entry }
 
 // A failure of ours still counts after a merge, unless the file has struck it out.
@@ -63,7 +64,7 @@ pub proof fn an_arrived_failure_is_a_relapse(entries: [Entry], failure: Entry, p
 }
 
 spec fn has_failure(entries: [Entry], failure: Entry) -> Bool {
-  any entry in entries { entry.is_failure() and is_copy(entry, failure) }
+  any entry in entries { entry.is_failure() and is_same_up_to_notes(entry, failure) }
 }
 
 // A copy that was struck out before this one was restored doesn't count against it.

@@ -1,19 +1,17 @@
 // Says slowly and plainly what a merge does. The code is proved to agree with it.
-import unicode
-import ./diary { has_story, keeps_all_words }
+import ./diary { entries_at, has_story, keeps_all_up_to_renames }
 import ./examples { is_example }
-import ./story { Entry, Event, Story, keeps_platforms, keeps_words }
+import ./sameness_spec { is_same_up_to_notes, is_same_up_to_spelling }
+import ./story { Entry, Story, keeps_up_to_corrections }
 
 // Whether `after` is what a story's entries become when `theirs` are merged into them.
 pub spec fn is_merge(before: [Entry], theirs: [Entry], after: [Entry]) -> Bool {
   opaque
 
-  keeps_words(before, after)
+  keeps_up_to_corrections(before, after)
     and brings_all(theirs, after)
-    and adds_only(before, theirs, after)
-    and corrects_only(before, theirs, after)
-    and keeps_platforms(before, after)
     and arrives_as_sent(before, theirs, after)
+    and corrects_only(before, theirs, after)
     and doubles_nothing(before, after)
 }
 
@@ -25,9 +23,10 @@ spec fn brings_all(theirs: [Entry], after: [Entry]) -> Bool {
   }
 }
 
-spec fn adds_only(before: [Entry], theirs: [Entry], after: [Entry]) -> Bool {
+// Each new entry is one of the file's, and a batch is on the platform that the file gives it.
+spec fn arrives_as_sent(before: [Entry], theirs: [Entry], after: [Entry]) -> Bool {
   every i in before.size..after.size {
-    any sent in theirs { is_respelling(after[i], sent) }
+    any sent in theirs { is_same_up_to_spelling(after[i], sent) }
   }
 }
 
@@ -45,20 +44,6 @@ spec fn corrects_only(before: [Entry], theirs: [Entry], after: [Entry]) -> Bool 
     } else {
       is_as_sent
     }
-  }
-}
-
-// A new batch is on the platform that the file gives it.
-spec fn arrives_as_sent(before: [Entry], theirs: [Entry], after: [Entry]) -> Bool {
-  every i in before.size..after.size {
-    any sent in theirs { sent.id == after[i].id and has_same_history(after[i], sent) }
-  }
-}
-
-pub spec fn has_same_history(first: Entry, second: Entry) -> Bool {
-  match (first.event, second.event) {
-    (:batch(a), :batch(b)) => a.former == b.former and is_same_platform(a.platform, b.platform)
-    else => first.event == second.event
   }
 }
 
@@ -139,45 +124,12 @@ pub spec fn bound_for(id: Str, file: [Story], homes: [Text]) -> [Entry] {
   if homes[file.size - 1] == id { earlier + last.entries } else { earlier }
 }
 
-// A story that a merge begins has had no entries until then.
-pub spec fn entries_at(stories: [Story], at: Int) -> [Entry] {
-  if 0 <= at < stories.size { stories[at].entries } else { [] }
-}
-
-pub spec fn is_respelling(a: Entry, b: Entry) -> Bool {
-  a.id == b.id
-    and a.at == b.at
-    and a.note == b.note
-    and a.author == b.author
-    and is_same_event(a.event, b.event)
-}
-
-// Whether two entries tell of the same runs or the same fix, whatever has been renamed since.
-pub spec fn is_copy(a: Entry, b: Entry) -> Bool {
-  a.id == b.id
-    and is_same_event(a.event, b.event)
-    and (a.at == b.at or examples.entry_ids.has(a.id))
-}
-
 pub spec fn agree(ours: [Entry], theirs: [Entry]) -> Bool {
   every a in ours {
     every b in theirs {
-      if a.id == b.id { is_copy(a, b) }
+      if a.id == b.id { is_same_up_to_notes(a, b) }
     }
   }
-}
-
-spec fn is_same_event(first: Event, second: Event) -> Bool {
-  match (first, second) {
-    (:batch(a), :batch(b)) => a.runs == b.runs
-      and a.failures == b.failures
-      and is_same_platform(a.first_platform(), b.first_platform())
-    else => first == second
-  }
-}
-
-pub spec fn is_same_platform(a: Text, b: Text) -> Bool {
-  unicode.name_key(a) == unicode.name_key(b)
 }
 
 pub proof fn one_more_story(
@@ -191,7 +143,7 @@ pub proof fn one_more_story(
 
   spec last = file.size - 1
 
-  require keeps_all_words(before, midway) and keeps_all_words(midway, after)
+  require keeps_all_up_to_renames(before, midway) and keeps_all_up_to_renames(midway, after)
   require every id in homes[..last] { has_story(midway, id) }
 
   claim if merges_all(before, file[..last], homes, midway)

@@ -1,6 +1,6 @@
 // Platforms are typed by hand, so names that differ only in capitals are one platform.
 import unicode
-import ./merge_spec { is_same_platform }
+import ./sameness_spec { is_same_platform }
 import ./story { Name }
 
 // What all the spellings of a platform have in common. Saved batches' ids are made of this.

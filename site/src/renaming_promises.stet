@@ -7,9 +7,9 @@ import ./evidence_spec {
   all_failures, clean_runs, describes, earlier_passes, has_failed_on, has_relapsed,
   has_standing_fix, is_believable, is_recent, is_since_last_break, recent_failures, recent_passes,
 }
-import ./merge_spec { is_copy }
 import ./odds { Confidence }
-import ./story { Entry, Name, Story, is_moved, is_renamed, renames_only }
+import ./sameness_spec { is_same_up_to_notes, is_same_up_to_renames }
+import ./story { Entry, Name, Story, is_renamed, renames_only }
 import ./verdict { verdict_on }
 
 // Every figure is worked out from the stage and the platforms' standings.
@@ -41,8 +41,8 @@ pub proof fn a_new_name_changes_no_verdict(
 
 // `earlier` is our own entry as it was any number of renames ago.
 pub proof fn an_older_copy_is_no_conflict(earlier: Entry, ours: Entry) {
-  require is_moved(earlier, ours)
-  claim is_copy(ours, earlier)
+  require is_same_up_to_renames(earlier, ours)
+  claim is_same_up_to_notes(ours, earlier)
 }
 
 // No other batch was on `to`, even one that's struck out.

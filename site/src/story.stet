@@ -1,8 +1,8 @@
 // The record of one flaky test. Entries are added and struck out, and their platforms are renamed.
 // They're never otherwise changed, or removed.
 import json { Json }
-import ./merge_spec { is_same_platform }
 import ./platform_name
+import ./sameness_spec { is_same_platform, is_same_up_to_corrections, is_same_up_to_renames }
 
 // The limit catches a slip of the finger, and keeps every sum far from overflowing.
 pub const max_runs = 1_000_000
@@ -99,9 +99,11 @@ pub proof fn a_struck_entry_counts_for_nothing(entry: Entry, platform: Text) {
 // Other files can't write `entries`, so the methods here are the only ways to change the record.
 pub type Story { pub readonly id: Text, pub name: Name, pub readonly entries: List<Entry> }
   // These cover any method that's added later, too.
-  claim every method { @id == old @id and keeps_words(old @entries, @entries) }
+  claim every method {
+    @id == old @id and keeps_up_to_renames(old @entries, @entries)
+  }
+  claim every method except [rename_platform] { keeps_up_to_corrections(old @entries, @entries) }
   claim every method except [set_struck, rename_platform, merge] { keeps(old @entries, @entries) }
-  claim every method except [rename_platform] { keeps_platforms(old @entries, @entries) }
 
 pub Story is Json
 
@@ -169,21 +171,22 @@ pub spec fn keeps(before: [Entry], after: [Entry]) -> Bool {
   before.size <= after.size and every i, entry in before { after[i] == entry }
 }
 
-// Every batch is on the platform that it was, so no platform has been split or joined to another.
-pub spec fn keeps_platforms(before: [Entry], after: [Entry]) -> Bool {
-  before.size <= after.size and every i, entry in before { after[i].event == entry.event }
+// An entry may have been struck out or restored, but every batch is on the platform that it was.
+pub spec fn keeps_up_to_corrections(before: [Entry], after: [Entry]) -> Bool {
+  before.size <= after.size
+    and every i, entry in before { is_same_up_to_corrections(entry, after[i]) }
 }
 
 // Every entry still says what it did, though it may have been struck out, restored or renamed.
-pub spec fn keeps_words(before: [Entry], after: [Entry]) -> Bool {
-  before.size <= after.size and every i, entry in before { is_moved(entry, after[i]) }
+pub spec fn keeps_up_to_renames(before: [Entry], after: [Entry]) -> Bool {
+  before.size <= after.size and every i, entry in before { is_same_up_to_renames(entry, after[i]) }
 }
 
 // Asking for the state that an entry is in isn't a correction, or it would outrank a real one.
 pub spec fn strikes_only(before: [Entry], after: [Entry], id: Str, is_struck: Bool) -> Bool {
   before.size == after.size and every i, was in before {
     if was.id == id and was.is_struck() != is_struck {
-      says_the_same(was, after[i])
+      is_same_up_to_corrections(was, after[i])
         and after[i].is_struck() == is_struck
         and after[i].corrections == was.corrections +% 1
     } else {
@@ -198,7 +201,7 @@ pub spec fn renames_only(before: [Entry], after: [Entry], from: Str, to: Str) ->
 
 pub spec fn is_renamed(was: Entry, now: Entry, from: Str, to: Str) -> Bool {
   if was.event is :batch(batch) and batch.platform == from {
-    is_moved(was, now)
+    is_same_up_to_renames(was, now)
       and now.corrections == was.corrections
       and now.event is :batch(moved)
       and moved.platform == to
@@ -210,22 +213,6 @@ pub spec fn is_renamed(was: Entry, now: Entry, from: Str, to: Str) -> Bool {
   } else {
     now == was
   }
-}
-
-spec fn says_the_same(a: Entry, b: Entry) -> Bool {
-  a.id == b.id and a.at == b.at and a.event == b.event and a.note == b.note and a.author == b.author
-}
-
-// Whether `after` says what `before` did, apart from any later renames of its platform.
-pub spec fn is_moved(before: Entry, after: Entry) -> Bool {
-  (before.id, before.at, before.note, before.author)
-      == (after.id, after.at, after.note, after.author)
-    and match (before.event, after.event) {
-      (:batch(a), :batch(b)) => a.runs == b.runs
-        and a.failures == b.failures
-        and is_same_platform(a.first_platform(), b.first_platform())
-      else => before.event == after.event
-    }
 }
 
 // The entries from the oldest to the newest. A tie goes against the fix, so clean runs come before
