@@ -135,7 +135,7 @@ See [merge_promises.stet](site/src/merge_promises.stet) and [merge_spec.stet](si
 
 ### The page
 
-See [app.stet](site/src/app.stet) and [sharing.stet](site/src/sharing.stet). These hold of every button and form, but don't stop new code in `saved.stet` from replacing the whole diary.
+See [app.stet](site/src/app.stet) and [diary_file.stet](site/src/diary_file.stet). These hold of every button and form, but don't stop new code in `saved.stet` from replacing the whole diary.
 
 - A test is removed only after a yes.
 - Apart from a merge, only the record's button strikes an entry out, and only the dialog with the preview renames a platform. Reports are saved only from their preview too.

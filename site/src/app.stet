@@ -6,6 +6,7 @@ import widgets/dialog
 import widgets/toasts
 import widgets/tooltips
 import ./diary { Diary }
+import ./diary_file
 import ./effect
 import ./entry_input { Input }
 import ./intake_dialog
@@ -14,7 +15,7 @@ import ./method { MethodDialog }
 import ./overview { Overview }
 import ./platform_dialog
 import ./saved
-import ./sharing { ShareDialog }
+import ./share_dialog { ShareDialog }
 import ./story { Story }
 import ./story_screen { MissingStory, StoryScreen }
 import ./verdict
@@ -30,7 +31,7 @@ claim never uses Story.set_struck except [ledger.StrikeButton]
 
 // Nothing gets into the diary without passing the form's checks, or a file's.
 claim before saved.log(_, entry) { Input.entry returned entry }
-claim before saved.merge(theirs) { sharing.read_diary returned theirs }
+claim before saved.merge(theirs) { diary_file.read_diary returned theirs }
 
 // No screen judges a test by its whole record, in which a report may be twice.
 claim never uses verdict.judge except [verdict.verdict_on, effect.of]
@@ -71,7 +72,7 @@ view StorageTrouble() {
       <p>
         "The diary in this browser couldn't be read, so these are the examples. Download it before you save anything, so that someone can mend it and merge it back. After a save, the old text is only kept aside in the browser's storage."
       </p>
-      <button on.click={sharing.download_unreadable()}>
+      <button on.click={download_unreadable()}>
         <Icon name={icons.download}/>"Download the unreadable diary"
       </button>
     </div>
@@ -110,4 +111,9 @@ view Tools() {
   </div>
   if @is_explaining { <MethodDialog on.close={@is_explaining = false}/> }
   if @is_sharing { <ShareDialog on.close={@is_sharing = false}/> }
+}
+
+fn download_unreadable() {
+  text = saved.stored_text() else return
+  Files.download(File([text], "flaky-test-diary-unreadable.json"))
 }

@@ -44,7 +44,7 @@ pub fn drop_on_share(tab: BrowserTab, name: Str, text: Str) -> List<Text> {
   if not tab.is_visible("Share the diary") { tab.click("Share") }
   tab.add_file(name, "application/json", text.bytes)
   tab.drop_files(css("dialog .drop-zone"), [name])
-  tab.texts(css(".reports p"))
+  tab.texts(css(".messages p"))
 }
 
 // Merges one file, and returns what Share said of it.

@@ -1,6 +1,7 @@
 import test_tabs { BrowserTab, css, open_tab }
+import ./diary { Diary }
 import ./helpers {
-  december, fixed, hour, ran, split_story, story_of, strict_backup, struck, svd_story, svd_with,
+  december, fixed, ran, split_story, story_of, strict_backup, struck, svd_story, svd_with,
 }
 import ./odds { Confidence }
 import ./page_helpers {
@@ -8,7 +9,7 @@ import ./page_helpers {
   story_on_trial,
 }
 import ./report_helpers { junit_xml, linalg, read_as }
-import ./story { Batch, Entry, Name, Story }
+import ./story { Name, Story }
 
 with test_tabs
 
@@ -127,37 +128,6 @@ test "one warning names each pair of platforms once, and a change of capitals is
     == nothing_new + names_differ("your “Windows” is its “Linux” and your “BSD” is its “FreeBSD”")
 }
 
-// Each copy of a batch is in one of two tests, and has been renamed to some platform.
-fn renamed_copies(copies: [(Choice, Bool, Choice)]) -> Diary {
-  platforms: List<Name> = ["a", "A", "b", "c", "d"]
-  var made = Diary([story_of([], id: "true"), story_of([], id: "false", name: "test_b")])
-  for (at, is_first, platform) in copies {
-    batch = Batch { platform: platforms[platform], runs: 9, failures: 0, former: ["Linux"] }
-    made.log("{is_first}", Entry { ..ran(at, "Linux", 9), event: :batch(batch) })
-  }
-
-  made
-}
-
-test "a report names just the pairs of platforms that a batch is on in the two diaries" (
-  ours: [(Choice, Bool, Choice)],
-  theirs: [(Choice, Bool, Choice)],
-) {
-  said = what_is_disputed(renamed_copies(ours), renamed_copies(theirs)).lower_ascii()
-  keys = ["a", "a", "b", "c", "d"]
-  for first in keys {
-    for second in keys {
-      is_disputed = first != second and ours.any(a => theirs.any(b => {
-        a.0 == b.0 and [keys[a.2], keys[b.2]].sorted() == [first, second].sorted()
-      }))
-
-      mentions = ["“{first}” is its “{second}”", "“{second}” is its “{first}”"]
-      expect mentions.sum(it => said.split_text(it).list().size - 1)
-        == if is_disputed { 1 } else { 0 }
-    }
-  }
-}
-
 test "a download opens in another browser with the same verdict" {
   ours = open_story(story_on_trial())
   theirs = open_tab("/?test=solve", browser: "laptop")
@@ -201,62 +171,7 @@ test "a file that gives two tests one id is refused, so neither's runs prove the
   expect said.contains("edited.json uses one id for two tests")
 }
 
-test "a file may be an hour ahead of this clock, and no more" {
-  file = json.encode(Diary([story_of([], id: "empty"), story_of([ran(13, "Linux", 9, 1)])]))
-  expect read_diary(file, hour(12)).entries() == [ran(13, "Linux", 9, 1)]
-  expect read_diary(file, hour(12) - 1ms) fails BadFile.from_future
-}
-
-test "a backup can be restored once its entry from the future has been struck out" {
-  backup = Diary([story_of([ran(1, "Linux", 9, 1), struck(ran(9000, "Linux", 9))])])
-  expect read_diary(json.encode(backup), hour(12)) == backup
-}
-
-type Corrections = u32 where it <= 3
-
-// Each entry is in one of two tests, and each diary has corrected it some number of times.
-test "a report names just the entries that stopped or began counting" (
-  copies: [(Bool, Corrections, Corrections)],
-) {
-  blank = Diary([story_of([], id: "a", name: "test_a"), story_of([], id: "b", name: "test_b")])
-  var before = copy blank, theirs = copy blank
-  for at, (is_first, in_ours, in_theirs) in copies {
-    (id, entry) = (if is_first { "a" } else { "b" }, ran(at, "Linux", at + 2, 1))
-    before.log(id, Entry { ..entry, corrections: in_ours })
-    theirs.log(id, Entry { ..entry, corrections: in_theirs })
-  }
-
-  var after = copy before
-  after.merge(theirs)
-  said = what_changed(before, after)
-  for i, story in after.stories {
-    for j, entry in story.entries {
-      was = before.stories[i].entries[j]
-      named = "“{words.title(entry)}” in {story.name}."
-      expect said.contains("struck out {named}") == (was.is_failure() and not entry.is_failure())
-      expect said.contains("restored {named}") == (entry.is_failure() and not was.is_failure())
-    }
-  }
-}
-
-type Choice = Int where 0 <= it <= 4
-
-test "a file that's accepted keeps each test's runs to itself" (tests: [(Choice, Choice)]) {
-  file = Diary(List.filled_by(tests.size, i => {
-    story_of([ran(i, "Linux", 9)], id: "{tests[i].0}", name: "test_{tests[i].1}")
-  }))
-
-  theirs = read_diary(json.encode(file), hour(tests.size)) catch _ {
-    expect Set.of(tests.map(it => it.0)).size < tests.size
-    return
-  }
-
-  var ours = Diary()
-  ours.merge(theirs)
-  expect ours.stories.map(story => story.entries) == file.stories.map(story => story.entries)
-}
-
-test "a backup with a stricter bar is judged by ours, and the report says so" {
+test "a backup with a stricter bar is judged by ours, and the message says so" {
   home = open_tab("/?test=qr")
   put_diary(home, strict_backup)
   expect home.texts(css(".verdict h2")) == ["50 more clean runs to go"]
@@ -268,7 +183,7 @@ test "a backup with a stricter bar is judged by ours, and the report says so" {
     == "backup.json was merged, and had 1 new test and 3 new entries. The file's bar for luck is 1%, and yours is still 5%. You can change yours in “How it decides”."
 }
 
-test "a merge keeps our bar, and its report gives both bars exactly when they differ" {
+test "a merge keeps our bar, and its message gives both bars exactly when they differ" {
   bars: List<(Confidence, Text)> = [(:relaxed, "10%"), (:usual, "5%"), (:strict, "1%")]
   (our_bar, our_percent) = bars[each(0..3)]
   tab = open_tab("/")
@@ -349,52 +264,11 @@ test "our own download brings no warning, though two tests' names are alike" {
     == "backup.json was merged, and had 0 new tests and 0 new entries."
 }
 
-// Entries are named by their hours, so two tests that have drawn the same hour share an entry.
-data Drawn { id: Choice, name: Choice, hours: List<Choice> } where hours.size <= 2
-
-fn diary_of(tests: [Drawn]) -> Diary {
-  var made = Diary()
-  for test in tests {
-    id = if test.id == 0 { "example-0" } else { "{test.id}" }
-    if made.find(id) is not none { continue }
-    made.begin_story(id, "test_{test.name}") catch :name_taken { continue }
-    for at in Set.of(test.hours) { made.log(id, ran(at, "Linux", 9)) }
-  }
-
-  made
-}
-
-// Each of the file's tests has a failure of its own, which shows where the merge really put it.
-test "a report warns of just the real tests of ours that may have missed a file's failure" (
-  our_tests: [Drawn],
-  their_tests: [Drawn],
-) {
-  before = diary_of(our_tests)
-  var theirs = diary_of(their_tests), after = copy before
-  for i, story in copy theirs.stories { theirs.log(story.id, ran(10 + i, "Linux", 9, 1)) }
-  after.merge(theirs)
-
-  var expected = ""
-  for i, sent in theirs.stories {
-    failure = ran(10 + i, "Linux", 9, 1)
-    home = after.stories.first_where(it => it.entries.has(failure)) else panic("it was merged")
-    for other in before.stories {
-      if other.id == home.id or other.id == "example-0" { continue }
-      if other.name == sent.name or other.entries.any(entry => sent.entries.has(entry)) {
-        expected.add(
-          " Your {home.name} got the entries of the file's {sent.name}, but your {other.name} may be the same test, and may have missed them."
-        )
-      }
-    }
-  }
-
-  expect what_is_in_doubt(before, theirs, after) == expected
-}
-
-test "a report that names a long test fits a phone" {
+test "a message that names a long test fits a phone" {
   name: Name = "scipy_sparse_linalg_tests_arpack_TestEigsh_converges_float32"
   tab = open_diary([qr, story_of([], name: name)])
   tab.resize(360, 800)
   _ = drop_on_share(tab, "ines.json", json.encode(Diary([story_of([], id: "qr", name: name)])))
-  expect tab.has_text(css(".reports p"), name) and not tab.overflows_horizontally(css(".reports p"))
+  expect tab.has_text(css(".messages p"), name)
+    and not tab.overflows_horizontally(css(".messages p"))
 }

@@ -1,0 +1,1 @@
+.messages p { overflow-wrap: anywhere }

@@ -1,1 +1,0 @@
-.reports p { overflow-wrap: anywhere }
