@@ -1,7 +1,7 @@
 // Turns what a volunteer has typed into an entry, or says what's wrong with it.
 import unicode
 import ./diary { Diary }
-import ./evidence { latest }
+import ./evidence { latest_time }
 import ./platform_name { spelling }
 import ./sameness_spec { is_same_platform }
 import ./story { Batch, Entry, Event, Name, Runs, Story }
@@ -152,12 +152,12 @@ fn during(minute: Moment, event: Event, story: Story) -> Moment {
     :fix => not tied.any(entry => entry.is_failure())
   }
 
-  if goes_last { latest(tied, _ => true) else minute } else { minute }
+  if goes_last { latest_time(tied, _ => true) else minute } else { minute }
 }
 
 // A failure or a fix follows all that counts, even if a clock that runs fast dated some of that.
 fn just_now(event: Event, story: Story, now: Moment) -> Moment {
   if event is :batch(batch) and batch.failures == 0 { return now }
-  last = latest(story.entries, entry => not entry.is_struck()) else return now
+  last = latest_time(story.entries, entry => not entry.is_struck()) else return now
   if now > last { now } else { last + 1ms }
 }

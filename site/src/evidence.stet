@@ -74,14 +74,14 @@ fn tally(entries: [Entry], platform: Str, is_counted: pure fn(Moment) -> Bool) -
 pub fn last_break(entries: [Entry]) -> Moment? {
   claim every at: Moment { is_after(at, result) == is_since_last_break(entries, at) }
 
-  latest(entries, entry => entry.is_fix() or entry.is_failure())
+  latest_time(entries, entry => entry.is_fix() or entry.is_failure())
 }
 
 fn last_failed_fix(entries: [Entry], platform: Str) -> Moment? {
   claim every at: Moment { is_before(at, result) != is_recent(entries, platform, at) }
 
-  last_failure = latest(entries, entry => entry.failures_on(platform) > 0)
-  latest(entries, entry => entry.is_fix() and not is_after(entry.at, last_failure))
+  last_failure = latest_time(entries, entry => entry.failures_on(platform) > 0)
+  latest_time(entries, entry => entry.is_fix() and not is_after(entry.at, last_failure))
 }
 
 // Every platform that has runs, once.
@@ -99,7 +99,7 @@ pub fn platforms(entries: [Entry]) -> List<Text> {
   names
 }
 
-pub fn latest(entries: [Entry], is_wanted: pure fn(Entry) -> Bool) -> Moment? {
+pub fn latest_time(entries: [Entry], is_wanted: pure fn(Entry) -> Bool) -> Moment? {
   claim every entry in entries {
     if is_wanted(entry) { not is_after(entry.at, result) }
   }

@@ -85,7 +85,7 @@ view IntakeDialog(files: List<File>, on.close) {
       }
       <Chooser label="Choose more" on.files={read_files(value)}>
         <span role="status">
-          if read_files.running { "Reading…" } else { {summary(@reports)} }
+          if read_files.running { "Reading…" } else { {what_was_read(@reports)} }
         </span>
       </Chooser>
       <Remarks kind="refused" title="Refused, so nothing is taken from them" lines={@refusals}/>
@@ -112,7 +112,7 @@ fn read_file(file: File) -> Report {
   read_report(Files.name(file), text, Clock.now())
 }
 
-fn summary(reports: [Report]) -> Text {
+fn what_was_read(reports: [Report]) -> Text {
   starts = reports.map(report => report.began)
   (some(first), some(last)) = (starts.min(), starts.max()) else return "There's no report to save."
   until = if first == last { "" } else { " to {locale.date_time(last)}" }

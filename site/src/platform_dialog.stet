@@ -132,8 +132,8 @@ view Changes(from: Str, wanted: Name) {
         view cell(row, field) {
           match field {
             "name" => <span class="whole"><TestName name={row.name}/></span>
-            "before.stage" => <Standing outlook={row.before}/>
-            else => <Standing outlook={row.after}/>
+            "before.stage" => <OutlookCell outlook={row.before}/>
+            else => <OutlookCell outlook={row.after}/>
           }
         }
       </data_table.Table>
@@ -141,6 +141,6 @@ view Changes(from: Str, wanted: Name) {
   </section>
 }
 
-view Standing(outlook: Outlook) {
+view OutlookCell(outlook: Outlook) {
   <strong>{outlook.stage}</strong><small>" {outlook.runs}"</small>
 }

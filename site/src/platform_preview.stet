@@ -12,7 +12,7 @@ pub fn changes(diary: Diary, from: Str, wanted: Name) -> List<Change> {
   for i, was in diary.stories {
     before = verdict_on(was, diary.confidence)
     after = verdict_on(tried.stories[i], diary.confidence)
-    if outlook(before) != outlook(after) {
+    if stage_and_runs(before) != stage_and_runs(after) {
       found.push(Change { id: was.id, name: was.name, before, after })
     }
   }
@@ -20,6 +20,6 @@ pub fn changes(diary: Diary, from: Str, wanted: Name) -> List<Change> {
   found.sorted_by(change => change.name[..])
 }
 
-fn outlook(verdict: Verdict) -> (Stage, Int, Int) {
+fn stage_and_runs(verdict: Verdict) -> (Stage, Int, Int) {
   (verdict.stage, verdict.needed(), verdict.remaining())
 }

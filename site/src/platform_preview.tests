@@ -1,5 +1,5 @@
 import ./helpers { fixed, ran, story_of }
-import ./report { report }
+import ./summary { summary_of }
 import ./story { Entry }
 
 type Few = Int where 0 <= it <= 3
@@ -47,7 +47,7 @@ test "a rename is as if the runs had been logged under the new name, and is prev
   for i, story in as_if.stories {
     (was, now) = (verdict_on(before.stories[i], :usual), verdict_on(story, :usual))
     expect verdict_on(after.stories[i], :usual) == now
-    expect report(after.stories[i], now) == report(story, now)
+    expect summary_of(after.stories[i], now) == summary_of(story, now)
     if was.stage != now.stage
         or was.needed() != now.needed()
         or was.remaining() != now.remaining() {

@@ -5,7 +5,7 @@ import widgets/dialog
 import widgets/menus
 import widgets/toasts
 import ./name_dialog { NameDialog }
-import ./report { report }
+import ./summary { summary_of }
 import ./saved
 import ./story { Story }
 import ./verdict { verdict_on }
@@ -13,7 +13,7 @@ import ./verdict { verdict_on }
 action copy_summary(story: Story) {
   skip if running
 
-  if await Clipboard.write(report(story, verdict_on(story, saved.diary.confidence))) {
+  if await Clipboard.write(summary_of(story, verdict_on(story, saved.diary.confidence))) {
     toasts.show("Copied, ready to paste into an issue.", kind: :success)
   } else {
     toasts.show("This browser wouldn't copy it.", kind: :error)

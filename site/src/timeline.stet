@@ -9,14 +9,14 @@ import ./words
 const timeline_length = 80
 const strip_length = 16
 
-fn standing(lines: [Line]) -> List<Line> {
-  lines.filter(line => line.role is not :struck | :repeat)
+// The last `count` items, leaving out what's struck out or counted already.
+fn items_to_draw(lines: [Line], count: Int) -> List<Item> {
+  items = fold(lines.filter(line => line.role is not :struck | :repeat))
+  items[max(items.size - count, 0)..]
 }
 
-fn latest<T: Copy>(all: [T], count: Int) -> List<T> { all[max(all.size - count, 0)..] }
-
 pub view Timeline(lines: [Line]) {
-  live shown = latest(fold(standing(lines)), timeline_length)
+  live shown = items_to_draw(lines, timeline_length)
   live lanes = evidence.platforms(@shown.map(item => item.last().entry))
   live fixes = lines.filter(line => line.role == :fix)
 
@@ -81,7 +81,7 @@ view Bubble(runs: Int, failures: Int) {
 // The same in miniature, for a card.
 pub view Strip(lines: [Line]) {
   <div class="strip" aria-hidden="true">
-    for item in latest(fold(standing(lines)), strip_length) {
+    for item in items_to_draw(lines, strip_length) {
       <span class="role-{item.last().role.name}" class.fold={item.is_fold()}><i></i></span>
     }
   </div>

@@ -1,6 +1,6 @@
 // Decides how far a test has come, from suspect to probably fixed.
 import ./counting { counted }
-import ./evidence { Standing, latest }
+import ./evidence { Standing, latest_time }
 import ./evidence_spec {
   describes, fewest_runs, has_failed_on, has_relapsed, has_standing_fix, is_believable, is_enough,
   runs_owed,
@@ -56,8 +56,8 @@ fn stage_of(entries: [Entry], has_enough_runs: Bool) -> Stage {
   claim (result == :probably_fixed) == (has_standing_fix(entries) and has_enough_runs)
   claim (result == :relapsed) == has_relapsed(entries)
 
-  last_fix = latest(entries, entry => entry.is_fix()) else return :suspect
-  last_failure = latest(entries, entry => entry.is_failure()) else return :suspect
+  last_fix = latest_time(entries, entry => entry.is_fix()) else return :suspect
+  last_failure = latest_time(entries, entry => entry.is_failure()) else return :suspect
   if last_failure >= last_fix { return :relapsed }
   if has_enough_runs { :probably_fixed } else { :on_trial }
 }

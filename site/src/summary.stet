@@ -6,7 +6,7 @@ import ./story { Story }
 import ./verdict { Verdict }
 import ./words
 
-pub fn report(story: Story, verdict: Verdict) -> Text {
+pub fn summary_of(story: Story, verdict: Verdict) -> Text {
   paragraphs = [
     "`{story.name}`: **{verdict.stage.label}**",
     "{words.headline(verdict)}. {words.explanation(verdict)}",
