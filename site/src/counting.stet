@@ -27,9 +27,27 @@ pub fn repeats_in(entries: [Entry]) -> Set<Entry> {
     by_minute.get_or_insert(minute_of(entry), []).push(done)
   }
 
-  Set.of(
-    entries.filter(entry => by_minute[minute_of(entry)].any(i => gives_way(entry, entries[i])))
-  )
+  var repeats = Set<Entry>()
+  for done, entry in entries {
+    invariant every it: Entry {
+      repeats.has(it) == (entries[..done].has(it) and is_repeat(it, entries))
+    }
+
+    if gives_way_among(entry, entries, by_minute[minute_of(entry)]) { _ = repeats.add(entry) }
+  }
+
+  repeats
+}
+
+// `nearby` has the positions of the entries in the same minute as `entry`.
+fn gives_way_among(entry: Entry, entries: [Entry], nearby: [Int]) -> Bool {
+  proved require every i: Int {
+    nearby.has(i) == (0 <= i < entries.size and minute_of(entries[i]) == minute_of(entry))
+  }
+
+  claim result == is_repeat(entry, entries)
+
+  nearby.any(i => gives_way(entry, entries[i]))
 }
 
 fn minute_of(entry: Entry) -> Int { entry.at.ms().floor_div(60_000) }
@@ -43,6 +61,8 @@ pub spec fn is_repeat(entry: Entry, entries: [Entry]) -> Bool {
 // A batch gives way for just two reasons: it has a twin whose id comes first, or it's been revised.
 // Going by id, every volunteer's diary counts the same twin.
 pub fn gives_way(entry: Entry, other: Entry) -> Bool {
+  claim if result { minute_of(entry) == minute_of(other) }
+
   (other.id < entry.id and are_twins(entry, other)) or is_revised_by(entry, other)
 }
 

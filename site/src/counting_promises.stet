@@ -1,6 +1,6 @@
 // What two readings of one report must never do: count it twice, or lose its runs.
 import ./batch_id
-import ./counting { are_twins, counted, is_repeat, is_revised_by }
+import ./counting { are_twins, counted, gives_way, is_repeat, is_revised_by }
 import ./evidence_spec { is_since_last_break }
 import ./intake { Source, batch_for }
 import ./junit { Report }
@@ -10,6 +10,9 @@ pub proof fn twins_never_both_count(entries: [Entry], first: Entry, second: Entr
   require counted(entries).has(first) and counted(entries).has(second)
   claim if are_twins(first, second) { first.id == second.id }
   claim not is_revised_by(first, second)
+
+  prove not gives_way(first, second) and not gives_way(second, first)
+  prove are_twins(first, second) == are_twins(second, first)
 }
 
 // Two volunteers who read one report for one test make twins, once their platforms are one.
