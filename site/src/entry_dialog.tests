@@ -4,19 +4,11 @@ import ./diary { Diary }
 import ./helpers { fixed, ran, story_of, struck, svd_story }
 import ./report_helpers { read_as, report_a }
 import ./story { Entry, Story }
-import ./page_helpers { headline, open_story, story_on_trial, type_earlier_time, type_runs }
+import ./page_helpers {
+  fill_fix, fill_runs, headline, open_story, story_on_trial, type_earlier_time, type_runs,
+}
 
 with test_tabs
-
-fn fill_runs(tab: BrowserTab, platform: Str, runs: Str, failures: Str) {
-  type_runs(tab, platform, runs, failures)
-  tab.click("Just now")
-}
-
-fn fill_fix(tab: BrowserTab, description: Str) {
-  tab.click("Record a fix")
-  tab.type("What was changed", description)
-}
 
 // Returns what the form said the entry would do.
 fn save(tab: BrowserTab) -> Text {

@@ -1,13 +1,7 @@
-import test_tabs { BrowserTab, css, open_tab }
-import ./page_helpers { open_diary, story_on_trial }
+import test_tabs { css, open_tab }
+import ./page_helpers { add_test, open_diary, story_on_trial }
 
 with test_tabs
-
-fn add_test(tab: BrowserTab, name: Str) {
-  tab.click("Add a test")
-  tab.type("Test name", name)
-  tab.click("Save")
-}
 
 test "a new test opens as a suspect, and outlasts the examples" {
   tab = open_tab("/")

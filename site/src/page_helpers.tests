@@ -68,3 +68,19 @@ pub fn type_earlier_time(tab: BrowserTab, time: Str) {
   tab.click("At an earlier date and time")
   tab.type("Date and time", time)
 }
+
+pub fn fill_runs(tab: BrowserTab, platform: Str, runs: Str, failures: Str) {
+  type_runs(tab, platform, runs, failures)
+  tab.click("Just now")
+}
+
+pub fn fill_fix(tab: BrowserTab, description: Str) {
+  tab.click("Record a fix")
+  tab.type("What was changed", description)
+}
+
+pub fn add_test(tab: BrowserTab, name: Str) {
+  tab.click("Add a test")
+  tab.type("Test name", name)
+  tab.click("Save")
+}

@@ -1,7 +1,8 @@
 import test_tabs { css, open_tab, wait }
 import ./helpers { fixed, ran, story_of, strict_backup }
 import ./page_helpers {
-  download_diary, merge_file, open_diary, open_story, put_diary, stored, story_on_trial, type_runs,
+  download_diary, fill_fix, fill_runs, merge_file, open_diary, open_story, put_diary, stored,
+  story_on_trial,
 }
 
 with test_tabs
@@ -10,8 +11,7 @@ test "whatever is done to one test, those on either side of it are saved as they
   first = story_of([ran(11, "Linux", 9, 1), fixed(12)], id: "qr", name: "test_qr")
   last = story_of([ran(13, "Linux", 9, 2)], id: "svd", name: "test_svd")
   tab = open_diary([first, story_on_trial(), last], "/?test=solve")
-  tab.click("Record a fix")
-  tab.type("What was changed", "Try a lock")
+  fill_fix(tab, "Try a lock")
   tab.click("Save")
   tab.click("Strike out: Fix at 4")
   tab.click("More")
@@ -32,11 +32,8 @@ test "whatever is done to one test, those on either side of it are saved as they
 test "a form that's open while another tab logs a failure can't bring the old verdict back" {
   fixing = open_diary([story_on_trial()], "/?test=solve")
   failing = open_tab("/?test=solve")
-  for (tab, failures) in [(fixing, "0"), (failing, "1")] {
-    type_runs(tab, "Windows", "900", failures)
-    tab.click("Just now")
-  }
-
+  fill_runs(fixing, "Windows", "900", "0")
+  fill_runs(failing, "Windows", "900", "1")
   expect fixing.has_text(css(".preview"), "enough to believe the fix")
   failing.click("Save")
   wait(1s)
@@ -48,8 +45,7 @@ test "a form that's open while another tab logs a failure can't bring the old ve
 test "a save that fails is reported" {
   tab = open_story(story_on_trial())
   tab.set_storage_full(true)
-  tab.click("Record a fix")
-  tab.type("What was changed", "Try a lock")
+  fill_fix(tab, "Try a lock")
   tab.click("Save")
   expect tab.has_text(css("#notices"), "couldn't be saved")
 }
@@ -57,8 +53,7 @@ test "a save that fails is reported" {
 test "an entry that wasn't saved can't be taken for saved, or be lost without a question" {
   tab = open_story(story_on_trial())
   tab.set_storage_full(true)
-  tab.click("Record a fix")
-  tab.type("What was changed", "Try a lock")
+  fill_fix(tab, "Try a lock")
   tab.click("Save")
   tab.click("Dismiss")
   expect tab.has_text(css("main"), "aren't saved")

@@ -5,8 +5,8 @@ import ./helpers {
 }
 import ./odds { Confidence }
 import ./page_helpers {
-  download_diary, drop_on_share, headline, merge_file, open_diary, open_story, put_diary, stored,
-  story_on_trial,
+  download_diary, drop_on_share, fill_fix, headline, merge_file, open_diary, open_story, put_diary,
+  stored, story_on_trial,
 }
 import ./report_helpers { junit_xml, linalg, read_as }
 import ./story { Name, Story }
@@ -140,8 +140,7 @@ test "a download opens in another browser with the same verdict" {
 
 test "a diary takes back its own download, with an entry that was just logged" {
   tab = open_tab("/?test=example-fft")
-  tab.click("Record a fix")
-  tab.type("What was changed", "Try a lock")
+  fill_fix(tab, "Try a lock")
   tab.click("Save")
   expect merge_file(tab, "backup.json", download_diary(tab))
     == "backup.json was merged, and had 0 new tests and 0 new entries."
